@@ -1,0 +1,45 @@
+// Generated examples, and a slow model of their connections that's written from SPEC.md.
+import ./examples { Example, FileId }
+
+pub type Split = Int where 0 <= it <= 2
+pub type Few = Int where 0 <= it <= 7
+
+// The ranges are small, so that examples often share something.
+pub data Sample { split: Split, contents: Few, is_copy: Bool, source: Few? }
+
+pub fn examples_of(samples: [Sample]) -> List<Example> {
+  List.filled_by(samples.size, at => {
+    sample = samples[at]
+    Example {
+      path: "{at}",
+      split: sample.split,
+      file: FileId { device: if sample.is_copy { at + 1 } else { 0 }, inode: sample.contents },
+      contents: sample.contents,
+      source: sample.source.map(source => "s{source}"),
+    }
+  })
+}
+
+pub fn example(split: Size, inode: Int, contents: Size, source: Text? = none) -> Example {
+  Example { path: "{inode}", split, file: FileId { device: 1, inode }, contents, source }
+}
+
+fn are_neighbors(a: Example, b: Example) -> Bool {
+  a.file == b.file or a.contents == b.contents or (a.source is not none and a.source == b.source)
+}
+
+// The fewest steps from `start` to each example that it's connected to.
+pub fn distances(examples: [Example], start: Int) -> Map<Int, Int> {
+  var steps = Map.of_pairs([(start, 0)]), waiting = Deque<Int>()
+  waiting.push_back(start)
+  while waiting.pop_front() is some(from) {
+    for to, other in examples {
+      if not steps.has(to) and are_neighbors(examples[from], other) {
+        steps[to] = (steps.get(from) else panic("it was reached")) + 1
+        waiting.push_back(to)
+      }
+    }
+  }
+
+  steps
+}
