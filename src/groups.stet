@@ -105,3 +105,10 @@ pub fn find_leaders(examples: [Example]) -> List<Size> {
   for at in 0..examples.size { leaders.push(forest.root(at)) }
   leaders
 }
+
+// Returns the positions of each group's examples, in order, so that its leader is first.
+pub fn gather(leaders: [Size]) -> List<List<Size>> {
+  var groups = Map<Size, List<Size>>()
+  for at, leader in leaders { groups.get_or_insert(leader, []).push(at) }
+  groups.values()
+}

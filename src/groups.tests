@@ -21,3 +21,5 @@ test "a group has just the examples that a plain search reaches" (samples: List<
   examples = examples_of(samples)
   for at, leader in find_leaders(examples) { expect distances(examples, at).keys().min() == leader }
 }
+
+expect gather([0, 1, 0, 3, 1]) == [[0, 2], [1, 4], [3]]

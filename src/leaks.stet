@@ -1,0 +1,169 @@
+// Explains a contaminated group, with a shortest chain from each leaked example to the other side.
+import ./examples { Example, Reason, Tie, connects }
+
+// One link of a chain. `to` is a position among the group's members.
+pub data Step { reason: Reason, to: Size }
+
+// A group that lies in several splits, of which `origin` is the earliest. Each member outside that
+// split is a leak. Only its first step is kept, since all the chains together can be quadratic.
+pub type Contaminated {
+  pub readonly members: List<Example>,
+  pub readonly origin: Size,
+  first_steps: List<Step?>,
+}
+  claim lead_to_origin(@first_steps, @members, @origin)
+
+spec fn is_true_step(members: [Example], from: Int, step: Step) -> Bool {
+  0 <= from < members.size
+    and step.to < members.size
+    and connects(step.reason, members[from], members[step.to])
+}
+
+spec fn lead_to_origin(steps: [Step?], members: [Example], origin: Size) -> Bool {
+  steps.size == members.size and every from in 0..steps.size {
+    if steps[from] is some(step) {
+      is_true_step(members, from, step)
+        and members[from].split != origin
+        and (steps[step.to] is not none or members[step.to].split == origin)
+    }
+  }
+}
+
+// Returns the groups that lie in more than one split.
+pub fn find_contaminated(examples: [Example], groups: [List<Size>]) -> List<Contaminated> {
+  var found = List<Contaminated>()
+  for group in groups {
+    if group.any(at => examples[at].split != examples[group[0]].split) {
+      found.push(Contaminated.new(group.map(at => examples[at])))
+    }
+  }
+
+  found
+}
+
+fn Contaminated.new(take members: List<Example>) -> Contaminated {
+  origin = members.map(member => member.split).min() else panic("a group has members")
+  first_steps = search_from(origin, members)
+  Contaminated { members, origin, first_steps }
+}
+
+// Returns the positions of the members that have each tie.
+fn index_by_tie(members: [Example]) -> Map<Tie, List<Size>> {
+  claim is_index_of(result, members)
+
+  var index = Map<Tie, List<Size>>()
+  for at, member in members {
+    invariant is_index_of(index, members)
+
+    for reason in Reason.all {
+      invariant is_index_of(index, members)
+
+      tie = member.tie(reason) else continue
+      prove has_tie(member, tie)
+      index.get_or_insert(tie, []).push(at)
+    }
+  }
+
+  index
+}
+
+spec fn has_tie(example: Example, tie: Tie) -> Bool {
+  match tie {
+    :file(file) => example.file == file
+    :contents(contents) => example.contents == contents
+    :source(source) => example.source == source
+  }
+}
+
+spec fn is_index_of(index: Map<Tie, List<Size>>, members: [Example]) -> Bool {
+  every tie, sharers in index {
+    every at in sharers { at < members.size and has_tie(members[at], tie) }
+  }
+}
+
+spec fn are_reached(reached: [Size], steps: [Step?], members: [Example], origin: Size) -> Bool {
+  steps.size == members.size and every at in reached {
+    at < members.size and (steps[at] is not none or members[at].split == origin)
+  }
+}
+
+// A breadth-first search from all of the origin's members at once. A tie is removed when it's first
+// followed, so a source with many files costs no more than their number.
+fn search_from(origin: Size, members: [Example]) -> List<Step?> {
+  claim lead_to_origin(result, members, origin)
+
+  var steps = List<Step?>.filled(members.size, none)
+  var unfollowed = index_by_tie(members), reached = List<Size>(), next = 0
+  for at, member in members {
+    invariant are_reached(reached, steps, members, origin)
+
+    if member.split == origin { reached.push(at) }
+  }
+
+  while next < reached.size {
+    invariant is_index_of(unfollowed, members) and lead_to_origin(steps, members, origin)
+    invariant are_reached(reached, steps, members, origin)
+
+    to = reached[next]
+    next += 1
+    for reason in Reason.all {
+      invariant is_index_of(unfollowed, members) and lead_to_origin(steps, members, origin)
+      invariant are_reached(reached, steps, members, origin)
+      invariant steps[to] is not none or members[to].split == origin
+
+      tie = members[to].tie(reason) else continue
+      sharers = unfollowed.swap_remove(tie) else continue
+      prove every at in sharers { at < members.size and has_tie(members[at], tie) }
+      for from in sharers {
+        invariant lead_to_origin(steps, members, origin)
+        invariant are_reached(reached, steps, members, origin)
+        invariant steps[to] is not none or members[to].split == origin
+
+        if members[from].split == origin or steps[from] is not none { continue }
+        prove connects(reason, members[from], members[to])
+        steps[from] = Step { reason, to }
+        reached.push(from)
+      }
+    }
+  }
+
+  steps
+}
+
+// Returns the positions of the members that have leaked.
+pub fn Contaminated.leaks(self) -> List<Size> {
+  var leaks = List<Size>()
+  for at, member in @members {
+    if member.split != @origin { leaks.push(at) }
+  }
+
+  leaks
+}
+
+// Where a chain has got to after `count` of its steps.
+spec fn position_after(start: Int, chain: [Step], count: Int) -> Int {
+  if 0 < count <= chain.size { chain[count - 1].to } else { start }
+}
+
+// Returns the steps from a leak to the nearest member in the origin.
+pub fn Contaminated.chain(self, leak: Size) -> List<Step> {
+  require leak < @members.size
+  claim every at, step in result {
+    is_true_step(@members, position_after(leak, result, at), step)
+  }
+
+  claim result.last() is some(end) and @members[end.to].split != @members[leak].split
+
+  if @first_steps[leak] is none { panic("the search reaches every leak of a connected group") }
+
+  var chain = List<Step>(), from = leak
+  while @first_steps[from] is some(step) {
+    invariant from == position_after(leak, chain, chain.size) and from < @members.size
+    invariant @first_steps[from] is not none or @members[from].split == @origin
+
+    chain.push(step)
+    from = step.to
+  }
+
+  chain
+}
