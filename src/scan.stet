@@ -1,0 +1,107 @@
+// Lists the files below the split folders. It follows symbolic links, as a data loader would, which
+// is why it can't use std's walks.
+import file_details
+import io
+import system { FileTime }
+import unix { Metadata }
+import ./examples { FileId }
+
+// What a file was when it was listed. A later write shows in `changed`, even if `modified` is put
+// back.
+pub data Stamp { file: FileId, size: Int, modified: FileTime, changed: FileTime }
+
+pub fn Stamp.of(metadata: Metadata) -> Stamp {
+  Stamp {
+    file: identity(metadata),
+    size: metadata.size,
+    modified: metadata.modified,
+    changed: metadata.changed,
+  }
+}
+
+fn identity(metadata: Metadata) -> FileId {
+  FileId { device: metadata.device, inode: metadata.inode }
+}
+
+// A name in a split.
+pub data Place { path: Path, split: Size, below_split: Text = "", is_through_link: Bool = false }
+
+fn Place.child(self, name: Str) -> Place {
+  path: Path = "{@path}/{name}"
+  below_split = if @below_split.is_empty() { "{name}" } else { "{@below_split}/{name}" }
+  Place { ..self, path: path.any_links(), below_split }
+}
+
+// The path as reports give it. A shell completes a folder's name with a slash, which isn't doubled.
+pub fn Place.shown(self) -> Text { @path.display().replace("//", "/") }
+
+pub data Found { place: Place, stamp: Stamp }
+
+// Something that the survey left out.
+pub data Omission { path: Text, why: Text }
+
+pub fn Place.omitted(self, why: Str) -> Omission { Omission { path: @shown(), why } }
+
+// What's `ignored` can't hide a leak, and what's `unread` can.
+pub type Listing {
+  pub readonly files: List<Found> = [],
+  pub readonly ignored: List<Omission> = [],
+  pub readonly unread: List<Omission> = [],
+}
+  // An empty file never gets as far as being an example, so it connects nothing.
+  claim every file in @files { file.stamp.size > 0 }
+
+// Where the walk of one split has been. A link is known by its folder and its name.
+type Trail { ancestors: List<FileId> = [], folder_links: Set<(FileId, Text)> = Set() }
+
+// Fails only if one of the split folders themselves can't be listed.
+pub fn list_splits(folders: [Path]) -> Listing {
+  var listing = Listing {}
+  for split, path in folders {
+    var trail = Trail {}
+    listing.add_folder(Place { path, split }, identity(look_up(path, follow: true)), edit trail)
+  }
+
+  listing
+}
+
+fn look_up(path: Path, follow: Bool) -> Metadata {
+  file_details.metadata(path, follow) else fail io.error(path, :missing)
+}
+
+fn Listing.add_folder(edit self, place: Place, folder: FileId, edit trail: Trail) fails io.Error {
+  names = io.list_names(place.path)
+  trail.ancestors.push(folder)
+  for name in names {
+    @add_entry(place.child(name), (folder, name), edit trail) catch e {
+      @unread.push(place.child(name).omitted("{e.reason}"))
+    }
+  }
+
+  _ = trail.ancestors.pop()
+}
+
+fn Listing.add_entry(edit self, take place: Place, take entry: (FileId, Text), edit trail: Trail)
+    fails io.Error {
+  var metadata = look_up(place.path, follow: false)
+  is_link = metadata.kind is :link
+  if is_link {
+    place.is_through_link = true
+    metadata = file_details.metadata(place.path, follow: true)
+      else return @unread.push(place.omitted("a link that leads to nothing"))
+  }
+
+  match metadata.kind {
+    :file if metadata.size > 0 => @files.push(Found { place, stamp: Stamp.of(metadata) })
+    :file => @ignored.push(place.omitted("empty"))
+    :folder => if trail.ancestors.has(identity(metadata)) {
+      @ignored.push(place.omitted("a loop back to a folder above it"))
+    } else if is_link and not trail.folder_links.add(entry) {
+      // Folders that link to one another would otherwise have exponentially many names.
+      @unread.push(place.omitted("a link that was already followed by another route"))
+    } else {
+      @add_folder(place, identity(metadata), edit trail)
+    }
+    else => @ignored.push(place.omitted("not a regular file"))
+  }
+}
