@@ -27,20 +27,19 @@ fn identity(metadata: Metadata) -> FileId {
 pub data Place { path: Path, split: Size, below_split: Text = "", is_through_link: Bool = false }
 
 fn Place.child(self, name: Str) -> Place {
-  path: Path = "{@path}/{name}"
+  // An interpolated Path won't follow a link out of its folder, and `any_links` doesn't lift that
+  // for every name. A name from a listing has no slash, and is never `..`.
+  path = system.any_path("{@path.display().trim_suffix("/")}/{name}")
   below_split = if @below_split.is_empty() { "{name}" } else { "{@below_split}/{name}" }
-  Place { ..self, path: path.any_links(), below_split }
+  Place { ..self, path, below_split }
 }
-
-// The path as reports give it. A shell completes a folder's name with a slash, which isn't doubled.
-pub fn Place.shown(self) -> Text { @path.display().replace("//", "/") }
 
 pub data Found { place: Place, stamp: Stamp }
 
 // Something that the survey left out.
 pub data Omission { path: Text, why: Text }
 
-pub fn Place.omitted(self, why: Str) -> Omission { Omission { path: @shown(), why } }
+pub fn Place.omitted(self, why: Str) -> Omission { Omission { path: @path.display(), why } }
 
 // What's `ignored` can't hide a leak, and what's `unread` can.
 pub type Listing {

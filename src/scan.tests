@@ -2,7 +2,7 @@ import system { FakeDisk }
 
 with Fs, Disk, FileInfo, FileControl = FakeDisk.new()
 
-fn Listing.paths(self) -> List<Text> { @files.map(file => file.place.shown()) }
+fn Listing.paths(self) -> List<Text> { @files.map(file => file.place.path.display()) }
 
 test "files are listed by split and then by name, without the empty ones" {
   for name in ["train/b", "train/a/x", "test/.c"] { Fs.files[name] = [1] }

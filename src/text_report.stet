@@ -1,0 +1,96 @@
+// The report for people. It's written a line at a time, since its chains may not fit in memory.
+import codec
+import io
+import system
+import ./examples { Example, Reason }
+import ./leaks { Contaminated }
+import ./scan { Omission }
+import ./survey { Survey }
+
+pub fn write(survey: Survey, add: fn([u8]) fails io.Error) {
+  for at, group in survey.contaminated {
+    add("Contaminated group {at + 1}: {spread(group, survey.splits)}\n")
+    write_group(group, add)
+  }
+
+  write_omissions("Ignored", survey.ignored, add)
+  write_omissions("Not read", survey.unread, add)
+  add(summary(survey))
+}
+
+// How many of the group's members each split has, as in "2 in train, 1 in test".
+fn spread(group: Contaminated, splits: [Text]) -> Text {
+  runs = group.members.chunks_by(member => member.split)
+  runs.map(run => "{run.size.with_commas()} in {printable(splits[run[0].split])}").join(", ")
+}
+
+fn write_group(group: Contaminated, add: fn([u8]) fails io.Error) {
+  paths = group.members.map(member => printable(member.path))
+  for path in paths { add("    {path}\n") }
+  for leak in group.leaks() {
+    add("  Leak: {paths[leak]}\n")
+    var from = leak
+    for step in group.chain(leak) {
+      reason = describe(step.reason, group.members[from], group.members[step.to])
+      add("     -> {paths[step.to]} ({reason})\n")
+      from = step.to
+    }
+  }
+
+  add("\n")
+}
+
+fn describe(reason: Reason, from: Example, to: Example) -> Text {
+  match reason {
+    :same_file if from.is_through_link or to.is_through_link => "same file, by a symbolic link"
+    :same_file => "same file"
+    :same_contents => "identical contents"
+    :same_source => "same source: " + printable(to.source else panic("a shared source exists"))
+  }
+}
+
+fn write_omissions(title: Str, omissions: [Omission], add: fn([u8]) fails io.Error) {
+  if omissions.is_empty() { return }
+  add("{title}:\n")
+  for omission in omissions { add("  {printable(omission.path)} ({omission.why})\n") }
+  add("\n")
+}
+
+fn summary(survey: Survey) -> Text {
+  counts = [
+    survey.examples.size.with_noun("example", "examples"),
+    survey.contaminated.size.with_noun("contaminated group", "contaminated groups"),
+    survey.contaminated.sum(group => group.leaks().size).with_noun("leak", "leaks"),
+  ]
+
+  var lines = counts.join(", ") + ".\n"
+  if survey.verdict() is :incomplete {
+    paths = survey.unread.size.with_noun("path", "paths")
+    lines += "The survey is incomplete: {paths} couldn't be read, so there may be more leaks.\n"
+  }
+
+  lines
+}
+
+// Escapes what could forge a line or drive the terminal, and bytes that aren't UTF-8. Different
+// names stay different.
+fn printable(name: Str) -> Text {
+  bytes = system.raw_name_bytes(name)
+  var shown = "", at = 0
+  while at < bytes.size {
+    if bytes.decode_char(at) is some((char, size))
+        and char != '\\'
+        and not char.is_unsafe_to_print() {
+      shown.push_char(char)
+      at += size
+    } else {
+      shown += codec.escape_bytes(bytes[at..at + 1])
+      at += 1
+    }
+  }
+
+  shown
+}
+
+expect printable("é's \n\t\\") == `é's \n\t\\`
+expect printable(system.decode_file_name([0x1b, 'a', 0xff])) == `\x1ba\xff`

@@ -1,0 +1,79 @@
+#!/bin/sh
+# Runs the built program, $PROGRAM, on real links, pipes and odd names. It starts in an empty folder.
+set -eu
+
+# Begins a case in a folder of its own.
+begin() {
+  cd "$top"
+  mkdir -p "$1/train" "$1/test" "$1/pool"
+  cd "$1"
+}
+
+# Surveys the case, saves the report in the file out, and checks the exit code.
+expect_exit() {
+  code=0
+  timeout 60 "$PROGRAM" train test > out || code=$?
+  [ "$code" = "$1" ] || { echo "$PWD: expected exit code $1, but got $code"; exit 1; }
+}
+
+expect_line() {
+  grep -qxF -- "$1" out || { echo "expected the line '$1' in:"; cat out; exit 1; }
+}
+
+top=$PWD
+
+begin links
+echo hard > train/hard
+ln train/hard test/hard
+echo soft > pool/soft
+ln -s ../pool/soft train/soft
+ln -s "$PWD/pool" test/folder
+expect_exit 1
+expect_line '     -> train/hard (same file)'
+expect_line '  Leak: test/folder/soft'
+expect_line '     -> train/soft (same file, by a symbolic link)'
+
+begin ignored
+: > train/empty
+ln train/empty test/empty
+mkfifo train/pipe
+ln -s /dev/zero test/zero
+ln -s . test/loop
+expect_exit 0
+expect_line '  test/empty (empty)'
+expect_line '  train/pipe (not a regular file)'
+expect_line '  test/zero (not a regular file)'
+expect_line '  test/loop (a loop back to a folder above it)'
+
+begin broken
+ln -s gone train/dangling
+ln -s itself test/itself
+expect_exit 3
+expect_line '  train/dangling (a link that leads to nothing)'
+expect_line "The survey is incomplete: 2 paths couldn't be read, so there may be more leaks."
+
+begin names
+echo same > "train/$(printf 'a\377')"
+echo same > "test/$(printf 'b\nLeak\033')"
+echo same > 'pool/odd'
+ln -s ../pool/odd 'test/..\c'
+expect_exit 1
+expect_line '  Leak: test/b\nLeak\x1b'
+expect_line '  Leak: test/..\\c'
+expect_line '     -> train/a\xff (identical contents)'
+
+# The last folder has 2^30 names, and the survey still ends.
+begin maze
+for level in $(seq 1 30); do
+  mkdir "pool/$level"
+  ln -s "../$((level + 1))" "pool/$level/left"
+  ln -s "../$((level + 1))" "pool/$level/right"
+done
+mkdir pool/31
+ln -s ../pool/1 train/maze
+expect_exit 3
+
+begin full
+code=0
+"$PROGRAM" train test > /dev/full 2> out || code=$?
+[ "$code" = 3 ]
