@@ -2,13 +2,17 @@
 import cli
 import io
 import system
-import ./survey { Survey, Verdict }
+import ./pattern { Pattern }
+import ./survey { Rules, Survey, UnfitRule, Verdict }
 import ./text_report
 
 // Finds examples that are connected across data splits. Name the training folder first.
-data Options { folders: List<cli.File> } where folders.size >= 2, "name two split folders or more"
+data Options {
+  folders: List<cli.File>,
+  sources: List<Text>,  // how to read a source from a file's name, such as '{*}_*'
+} where folders.size >= 2, "name two split folders or more"
 
-Options is cli.Cli { folders as "FOLDER" }
+Options is cli.Cli { folders as "FOLDER", sources as "-s --source PATTERN" }
 
 type Refusal { message: Text }
 
@@ -23,10 +27,17 @@ fn check_apart(folders: [Path]) {
   }
 }
 
+fn parse_patterns(texts: [Text]) -> List<Pattern> {
+  texts.map(text => Pattern.parse(text) catch mistake {
+    fail Refusal { message: "the pattern '{text}' {mistake.message}" }
+  })
+}
+
 fn run_survey(options: Options) -> Survey {
+  rules = Rules { sources: parse_patterns(options.sources) }
   folders = options.folders.map(folder => folder.path())
   check_apart(folders)
-  Survey.of(folders)
+  Survey.of(folders, rules)
 }
 
 fn complain(exit_code: u8, message: Str) -> u8 {
@@ -40,6 +51,7 @@ fn main() -> u8 {
   survey = run_survey(options) catch e {
     return complain(2, match e {
       Refusal(refusal) => refusal.message
+      UnfitRule(rule) => rule.message
       io.Error(error) => error.unquoted()
     })
   }

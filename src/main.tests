@@ -24,15 +24,28 @@ test "a copy across the divide is a leak" with scenarios {
   })
 }
 
-test "empty files connect nothing" with scenarios {
+test "a chain follows copies and sources through several files" with scenarios {
   with_files(
-    [("train/a_1", ""), ("train/a_2", "one"), ("test/a_3", ""), ("test/b_1", "two")],
+    [("train/a_1", "one"), ("test/a_2", "two"), ("test/b_1", "two"), ("test/c", "3")],
     () => {
-      run = run_command("train test")
-      expect run.exit_code == 0
-      expect run.stdout.contains("Ignored:\n  train/a_1 (empty)\n  test/a_3 (empty)\n")
+      report = run_command(`--source {*}_* train test`).stdout
+      expect report.contains("""
+          Leak: test/b_1
+             -> test/a_2 (identical contents)
+             -> train/a_1 (same source: a)
+        """)
+      expect report.contains("No source was read for 1 example.")
     },
   )
+}
+
+test "empty files connect nothing" with scenarios {
+  files = [("train/a_1", ""), ("train/a_2", "one"), ("test/a_3", ""), ("test/b_1", "two")]
+  with_files(files, () => {
+    run = run_command(`--source {*}_* train test`)
+    expect run.exit_code == 0
+    expect run.stdout.contains("Ignored:\n  train/a_1 (empty)\n  test/a_3 (empty)\n")
+  })
 }
 
 test "a survey that couldn't read a file doesn't pass as clean" with scenarios {
@@ -55,5 +68,14 @@ test "the splits have to be separate folders" with scenarios {
     expect run_command("train gone") == refusal("gone: no such file or folder")
     expect run_command("train train/sub") == refusal("the splits train and train/sub overlap")
     expect run_command("train train") == refusal("the splits train and train overlap")
+  })
+}
+
+test "a mistyped rule is refused" with scenarios {
+  with_files([("train/a_1", "one"), ("test/a_2", "two")], () => {
+    expect run_command(`--source {*}-* train test`) == refusal("--source fits no example's name")
+    expect run_command(`--source *_* train test`) == refusal(
+      `the pattern '*_*' needs one pair of braces around the part to read, as in '{*}_*'`
+    )
   })
 }

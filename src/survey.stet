@@ -3,7 +3,16 @@ import ./contents
 import ./examples { Example }
 import ./groups
 import ./leaks { Contaminated }
+import ./pattern { Pattern }
 import ./scan { Found, Omission }
+
+// What the user has said about the data.
+pub data Rules { sources: List<Pattern> }
+
+// Rules that fit no file are likely mistyped, and would make leaking data look clean.
+pub table UnfitRule | message: Str {
+  source            | "--source fits no example's name"
+}
 
 pub data Survey {
   splits: List<Text>,
@@ -24,11 +33,15 @@ pub fn Survey.verdict(self) -> Verdict {
   if @contaminated.is_empty() { :clean } else { :faulty }
 }
 
-pub fn Survey.of(folders: [Path]) -> Survey {
+pub fn Survey.count_without_source(self) -> Size { @examples.count(each => each.source is none) }
+
+pub fn Survey.of(folders: [Path], rules: Rules) -> Survey {
   listing = scan.list_splits(folders)
+  if fits_no_file(rules.sources, listing.files) { fail UnfitRule.source }
+
   comparison = contents.compare(listing.files)
   examples = List.filled_by(listing.files.size, at => {
-    example_of(listing.files[at], comparison.originals[at])
+    example_of(listing.files[at], comparison.originals[at], rules)
   })
 
   leaders = groups.find_leaders(examples)
@@ -43,14 +56,20 @@ pub fn Survey.of(folders: [Path]) -> Survey {
   }
 }
 
+fn fits_no_file(patterns: [Pattern], files: [Found]) -> Bool {
+  if patterns.is_empty() or files.is_empty() { return false }
+  files.all(file => pattern.read_first(patterns, file.place.below_split) is none)
+}
+
 fn split_name(folder: Path) -> Text { folder.display().trim_suffix("/") }
 
-fn example_of(found: Found, original: Size) -> Example {
+fn example_of(found: Found, original: Size, rules: Rules) -> Example {
   Example {
     path: found.place.path.display(),
     split: found.place.split,
     file: found.stamp.file,
     contents: original,
+    source: pattern.read_first(rules.sources, found.place.below_split),
     is_through_link: found.place.is_through_link,
   }
 }

@@ -64,6 +64,11 @@ fn summary(survey: Survey) -> Text {
   ]
 
   var lines = counts.join(", ") + ".\n"
+  without_source = survey.count_without_source()
+  if without_source > 0 {
+    lines += "No source was read for {without_source.with_noun("example", "examples")}.\n"
+  }
+
   if survey.verdict() is :incomplete {
     paths = survey.unread.size.with_noun("path", "paths")
     lines += "The survey is incomplete: {paths} couldn't be read, so there may be more leaks.\n"

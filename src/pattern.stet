@@ -1,0 +1,114 @@
+// A rule that reads a source or a label from a file's name, such as `{*}_#.csv`. It's a pattern for
+// the whole name, whose braces mark the part to read. README.md has the syntax.
+
+type Token =
+  | literal(Char)
+  | one_char       // ?
+  | digits         // #
+  | shortest_run   // *
+  | longest_run    // **
+  | whole_folders  // **/
+
+// The braces are around `tokens[open..close]`.
+pub type Pattern { tokens: List<Token>, open: Size, close: Size, sees_folders: Bool }
+  where open < close <= tokens.size
+
+pub table Mistake | message: Str {
+  bad_braces      | "needs one pair of braces around the part to read, as in '\{*}_*'"
+  lone_backslash  | "ends with a backslash that escapes nothing"
+}
+
+pub fn Pattern.parse(text: Str) -> Pattern {
+  chars = text.char_list()
+  var tokens = List<Token>(), opens = List<Size>(), closes = List<Size>(), at = 0
+  while at < chars.size {
+    if chars[at] is '{' | '}' {
+      if chars[at] == '{' { opens.push(tokens.size) } else { closes.push(tokens.size) }
+      at += 1
+    } else {
+      (token, size) = first_token(chars[at..])
+      tokens.push(token)
+      at += size
+    }
+  }
+
+  [open] = opens else fail Mistake.bad_braces
+  [close] = closes else fail Mistake.bad_braces
+  if open >= close { fail Mistake.bad_braces }
+  Pattern { tokens, open, close, sees_folders: text.contains("/") }
+}
+
+// Returns the token, and how many characters spell it.
+fn first_token(chars: [Char]) -> (Token, Size) {
+  match chars {
+    ['*', '*', '/', ..] => (:whole_folders, 3)
+    ['*', '*', ..] => (:longest_run, 2)
+    ['*', ..] => (:shortest_run, 1)
+    ['?', ..] => (:one_char, 1)
+    ['#', ..] => (:digits, 1)
+    ['\\', escaped, ..] => (:literal(escaped), 2)
+    ['\\'] => fail Mistake.lone_backslash
+    else => (:literal(chars[0]), 1)
+  }
+}
+
+// Returns what the first pattern that fits reads from a path below a split.
+pub fn read_first(patterns: [Pattern], path: Str) -> Text? {
+  for pattern in patterns {
+    if pattern.read(path) is some(part) { return part }
+  }
+
+  none
+}
+
+// An empty part is none, since it would join files that have nothing in common.
+fn Pattern.read(self, path: Str) -> Text? {
+  subject = if not @sees_folders and path.cut_last('/') is (_, some(name)) { name } else { path }
+  chars = subject.char_list()
+  starts = try @align(chars)
+
+  var part = ""
+  for char in chars[starts[@open]..starts[@close]] { part.push_char(char) }
+  if part.is_empty() { none } else { part }
+}
+
+// Returns where each token starts in the preferred match, and then where the last one ends. It
+// backtracks, but tries a token only once at each position, so it's never exponential.
+fn Pattern.align(self, chars: [Char]) -> List<Int>? {
+  var starts = List.filled(@tokens.size + 1, 0)
+  var is_tried = List.filled(starts.size * (chars.size + 1), false)
+  var choices: List<(Int, Int)> = [(0, 0)]
+  while choices.pop() is some((token, at)) {
+    if replace(edit is_tried[at * starts.size + token], true) { continue }
+    starts[token] = at
+    if token < @tokens.size {
+      @tokens[token].each_end(chars, at, end => choices.push((token + 1, end)))
+    } else if at == chars.size {
+      return starts
+    }
+  }
+
+  none
+}
+
+// Offers each place where the token could end, with the preferred one last.
+fn Token.each_end(self, chars: [Char], start: Int, offer: fn(Int)) {
+  match self {
+    :literal(char) => if chars.get(start) == char { offer(start + 1) }
+    :one_char => if start < chars.size and chars[start] != '/' { offer(start + 1) }
+    :digits => for end in start + 1..=run_end(chars, start, char => char.is_digit()) { offer(end) }
+    :shortest_run => for end in reverse start..=run_end(chars, start, char => char != '/') {
+      offer(end)
+    }
+    :longest_run => for end in start..=chars.size { offer(end) }
+    :whole_folders => for end in start..=chars.size {
+      if end == 0 or chars[end - 1] == '/' { offer(end) }
+    }
+  }
+}
+
+fn run_end(chars: [Char], start: Int, belongs: fn(Char) -> Bool) -> Int {
+  var end = start
+  while end < chars.size and belongs(chars[end]) { end += 1 }
+  end
+}
