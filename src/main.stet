@@ -10,9 +10,12 @@ import ./text_report
 data Options {
   folders: List<cli.File>,
   sources: List<Text>,  // how to read a source from a file's name, such as '{*}_*'
+  labels: List<Text>,   // how to read a label, if it isn't the first folder below the split
 } where folders.size >= 2, "name two split folders or more"
 
-Options is cli.Cli { folders as "FOLDER", sources as "-s --source PATTERN" }
+Options is cli.Cli {
+  folders as "FOLDER", sources as "-s --source PATTERN", labels as "-l --label PATTERN"
+}
 
 type Refusal { message: Text }
 
@@ -34,7 +37,7 @@ fn parse_patterns(texts: [Text]) -> List<Pattern> {
 }
 
 fn run_survey(options: Options) -> Survey {
-  rules = Rules { sources: parse_patterns(options.sources) }
+  rules = Rules { sources: parse_patterns(options.sources), labels: parse_patterns(options.labels) }
   folders = options.folders.map(folder => folder.path())
   check_apart(folders)
   Survey.of(folders, rules)

@@ -39,6 +39,19 @@ test "a chain follows copies and sources through several files" with scenarios {
   )
 }
 
+test "labels conflict even inside one split, and a rule says where they are" with scenarios {
+  with_files([("train/cat/a.x", "one"), ("train/dog/b.x", "one"), ("test/c.y", "two")], () => {
+    run = run_command("train test")
+    expect run.exit_code == 1
+    expect run.stdout.starts_with("""
+      Identical examples with conflicting labels:
+        train/cat/a.x (cat)
+        train/dog/b.x (dog)
+      """)
+    expect run_command(`--label *.{*} train test`).exit_code == 0
+  })
+}
+
 test "empty files connect nothing" with scenarios {
   files = [("train/a_1", ""), ("train/a_2", "one"), ("test/a_3", ""), ("test/b_1", "two")]
   with_files(files, () => {
@@ -74,6 +87,7 @@ test "the splits have to be separate folders" with scenarios {
 test "a mistyped rule is refused" with scenarios {
   with_files([("train/a_1", "one"), ("test/a_2", "two")], () => {
     expect run_command(`--source {*}-* train test`) == refusal("--source fits no example's name")
+    expect run_command(`--label {*}-* train test`) == refusal("--label fits no example's name")
     expect run_command(`--source *_* train test`) == refusal(
       `the pattern '*_*' needs one pair of braces around the part to read, as in '{*}_*'`
     )

@@ -2,22 +2,32 @@
 import ./contents
 import ./examples { Example }
 import ./groups
+import ./labels
 import ./leaks { Contaminated }
 import ./pattern { Pattern }
 import ./scan { Found, Omission }
 
 // What the user has said about the data.
-pub data Rules { sources: List<Pattern> }
+pub data Rules { sources: List<Pattern>, labels: List<Pattern> }
+
+// With no rule, the label is the first folder below the split, as in train/cat/1.png.
+fn Rules.label(self, below_split: Str) -> Text? {
+  if not @labels.is_empty() { return pattern.read_first(@labels, below_split) }
+  (folder, some(_)) = below_split.cut('/') else return none
+  folder
+}
 
 // Rules that fit no file are likely mistyped, and would make leaking data look clean.
 pub table UnfitRule | message: Str {
   source            | "--source fits no example's name"
+  label             | "--label fits no example's name"
 }
 
 pub data Survey {
   splits: List<Text>,
   examples: List<Example>,
   contaminated: List<Contaminated>,
+  conflicts: List<List<Size>>,  // positions in `examples`
   ignored: List<Omission>,
   unread: List<Omission>,
 }
@@ -30,7 +40,7 @@ pub table Verdict | exit_code: u8 {
 
 pub fn Survey.verdict(self) -> Verdict {
   if not @unread.is_empty() { return :incomplete }
-  if @contaminated.is_empty() { :clean } else { :faulty }
+  if @contaminated.is_empty() and @conflicts.is_empty() { :clean } else { :faulty }
 }
 
 pub fn Survey.count_without_source(self) -> Size { @examples.count(each => each.source is none) }
@@ -38,6 +48,7 @@ pub fn Survey.count_without_source(self) -> Size { @examples.count(each => each.
 pub fn Survey.of(folders: [Path], rules: Rules) -> Survey {
   listing = scan.list_splits(folders)
   if fits_no_file(rules.sources, listing.files) { fail UnfitRule.source }
+  if fits_no_file(rules.labels, listing.files) { fail UnfitRule.label }
 
   comparison = contents.compare(listing.files)
   examples = List.filled_by(listing.files.size, at => {
@@ -50,6 +61,7 @@ pub fn Survey.of(folders: [Path], rules: Rules) -> Survey {
   Survey {
     splits: folders.map(folder => split_name(folder)),
     contaminated: leaks.find_contaminated(examples, groups.gather(leaders)),
+    conflicts: labels.find_conflicts(examples),
     examples,
     ignored: listing.ignored,
     unread: listing.unread + uncompared,
@@ -70,6 +82,7 @@ fn example_of(found: Found, original: Size, rules: Rules) -> Example {
     file: found.stamp.file,
     contents: original,
     source: pattern.read_first(rules.sources, found.place.below_split),
+    label: rules.label(found.place.below_split),
     is_through_link: found.place.is_through_link,
   }
 }

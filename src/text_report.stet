@@ -13,6 +13,7 @@ pub fn write(survey: Survey, add: fn([u8]) fails io.Error) {
     write_group(group, add)
   }
 
+  for conflict in survey.conflicts { write_conflict(survey.examples, conflict, add) }
   write_omissions("Ignored", survey.ignored, add)
   write_omissions("Not read", survey.unread, add)
   add(summary(survey))
@@ -49,6 +50,16 @@ fn describe(reason: Reason, from: Example, to: Example) -> Text {
   }
 }
 
+fn write_conflict(examples: [Example], conflict: [Size], add: fn([u8]) fails io.Error) {
+  add("Identical examples with conflicting labels:\n")
+  for at in conflict {
+    label = examples[at].label else panic("an example in a conflict has a label")
+    add("  {printable(examples[at].path)} ({printable(label)})\n")
+  }
+
+  add("\n")
+}
+
 fn write_omissions(title: Str, omissions: [Omission], add: fn([u8]) fails io.Error) {
   if omissions.is_empty() { return }
   add("{title}:\n")
@@ -61,6 +72,7 @@ fn summary(survey: Survey) -> Text {
     survey.examples.size.with_noun("example", "examples"),
     survey.contaminated.size.with_noun("contaminated group", "contaminated groups"),
     survey.contaminated.sum(group => group.leaks().size).with_noun("leak", "leaks"),
+    survey.conflicts.size.with_noun("label conflict", "label conflicts"),
   ]
 
   var lines = counts.join(", ") + ".\n"
