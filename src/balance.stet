@@ -1,0 +1,116 @@
+// Chooses a split for each group, so that the splits are near their intended sizes and few examples
+// move. The best choice is NP-hard to find, so this is a local search.
+
+// How many of a group's examples are in one split today.
+pub data Share { split: Size, count: Size }
+
+// A group, and the split that it's to be in.
+pub data Parcel { size: Size, shares: List<Share>, home: Size } where size > 0
+
+// A parcel starts in the split that has most of it, or the earliest of those.
+pub fn Parcel.new(take shares: List<Share>) -> Parcel {
+  largest = shares.min_by(share => (-share.count, share.split)) else panic("a group has members")
+  Parcel { size: shares.sum(share => share.count), home: largest.split, shares }
+}
+
+// How many examples have to move if the parcel's home is `split`.
+fn Parcel.moves_to(self, split: Size) -> Int {
+  @shares.sum(share => if share.split == split { 0 } else { share.count })
+}
+
+fn Parcel.extra_moves_to(self, split: Size) -> Int { @moves_to(split) - @moves_to(@home) }
+
+spec fn load(parcels: [Parcel], split: Int) -> Int {
+  parcels.sum(parcel => if parcel.home == split { parcel.size } else { 0 })
+}
+
+// `excess` is how far each split is above its target.
+type Plan { parcels: List<Parcel>, targets: List<Size>, excess: List<Int> }
+  claim @excess.size == @targets.size and @excess.sum() == 0
+  claim every split, excess in @excess { excess == load(@parcels, split) - @targets[split] }
+
+// Returns the parcels in the same order, with new homes.
+pub fn balance(take parcels: List<Parcel>, targets: [Size]) -> List<Parcel> {
+  require targets.sum() == parcels.sum(parcel => parcel.size)
+  claim every split, target in targets { is_within_a_parcel(load(result, split) - target, result) }
+
+  var plan = Plan.new(parcels, targets)
+  plan.settle()
+  plan.parcels
+}
+
+spec fn is_within_a_parcel(excess: Int, parcels: [Parcel]) -> Bool {
+  excess == 0 or any parcel in parcels { -parcel.size < excess < parcel.size }
+}
+
+fn Plan.new(take parcels: List<Parcel>, targets: [Size]) -> Plan {
+  require targets.sum() == parcels.sum(parcel => parcel.size)
+  claim result.targets == targets
+
+  var excess: List<Int> = targets.map(target => -target)
+  for at, parcel in parcels {
+    invariant excess.size == targets.size
+    invariant excess.sum() == parcels[..at].sum(done => done.size) - targets.sum()
+    invariant every split, over in excess { over == load(parcels[..at], split) - targets[split] }
+
+    excess[parcel.home] += parcel.size
+  }
+
+  Plan { parcels, targets, excess }
+}
+
+fn Plan.move(edit self, at: Size, to: Size) {
+  claim @targets == old @targets
+
+  @excess[@parcels[at].home] -= @parcels[at].size
+  @excess[to] += @parcels[at].size
+  @parcels[at].home = to
+}
+
+fn Plan.parcels_in(self, split: Size) -> List<Size> {
+  var found = List<Size>()
+  for at, parcel in @parcels {
+    if parcel.home == split { found.push(at) }
+  }
+
+  found
+}
+
+// Moves parcels from the fullest split to the emptiest for as long as that narrows their gap. Each
+// move lowers the sum of the squares of `excess`, so it ends.
+fn Plan.settle(edit self) {
+  claim @targets == old @targets
+  claim every excess in @excess { is_within_a_parcel(excess, @parcels) }
+
+  loop {
+    invariant @targets == old @targets
+
+    from = @excess.find_max_by(excess => excess) else return
+    to = @excess.find_min_by(excess => excess) else return
+    if @excess[from] <= 0 or @excess[to] >= 0 { return }
+
+    smallest = @parcels_in(from).min_by(at => (@parcels[at].size, @parcels[at].extra_moves_to(to)))
+      else panic("a split that's above its target has a parcel")
+    size = @parcels[smallest].size
+    if size >= @excess[from] - @excess[to] { return }
+    if size <= @room(from, to) { @pour(from, to) } else { @move(smallest, to) }
+  }
+}
+
+// How much can move before one of the two splits passes its target.
+fn Plan.room(self, from: Size, to: Size) -> Int { min(@excess[from], -@excess[to]) }
+
+// Fills the room between two splits, first with the parcels that add the fewest moves for their
+// size.
+fn Plan.pour(edit self, from: Size, to: Size) {
+  claim @targets == old @targets
+
+  cheapest_first = @parcels_in(from).sorted_by(at => {
+    parcel = @parcels[at]
+    (F64(parcel.extra_moves_to(to)) / F64(parcel.size), -parcel.size)
+  })
+
+  for at in cheapest_first {
+    if @parcels[at].size <= @room(from, to) { @move(at, to) }
+  }
+}

@@ -1,0 +1,49 @@
+import decimal
+
+// `counts` says how many of the group's examples each split has.
+fn parcel_of(counts: [Size]) -> Parcel {
+  shares = List.filled_by(counts.size, split => Share { split, count: counts[split] })
+  Parcel.new(shares.filter(share => share.count > 0))
+}
+
+fn homes(groups: [List<Size>], targets: [Size]) -> List<Size> {
+  balance(groups.map(counts => parcel_of(counts)), targets).map(parcel => parcel.home)
+}
+
+test "clean splits of the right sizes are left alone" {
+  expect homes([[3, 0], [0, 3], [1, 0], [0, 1]], [4, 4]) == [0, 1, 0, 1]
+}
+
+test "a group goes where most of it is, and a single example fills the gap" {
+  expect homes([[3, 1], [4, 0], [1, 0], [0, 1]], [8, 2]) == [0, 0, 1, 1]
+}
+
+test "groups that have to move anyway are used before clean ones" {
+  expect homes([[2, 0], [1, 1], [1, 1]], [4, 2]) == [0, 1, 0]
+}
+
+expect homes([], [0, 0]).is_empty()
+
+type Count = Int where 0 <= it <= 12
+type Weight = Int where 1 <= it <= 9
+
+fn targets_for(parcels: [Parcel], weights: [Int]) -> List<Size> {
+  total = parcels.sum(parcel => parcel.size)
+  shares = decimal.split_by_weights(total, weights) else panic("the weights are positive")
+  shares.map(share => Size(share))
+}
+
+test "only the homes change, and each split is near its target" (
+  groups: List<(Count, Count, Count)>,
+  weights: (Weight, Weight, Weight),
+) {
+  parcels = groups.filter(group => group != (0, 0, 0)).map(((a, b, c)) => parcel_of([a, b, c]))
+  targets = targets_for(parcels, [weights.0, weights.1, weights.2])
+  placed = balance(parcels, targets)
+  expect placed.map(each => (each.size, each.shares))
+    == parcels.map(each => (each.size, each.shares))
+  for split, target in targets {
+    distance = (placed.filter(each => each.home == split).sum(each => each.size) - target).abs()
+    expect distance == 0 or parcels.any(parcel => distance < parcel.size)
+  }
+}
