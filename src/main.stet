@@ -8,13 +8,17 @@ import ./text_report
 
 // Finds examples that are connected across data splits. Name the training folder first.
 data Options {
-  folders: List<cli.File>,
-  sources: List<Text>,  // how to read a source from a file's name, such as '{*}_*'
-  labels: List<Text>,   // how to read a label, if it isn't the first folder below the split
+  folders: List<cli.File>,  // the splits, with the training one first
+  sources: List<Text>,      // how to read a source from a file's name, such as '{*}_*'
+  labels: List<Text>,       // how to read a label, if it isn't the first folder below the split
+  sizes: Text?,             // the intended proportions, such as 80,10,10, if they aren't today's
 } where folders.size >= 2, "name two split folders or more"
 
 Options is cli.Cli {
-  folders as "FOLDER", sources as "-s --source PATTERN", labels as "-l --label PATTERN"
+  folders as "FOLDER"
+  sources as "-s --source PATTERN"
+  labels as "-l --label PATTERN"
+  sizes as "--sizes NUMBERS"
 }
 
 type Refusal { message: Text }
@@ -36,8 +40,25 @@ fn parse_patterns(texts: [Text]) -> List<Pattern> {
   })
 }
 
+type Proportion = Decimal(6)
+
+fn parse_weights(text: Str, split_count: Size) -> List<Int> {
+  refusal = Refusal {
+    message: "--sizes needs a positive number for each folder, with at most six decimal places",
+  }
+
+  weights = text.split(',').map(number => (Proportion.read(number.trim()) else fail refusal).units)
+  if weights.size != split_count or weights.any(weight => weight <= 0) { fail refusal }
+  weights
+}
+
 fn run_survey(options: Options) -> Survey {
-  rules = Rules { sources: parse_patterns(options.sources), labels: parse_patterns(options.labels) }
+  rules = Rules {
+    sources: parse_patterns(options.sources),
+    labels: parse_patterns(options.labels),
+    weights: options.sizes.map(text => parse_weights(text, options.folders.size)),
+  }
+
   folders = options.folders.map(folder => folder.path())
   check_apart(folders)
   Survey.of(folders, rules)

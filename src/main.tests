@@ -39,6 +39,35 @@ test "a chain follows copies and sources through several files" with scenarios {
   )
 }
 
+test "the proposal reunites a group, and follows --sizes" with scenarios {
+  files = [("train/a_1", "1"), ("train/a_2", "2"), ("train/b_1", "3"), ("test/a_3", "4")]
+  with_files(files, () => {
+    expect run_command(`--source {*}_* train test`).stdout.ends_with("""
+      Proposed moves:
+        train/b_1 -> test
+        test/a_3 -> train
+
+      Split  Now  Intended  Proposed
+      train    3         3         3
+      test     1         1         1
+
+      4 examples, 1 contaminated group, 1 leak, 0 label conflicts, 2 moves.
+
+      """)
+    expect run_command(`--source {*}_* --sizes 0.25,0.75 train test`).stdout
+      .contains("Proposed moves:\n  train/a_1 -> test\n  train/a_2 -> test\n\n")
+  })
+}
+
+test "the report says when one group swallows a split" with scenarios {
+  with_files([("train/a", "one"), ("test/b", "one")], () => {
+    expect run_command("train test").stdout.contains("""
+      The proposal leaves test with no examples.
+      Groups are kept whole, and the largest has 2 examples.
+      """)
+  })
+}
+
 test "labels conflict even inside one split, and a rule says where they are" with scenarios {
   with_files([("train/cat/a.x", "one"), ("train/dog/b.x", "one"), ("test/c.y", "two")], () => {
     run = run_command("train test")
@@ -91,5 +120,16 @@ test "a mistyped rule is refused" with scenarios {
     expect run_command(`--source *_* train test`) == refusal(
       `the pattern '*_*' needs one pair of braces around the part to read, as in '{*}_*'`
     )
+  })
+}
+
+test "sizes that don't suit the folders are refused" with scenarios {
+  with_files([("train/a", "one"), ("test/b", "two")], () => {
+    for sizes in ["1", "1,2,3", "1,0", "1,-1", "1,x", "1,", "1,99999999999999999999"] {
+      run = run_command("--sizes {sizes} train test")
+      expect run.exit_code == 2 and run.stderr.contains("--sizes needs a positive number")
+    }
+
+    expect run_command("--sizes 9000000000000,9000000000000 train test").exit_code == 0
   })
 }

@@ -1,14 +1,15 @@
 // Runs the steps of a survey, and holds all that a report needs.
 import ./contents
-import ./examples { Example }
+import ./examples { Example, Reason }
 import ./groups
 import ./labels
 import ./leaks { Contaminated }
 import ./pattern { Pattern }
+import ./proposal { Proposal, propose }
 import ./scan { Found, Omission }
 
 // What the user has said about the data.
-pub data Rules { sources: List<Pattern>, labels: List<Pattern> }
+pub data Rules { sources: List<Pattern>, labels: List<Pattern>, weights: List<Int>? }
 
 // With no rule, the label is the first folder below the split, as in train/cat/1.png.
 fn Rules.label(self, below_split: Str) -> Text? {
@@ -28,6 +29,7 @@ pub data Survey {
   examples: List<Example>,
   contaminated: List<Contaminated>,
   conflicts: List<List<Size>>,  // positions in `examples`
+  proposal: Proposal,
   ignored: List<Omission>,
   unread: List<Omission>,
 }
@@ -45,7 +47,28 @@ pub fn Survey.verdict(self) -> Verdict {
 
 pub fn Survey.count_without_source(self) -> Size { @examples.count(each => each.source is none) }
 
+pub data Move { path: Text, from: Text, to: Text }
+
+pub fn Survey.moves(self) -> List<Move> {
+  var moves = List<Move>()
+  for at, example in @examples {
+    to = @proposal.destinations[at]
+    if to != example.split {
+      moves.push(Move { path: example.path, from: @splits[example.split], to: @splits[to] })
+    }
+  }
+
+  moves
+}
+
 pub fn Survey.of(folders: [Path], rules: Rules) -> Survey {
+  // Neighbors share a destination, and so a whole group does, however many steps it spans.
+  claim if succeeds {
+    every reason: Reason {
+      groups.respects(result.proposal.destinations, result.examples, reason)
+    }
+  }
+
   listing = scan.list_splits(folders)
   if fits_no_file(rules.sources, listing.files) { fail UnfitRule.source }
   if fits_no_file(rules.labels, listing.files) { fail UnfitRule.label }
@@ -62,6 +85,7 @@ pub fn Survey.of(folders: [Path], rules: Rules) -> Survey {
     splits: folders.map(folder => split_name(folder)),
     contaminated: leaks.find_contaminated(examples, groups.gather(leaders)),
     conflicts: labels.find_conflicts(examples),
+    proposal: propose(examples, leaders, folders.size, rules.weights),
     examples,
     ignored: listing.ignored,
     unread: listing.unread + uncompared,

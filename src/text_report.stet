@@ -2,6 +2,7 @@
 import codec
 import io
 import system
+import unicode
 import ./examples { Example, Reason }
 import ./leaks { Contaminated }
 import ./scan { Omission }
@@ -14,8 +15,10 @@ pub fn write(survey: Survey, add: fn([u8]) fails io.Error) {
   }
 
   for conflict in survey.conflicts { write_conflict(survey.examples, conflict, add) }
+  write_moves(survey, add)
   write_omissions("Ignored", survey.ignored, add)
   write_omissions("Not read", survey.unread, add)
+  add(size_table(survey))
   add(summary(survey))
 }
 
@@ -60,11 +63,41 @@ fn write_conflict(examples: [Example], conflict: [Size], add: fn([u8]) fails io.
   add("\n")
 }
 
+fn write_moves(survey: Survey, add: fn([u8]) fails io.Error) {
+  moves = survey.moves()
+  if moves.is_empty() { return }
+  add("Proposed moves:\n")
+  for move in moves { add("  {printable(move.path)} -> {printable(move.to)}\n") }
+
+  add("\n")
+}
+
 fn write_omissions(title: Str, omissions: [Omission], add: fn([u8]) fails io.Error) {
   if omissions.is_empty() { return }
   add("{title}:\n")
   for omission in omissions { add("  {printable(omission.path)} ({omission.why})\n") }
   add("\n")
+}
+
+fn size_table(survey: Survey) -> Text {
+  var rows: List<List<Text>> = [["Split", "Now", "Intended", "Proposed"]], remarks = ""
+  for split, sizes in survey.proposal.sizes {
+    name = printable(survey.splits[split])
+    rows.push([
+      name,
+      sizes.now.with_commas(),
+      sizes.intended.with_commas(),
+      sizes.proposed.with_commas(),
+    ])
+    if sizes.proposed == 0 { remarks += "The proposal leaves {name} with no examples.\n" }
+  }
+
+  if survey.proposal.sizes.any(sizes => sizes.proposed != sizes.intended) {
+    largest = survey.proposal.largest_group.with_commas()
+    remarks += "Groups are kept whole, and the largest has {largest} examples.\n"
+  }
+
+  unicode.format_table(rows, [:left, :right, :right, :right]) + remarks + "\n"
 }
 
 fn summary(survey: Survey) -> Text {
@@ -73,6 +106,7 @@ fn summary(survey: Survey) -> Text {
     survey.contaminated.size.with_noun("contaminated group", "contaminated groups"),
     survey.contaminated.sum(group => group.leaks().size).with_noun("leak", "leaks"),
     survey.conflicts.size.with_noun("label conflict", "label conflicts"),
+    survey.moves().size.with_noun("move", "moves"),
   ]
 
   var lines = counts.join(", ") + ".\n"

@@ -1,0 +1,33 @@
+import ./samples { Sample, distances, examples_of }
+
+type Weight = Int where 1 <= it <= 9
+
+test "groups stay whole, and the sizes are true and near those intended" (
+  samples: List<Sample>,
+  weights: [Weight; 3],
+) {
+  examples = examples_of(samples)
+  proposal = propose(examples, groups.find_leaders(examples), 3, weights.map(each => Int(each)))
+  var largest = 0
+  for at, destination in proposal.destinations {
+    group = distances(examples, at)
+    expect group.all((other, _) => proposal.destinations[other] == destination)
+    largest = max(largest, group.size)
+  }
+
+  expect proposal.largest_group == largest
+  for split, sizes in proposal.sizes {
+    expect sizes.now == examples.count(example => example.split == split)
+    expect sizes.proposed == proposal.destinations.count(destination => destination == split)
+    expect (sizes.intended * weights.sum() - examples.size * weights[split]).abs() < weights.sum()
+    expect (sizes.proposed - sizes.intended).abs() < max(largest, 1)
+  }
+}
+
+test "once a proposal is carried out, a new survey moves nothing" (samples: List<Sample>) {
+  var examples = examples_of(samples)
+  leaders = groups.find_leaders(examples)
+  destinations = propose(examples, leaders, 3, none).destinations
+  for at, destination in destinations { examples[at].split = destination }
+  expect propose(examples, leaders, 3, none).destinations == destinations
+}
