@@ -1,5 +1,6 @@
 // Chooses a split for each group, so that the splits are near their intended sizes and few examples
 // move. The best choice is NP-hard to find, so this is a local search.
+import ./subsets { Item, Subsets }
 
 // How many of a group's examples are in one split today.
 pub data Share { split: Size, count: Size }
@@ -36,6 +37,8 @@ pub fn balance(take parcels: List<Parcel>, targets: [Size]) -> List<Parcel> {
 
   var plan = Plan.new(parcels, targets)
   plan.settle()
+  plan.trade()
+  plan.settle()  // A trade may have opened a gap that a parcel outside the shortlists fits.
   plan.parcels
 }
 
@@ -113,4 +116,75 @@ fn Plan.pour(edit self, from: Size, to: Size) {
   for at in cheapest_first {
     if @parcels[at].size <= @room(from, to) { @move(at, to) }
   }
+}
+
+// A plan's cost is its moves, plus this much for the square of each split's distance from its
+// target. So a few moves are spent to make the sizes exact, but not thousands to gain one example.
+const distance_weight = 10
+
+fn distance_cost(excess: Int) -> i128 { i128(excess) * excess * distance_weight }
+
+// A trade takes time in proportion to the number of parcels on offer, times their total size.
+const shortlist_size = 64
+
+// Moving one parcel at a time gets stuck when groups are large. So each pair of splits divides some
+// of its parcels afresh, in the cheapest possible way, until no pair gains by that.
+fn Plan.trade(edit self) {
+  claim @targets == old @targets
+
+  var offers = List.filled_by(@targets.size, split => @shortlist(split)), has_gained = true
+  while replace(edit has_gained, false) {
+    for second in 1..offers.size {
+      for first in 0..second {
+        offered = offers[first] + offers[second]
+        goes_first = @cheaper_division(offered, first, second) else continue
+        for index, at in offered {
+          @move(at, if goes_first[index] { first } else { second })
+        }
+
+        offers[first] = offered.filter(at => @parcels[at].home == first)
+        offers[second] = offered.filter(at => @parcels[at].home == second)
+        has_gained = true
+      }
+    }
+  }
+}
+
+// The parcels that a split offers. Different sizes make more totals, so it takes one of each size
+// before a second of any, and prefers those that have the fewest examples there today.
+fn Plan.shortlist(self, split: Size) -> List<Size> {
+  var ranked = List<(Int, Size, Size)>()
+  for size, same_size in @parcels_in(split).group_by(at => @parcels[at].size) {
+    loosest_first = same_size.sorted_by(at => -@parcels[at].moves_to(split))
+    for rank, at in loosest_first.first_items(shortlist_size) { ranked.push((rank, size, at)) }
+  }
+
+  ranked.sort()
+  ranked.first_items(shortlist_size).map(((_, _, at)) => at)
+}
+
+// Says which of the offered parcels go to `first` in their cheapest division between two splits.
+// Returns none if that's no cheaper than how they're divided now.
+fn Plan.cheaper_division(self, offered: [Size], first: Size, second: Size) -> List<Bool>? {
+  var items = List<Item>(), size_now = 0, moves_now = 0
+  for at in offered {
+    parcel = @parcels[at]
+    item = Item { size: parcel.size, cost: parcel.moves_to(first) - parcel.moves_to(second) }
+    items.push(item)
+    if parcel.home == first {
+      (size_now, moves_now) = (size_now + item.size, moves_now + item.cost)
+    }
+  }
+
+  divisions = Subsets.of(items)
+  var best_size: Size? = none
+  var best_cost = distance_cost(@excess[first]) + distance_cost(@excess[second]) + moves_now
+  for size, fewest_moves in divisions.costs {
+    moves = fewest_moves else continue
+    gain = size - size_now
+    cost = distance_cost(@excess[first] + gain) + distance_cost(@excess[second] - gain) + moves
+    if cost < best_cost { (best_size, best_cost) = (size, cost) }
+  }
+
+  divisions.members(try best_size)
 }

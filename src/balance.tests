@@ -22,6 +22,15 @@ test "groups that have to move anyway are used before clean ones" {
   expect homes([[2, 0], [1, 1], [1, 1]], [4, 2]) == [0, 1, 0]
 }
 
+test "groups are swapped when no single move helps" {
+  expect homes([[50, 0], [60, 0], [0, 40], [0, 50]], [110, 90]) == [0, 0, 1, 1]
+  expect homes([[50, 0], [70, 0], [0, 40], [0, 55]], [110, 105]) == [1, 0, 0, 1]
+}
+
+test "thousands of examples aren't moved to gain one" {
+  expect homes([[1000, 1], [0, 1000]], [1000, 1001]) == [0, 1]
+}
+
 expect homes([], [0, 0]).is_empty()
 
 type Count = Int where 0 <= it <= 12
@@ -45,5 +54,30 @@ test "only the homes change, and each split is near its target" (
   for split, target in targets {
     distance = (placed.filter(each => each.home == split).sum(each => each.size) - target).abs()
     expect distance == 0 or parcels.any(parcel => distance < parcel.size)
+  }
+}
+
+// The cost that README.md gives, for two splits.
+fn cost_of(groups: [(Count, Count)], first_target: Int, is_first: fn(Int) -> Bool) -> Int {
+  var size = 0, moves = 0
+  for at, (in_first, in_second) in groups {
+    if is_first(at) { size += in_first + in_second }
+    moves += if is_first(at) { in_second } else { in_first }
+  }
+
+  moves + 2 * 10 * (size - first_target).pow(2)
+}
+
+test "with two splits, trying every assignment finds none cheaper" (
+  drawn: [(Count, Count); 8],
+  weights: (Weight, Weight),
+) {
+  groups = drawn.filter(group => group != (0, 0))
+  parcels = groups.map(((a, b)) => parcel_of([a, b]))
+  targets = targets_for(parcels, [weights.0, weights.1])
+  placed = balance(parcels, targets)
+  cost = cost_of(groups, targets[0], at => placed[at].home == 0)
+  for bits in 0..(1 << groups.size) {
+    expect cost <= cost_of(groups, targets[0], at => ((bits >> at) & 1) == 1)
   }
 }

@@ -21,7 +21,7 @@ pub fn propose(
   claim every reason: Reason { respects(result.destinations, examples, reason) }
 
   now = tally(examples.map(example => example.split), split_count)
-  intended = if weights is some(given) { apportion(examples.size, given) } else { now }
+  intended = if weights is some(given) { apportion(examples.size, given) } else { copy now }
   gathered = groups.gather(leaders)
   parcels = balance.balance(gathered.map(group => parcel_of(examples, group)), intended)
 
