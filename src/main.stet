@@ -2,6 +2,7 @@
 import cli
 import io
 import system
+import ./json_report
 import ./pattern { Pattern }
 import ./survey { Rules, Survey, UnfitRule, Verdict }
 import ./text_report
@@ -12,6 +13,8 @@ data Options {
   sources: List<Text>,      // how to read a source from a file's name, such as '{*}_*'
   labels: List<Text>,       // how to read a label, if it isn't the first folder below the split
   sizes: Text?,             // the intended proportions, such as 80,10,10, if they aren't today's
+  max_leaks: Size?,         // show at most N leaks of each group
+  json: Bool,               // print the report as JSON
 } where folders.size >= 2, "name two split folders or more"
 
 Options is cli.Cli {
@@ -64,6 +67,14 @@ fn run_survey(options: Options) -> Survey {
   Survey.of(folders, rules)
 }
 
+fn print_report(survey: Survey, options: Options) {
+  io.with_stdout(add => if options.json {
+    json_report.write(survey, options.max_leaks, add)
+  } else {
+    text_report.write(survey, options.max_leaks, add)
+  })
+}
+
 fn complain(exit_code: u8, message: Str) -> u8 {
   io.report(exit_code, "splitleaks: {system.unquoted_line(message)}")
 }
@@ -80,7 +91,7 @@ fn main() -> u8 {
     })
   }
 
-  io.with_stdout(add => text_report.write(survey, add)) catch e {
+  print_report(survey, options) catch e {
     return complain(Verdict.incomplete.exit_code, "the report is incomplete: {e.reason}")
   }
 

@@ -1,4 +1,5 @@
 // These tests run the real main on a simulated machine.
+import json
 import server/scenarios { CommandResult, main_host, run_command }
 
 fn with_files(files: [(Str, Str)], scene: fn()) {
@@ -65,6 +66,21 @@ test "the report says when one group swallows a split" with scenarios {
       The proposal leaves test with no examples.
       Groups are kept whole, and the largest has 2 examples.
       """)
+  })
+}
+
+test "--max-leaks shortens both reports, but not their counts" with scenarios {
+  with_files([("train/a", "one"), ("test/b", "one"), ("test/c", "one")], () => {
+    text = run_command("--max-leaks 1 train test").stdout
+    expect text.count("Leak:") == 1
+      and text.contains("1 leak not shown")
+      and text.contains("2 leaks")
+
+    report = json.parse(run_command("--json --max-leaks 1 train test").stdout)
+    group = report.at("contaminated_groups").item(0)
+    expect group.at("leak_count").int() == 2
+    expect group.at("leaks").json()
+      == `[{"path":"test/b","chain":[{"path":"train/a","reason":"same_contents"}]}]`
   })
 }
 

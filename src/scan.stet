@@ -2,6 +2,7 @@
 // is why it can't use std's walks.
 import file_details
 import io
+import json { Json }
 import system { FileTime }
 import unix { Metadata }
 import ./examples { FileId }
@@ -37,7 +38,7 @@ fn Place.child(self, name: Str) -> Place {
 pub data Found { place: Place, stamp: Stamp }
 
 // Something that the survey left out.
-pub data Omission { path: Text, why: Text }
+pub data Omission is Json { path: Text, why: Text }
 
 pub fn Place.omitted(self, why: Str) -> Omission { Omission { path: @path.display(), why } }
 

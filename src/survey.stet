@@ -1,4 +1,5 @@
 // Runs the steps of a survey, and holds all that a report needs.
+import json { Json }
 import ./contents
 import ./examples { Example, Reason }
 import ./groups
@@ -47,7 +48,7 @@ pub fn Survey.verdict(self) -> Verdict {
 
 pub fn Survey.count_without_source(self) -> Size { @examples.count(each => each.source is none) }
 
-pub data Move { path: Text, from: Text, to: Text }
+pub data Move is Json { path: Text, from: Text, to: Text }
 
 pub fn Survey.moves(self) -> List<Move> {
   var moves = List<Move>()

@@ -8,10 +8,10 @@ import ./leaks { Contaminated }
 import ./scan { Omission }
 import ./survey { Survey }
 
-pub fn write(survey: Survey, add: fn([u8]) fails io.Error) {
+pub fn write(survey: Survey, max_leaks: Size?, add: fn([u8]) fails io.Error) {
   for at, group in survey.contaminated {
     add("Contaminated group {at + 1}: {spread(group, survey.splits)}\n")
-    write_group(group, add)
+    write_group(group, max_leaks, add)
   }
 
   for conflict in survey.conflicts { write_conflict(survey.examples, conflict, add) }
@@ -28,10 +28,13 @@ fn spread(group: Contaminated, splits: [Text]) -> Text {
   runs.map(run => "{run.size.with_commas()} in {printable(splits[run[0].split])}").join(", ")
 }
 
-fn write_group(group: Contaminated, add: fn([u8]) fails io.Error) {
+fn write_group(group: Contaminated, max_leaks: Size?, add: fn([u8]) fails io.Error) {
   paths = group.members.map(member => printable(member.path))
   for path in paths { add("    {path}\n") }
-  for leak in group.leaks() {
+
+  leaks = group.leaks()
+  shown = leaks.first_items(max_leaks else leaks.size)
+  for leak in shown {
     add("  Leak: {paths[leak]}\n")
     var from = leak
     for step in group.chain(leak) {
@@ -41,6 +44,8 @@ fn write_group(group: Contaminated, add: fn([u8]) fails io.Error) {
     }
   }
 
+  hidden = leaks.size - shown.size
+  if hidden > 0 { add("  {hidden.with_noun("leak", "leaks")} not shown\n") }
   add("\n")
 }
 
