@@ -1,0 +1,55 @@
+#!/usr/bin/env python3
+"""Surveys inputs whose size matters: a very long chain, large files and a deep tree."""
+import json
+import os
+import subprocess
+from pathlib import Path
+
+
+def begin(case):
+    train, test = Path(case, "train"), Path(case, "test")
+    train.mkdir(parents=True)
+    test.mkdir()
+    return train, test
+
+
+def survey(*arguments):
+    run = subprocess.run([os.environ["PROGRAM"], "--json", *arguments], stdout=subprocess.PIPE)
+    return json.loads(run.stdout)
+
+
+def check_long_chain():
+    """Each source's last window is the next one's first, so one leak reaches them all."""
+    train, test = begin("chain")
+    (train / "start_0").write_text("0")
+    for source in range(20_000):
+        (test / f"{source}_first").write_text(str(source))
+        (test / f"{source}_last").write_text(str(source + 1))
+    [group] = survey("--source", "{*}_*", "--max-leaks", "3", train, test)["contaminated_groups"]
+    assert group["leak_count"] == 40_000
+    assert [len(leak["chain"]) for leak in group["leaks"]] == [1, 2, 20_001]
+
+
+def check_large_files():
+    """These are sparse files of 256 MiB, of which one differs in its last byte."""
+    train, test = begin("large")
+    for path, last in [(train / "a", b"x"), (test / "copy", b"x"), (test / "other", b"y")]:
+        with path.open("wb") as file:
+            file.seek(1 << 28)
+            file.write(last)
+    [group] = survey(train, test)["contaminated_groups"]
+    assert [leak["path"] for leak in group["leaks"]] == [str(test / "copy")]
+
+
+def check_deep_tree():
+    train, test = begin("deep")
+    bottom = test.joinpath(*["d"] * 300)
+    bottom.mkdir(parents=True)
+    for folder in [train, bottom]:
+        (folder / "a").write_text("same")
+    assert survey(train, test)["verdict"] == "faulty"
+
+
+check_long_chain()
+check_large_files()
+check_deep_tree()
