@@ -19,3 +19,22 @@
 5. Each proposed split is near its intended size: never further off than the largest group's size.
 6. A survey that couldn't read something says so, and never passes as clean.
 7. The survey changes none of my files.
+
+## Other rules
+- Every name of a regular file is an example, hidden ones too. Pipes, sockets and devices are listed
+  as ignored, and aren't opened.
+- Symbolic links to files and folders are followed, even out of the splits. A loop is ignored.
+- Each link to a folder is followed once for each split. A second route to it counts as unread.
+- A broken link, a path that's too long for Linux and a file that changes before it has been compared
+  count as unread. A file that was listed but can't be read still connects by identity and source.
+- A file isn't opened unless another has its size, so it's not unread merely for being unreadable.
+- Split folders that are the same, or one inside another, are refused.
+- `--source` or `--label` is refused if it fits no example at all. Otherwise an example that it doesn't
+  fit, or in which it reads nothing, has no source or label. The report counts those with no source.
+- Sources and labels are compared exactly, so `042` isn't `42`, and `Cat` isn't `cat`.
+- Labels conflict even within one split. An example with no label conflicts with nothing.
+- The proposal only names a split for each example. Whoever carries it out has to mind names that
+  clash and links whose targets move.
+- The proposal can leave a split empty, if its groups are too large, and the text report then says so.
+- In a name, the text report escapes backslashes, control characters and bytes that aren't UTF-8, as
+  in `\xff`. JSON writes such a byte b as the character U+10FE00 + b.
