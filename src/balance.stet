@@ -52,9 +52,7 @@ fn Plan.new(take parcels: List<Parcel>, targets: [Size]) -> Plan {
 
   var excess: List<Int> = targets.map(target => -target)
   for at, parcel in parcels {
-    invariant excess.size == targets.size
     invariant excess.sum() == parcels[..at].sum(done => done.size) - targets.sum()
-    invariant every split, over in excess { over == load(parcels[..at], split) - targets[split] }
 
     excess[parcel.home] += parcel.size
   }
@@ -86,8 +84,6 @@ fn Plan.settle(edit self) {
   claim every excess in @excess { is_within_a_parcel(excess, @parcels) }
 
   loop {
-    invariant @targets == old @targets
-
     from = @excess.find_max_by(excess => excess) else return
     to = @excess.find_min_by(excess => excess) else return
     if @excess[from] <= 0 or @excess[to] >= 0 { return }

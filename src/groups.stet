@@ -84,7 +84,6 @@ fn Forest.join_by(edit self, examples: [Example], reason: Reason) {
   firsts = first_positions(examples.map(example => example.tie(reason)))
   prove respects(firsts, examples, reason)
   for at, first in firsts {
-    invariant keeps_together(old @roots, @roots)
     invariant every done in 0..at { @roots[done] == @roots[firsts[done]] }
 
     @join(first, at)

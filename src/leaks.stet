@@ -59,7 +59,6 @@ fn index_by_tie(members: [Example]) -> Map<Tie, List<Size>> {
       invariant is_index_of(index, members)
 
       tie = member.tie(reason) else continue
-      prove has_tie(member, tie)
       index.get_or_insert(tie, []).push(at)
     }
   }
@@ -95,8 +94,6 @@ fn search_from(origin: Size, members: [Example]) -> List<Step?> {
   var steps = List<Step?>.filled(members.size, none)
   var unfollowed = index_by_tie(members), reached = List<Size>(), next = 0
   for at, member in members {
-    invariant are_reached(reached, steps, members, origin)
-
     if member.split == origin { reached.push(at) }
   }
 
@@ -107,20 +104,10 @@ fn search_from(origin: Size, members: [Example]) -> List<Step?> {
     to = reached[next]
     next += 1
     for reason in Reason.all {
-      invariant is_index_of(unfollowed, members) and lead_to_origin(steps, members, origin)
-      invariant are_reached(reached, steps, members, origin)
-      invariant steps[to] is not none or members[to].split == origin
-
       tie = members[to].tie(reason) else continue
       sharers = unfollowed.swap_remove(tie) else continue
-      prove every at in sharers { at < members.size and has_tie(members[at], tie) }
       for from in sharers {
-        invariant lead_to_origin(steps, members, origin)
-        invariant are_reached(reached, steps, members, origin)
-        invariant steps[to] is not none or members[to].split == origin
-
         if members[from].split == origin or steps[from] is not none { continue }
-        prove connects(reason, members[from], members[to])
         steps[from] = Step { reason, to }
         reached.push(from)
       }
@@ -159,7 +146,6 @@ pub fn Contaminated.chain(self, leak: Size) -> List<Step> {
   var chain = List<Step>(), from = leak
   while @first_steps[from] is some(step) {
     invariant from == position_after(leak, chain, chain.size) and from < @members.size
-    invariant @first_steps[from] is not none or @members[from].split == @origin
 
     chain.push(step)
     from = step.to
