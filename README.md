@@ -79,7 +79,7 @@ Proved:
   the two ends are in different splits.
 - The final comparison of two files says that they're identical exactly when all their bytes are
   equal, if neither changes meanwhile. Choosing the pairs and recording its answers are only tested.
-- No file that was empty when it was listed is among those that are surveyed.
+- The list of files to survey never has one that was empty when it was listed.
 - Given the groups' sizes, the search leaves each split at its intended size, or off by less than the
   largest group. Counting the groups and working out the intended sizes are only tested.
 

@@ -33,6 +33,7 @@ type Plan { parcels: List<Parcel>, targets: List<Size>, excess: List<Int> }
 // Returns the parcels in the same order, with new homes.
 pub fn balance(take parcels: List<Parcel>, targets: [Size]) -> List<Parcel> {
   require targets.sum() == parcels.sum(parcel => parcel.size)
+  claim have_same_sizes(result, old parcels)
   claim every split, target in targets { is_within_a_parcel(load(result, split) - target, result) }
 
   var plan = Plan.new(parcels, targets)
@@ -42,13 +43,17 @@ pub fn balance(take parcels: List<Parcel>, targets: [Size]) -> List<Parcel> {
   plan.parcels
 }
 
+spec fn have_same_sizes(after: [Parcel], before: [Parcel]) -> Bool {
+  after.size == before.size and every at, parcel in after { parcel.size == before[at].size }
+}
+
 spec fn is_within_a_parcel(excess: Int, parcels: [Parcel]) -> Bool {
   excess == 0 or any parcel in parcels { -parcel.size < excess < parcel.size }
 }
 
 fn Plan.new(take parcels: List<Parcel>, targets: [Size]) -> Plan {
   require targets.sum() == parcels.sum(parcel => parcel.size)
-  claim result.targets == targets
+  claim result.targets == targets and result.parcels == old parcels
 
   var excess: List<Int> = targets.map(target => -target)
   for at, parcel in parcels {
@@ -61,7 +66,7 @@ fn Plan.new(take parcels: List<Parcel>, targets: [Size]) -> Plan {
 }
 
 fn Plan.move(edit self, at: Size, to: Size) {
-  claim @targets == old @targets
+  claim @targets == old @targets and have_same_sizes(@parcels, old @parcels)
 
   @excess[@parcels[at].home] -= @parcels[at].size
   @excess[to] += @parcels[at].size
@@ -80,7 +85,7 @@ fn Plan.parcels_in(self, split: Size) -> List<Size> {
 // Moves parcels from the fullest split to the emptiest for as long as that narrows their gap. Each
 // move lowers the sum of the squares of `excess`, so it ends.
 fn Plan.settle(edit self) {
-  claim @targets == old @targets
+  claim @targets == old @targets and have_same_sizes(@parcels, old @parcels)
   claim every excess in @excess { is_within_a_parcel(excess, @parcels) }
 
   loop {
@@ -102,7 +107,7 @@ fn Plan.room(self, from: Size, to: Size) -> Int { min(@excess[from], -@excess[to
 // Fills the room between two splits, first with the parcels that add the fewest moves for their
 // size.
 fn Plan.pour(edit self, from: Size, to: Size) {
-  claim @targets == old @targets
+  claim @targets == old @targets and have_same_sizes(@parcels, old @parcels)
 
   cheapest_first = @parcels_in(from).sorted_by(at => {
     parcel = @parcels[at]
@@ -126,7 +131,7 @@ const shortlist_size = 64
 // Moving one parcel at a time gets stuck when groups are large. So each pair of splits divides some
 // of its parcels afresh, in the cheapest possible way, until no pair gains by that.
 fn Plan.trade(edit self) {
-  claim @targets == old @targets
+  claim @targets == old @targets and have_same_sizes(@parcels, old @parcels)
 
   var offers = List.filled_by(@targets.size, split => @shortlist(split)), has_gained = true
   while replace(edit has_gained, false) {
