@@ -24,6 +24,11 @@ fn identity(metadata: Metadata) -> FileId {
   FileId { device: metadata.device, inode: metadata.inode }
 }
 
+// Each disk numbers its files afresh, so an inode alone doesn't say which file it is.
+pub proof fn stamps_tell_files_apart(a: Metadata, b: Metadata) {
+  claim (Stamp.of(a).file == Stamp.of(b).file) == (a.device == b.device and a.inode == b.inode)
+}
+
 // A name in a split.
 pub data Place { path: Path, split: Size, below_split: Text = "", is_through_link: Bool = false }
 

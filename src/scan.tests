@@ -48,3 +48,69 @@ test "a split has to be a folder" {
   expect list_splits(["file"]) fails io.Error { reason: :not_folder, .. }
   expect list_splits(["gone"]) fails io.Error { reason: :missing, .. }
 }
+
+// The fake disk never repeats an inode, as real disks do. This gives the same one to every file.
+type OneInode {}
+
+OneInode is FileInfo {
+  fn stat(self, at: system.At, follow: Bool) -> FileInfo.stat {
+    match FileInfo.stat(at, follow) {
+      :ok(metadata) => :ok(Metadata { ..metadata, inode: 2 })
+      :failed(reason) => :failed(reason)
+    }
+  }
+
+  forward stat_of, id_of, open_parent, read_folder, read_names, read_link_in, disk_space
+  forward get_attribute, read_attributes, check_access, has_writer_in, real_path_of, take_cause
+  forward forget_causes, are_new_files_private
+}
+
+test "the same inode on another disk is another file, and isn't a loop" {
+  io.make_folders("train/disk")
+  for name in ["train/a", "train/disk/b"] { Fs.files[name] = [1] }
+  Fs.mount("train/disk")
+
+  listing = with FileInfo = OneInode {} { list_splits(["train"]) }
+  expect listing.paths() == ["train/a", "train/disk/b"]
+  expect listing.files.map(file => file.stamp.file.inode) == [2, 2]
+  expect listing.files[0].stamp.file != listing.files[1].stamp.file
+}
+
+test "a folder that's linked into two splits is listed in both" {
+  Fs.files["pool/a"] = [1]
+  for split in ["train", "test"] {
+    io.make_folders("./{split}")
+    file_details.make_symlink("../pool", "./{split}/pool")
+  }
+
+  listing = list_splits(["train", "test"])
+  expect listing.paths() == ["train/pool/a", "test/pool/a"]
+  expect listing.ignored.is_empty() and listing.unread.is_empty()
+}
+
+test "a link to a folder beside it isn't a loop, and a second route to a link is unread" {
+  for name in ["pool/x", "train/a/y"] { Fs.files[name] = [1] }
+  file_details.make_symlink("../../pool", "train/a/pool")
+  file_details.make_symlink("a", "train/b")
+
+  listing = list_splits(["train"])
+  expect listing.paths() == ["train/a/pool/x", "train/a/y", "train/b/y"]
+  expect listing.ignored.is_empty()
+  expect listing.unread
+    == [Omission { path: "train/b/pool", why: "a link that was already followed by another route" }]
+}
+
+test "whichever call fails, each file is listed or lies at or below an unread path" {
+  for name in ["pool/a", "train/b", "train/sub/c"] { Fs.files[name] = [1] }
+  file_details.make_symlink("../pool", "train/link")
+  Fs.failing_calls = [each(0..30)]
+
+  listing = list_splits(["train"]) catch error {
+    expect error.path == "train"
+    return
+  }
+
+  for path in ["train/b", "train/link/a", "train/sub/c"] {
+    expect listing.paths().has(path) != listing.unread.any(unread => path.starts_with(unread.path))
+  }
+}
