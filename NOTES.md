@@ -27,7 +27,10 @@
 - Each link to a folder is followed once for each split. A second route to it counts as unread.
 - A broken link, a path that's too long for Linux and a file that changes before it has been compared
   count as unread. A file that was listed but can't be read still connects by identity and source.
-- A file isn't opened unless another has its size, so it's not unread merely for being unreadable.
+- A file isn't opened unless another has its size. One that isn't opened is taken as it was listed,
+  so it's not unread merely for being unreadable, or for changing later.
+- A change is noticed by the file's identity, size and times. So a write that keeps the size goes
+  unnoticed if it comes in the same tick of the disk's clock as the one before it.
 - Split folders that are the same, or one inside another, are refused.
 - `--source` or `--label` is refused if it fits no example at all. Otherwise an example that it doesn't
   fit, or in which it reads nothing, has no source or label. The report counts those with no source.

@@ -118,6 +118,10 @@ fn compare_with_first(files: [Found], set: [Size]) -> Outcome {
 
 fn have_same_bytes(a: Opened, b: Opened) -> Bool {
   claim never uses files except [files.read]
+  claim if succeeds {
+    after Opened.read(_) returned _ { is_unchanged(a) and is_unchanged(b) }
+  }
+
   claim every in_a: List<u8> {
     every in_b: List<u8> {
       if succeeds and io.holds(a.file.name, in_a) and io.holds(b.file.name, in_b) {
@@ -152,6 +156,10 @@ fn have_same_bytes(a: Opened, b: Opened) -> Bool {
   is_same
 }
 
+spec fn is_unchanged(opened: Opened) -> Bool {
+  any Opened.check_unchanged(checked) returned _ { checked.at == opened.at }
+}
+
 // An open file, whose failures say which one it is.
 type Opened { file: io.File, at: Size, stamp: Stamp }
 
@@ -175,6 +183,10 @@ fn Opened.read(self, offset: Int, count: Int) -> List<u8> {
 }
 
 fn Opened.add_to(self, edit hash: xxh.Xxh64, part: Part) {
+  claim if succeeds {
+    after io.File.read_with(_) returned _ { is_unchanged(self) }
+  }
+
   @file.read_with(part.start, part.max_bytes, chunk => hash.add(chunk)) catch e {
     fail @unread(e.reason)
   }
@@ -184,6 +196,13 @@ fn Opened.add_to(self, edit hash: xxh.Xxh64, part: Part) {
 
 // Fails if the file has been written or replaced since it was listed. Call it after the reads.
 fn Opened.check_unchanged(self) {
+  claim if succeeds {
+    any file_details.metadata_of(_) returned now {
+      (now.device, now.inode) == (@stamp.file.device, @stamp.file.inode)
+        and (now.size, now.modified, now.changed) == (@stamp.size, @stamp.modified, @stamp.changed)
+    }
+  }
+
   metadata = file_details.metadata_of(@file) catch e { fail @unread(e.reason) }
   if Stamp.of(metadata) != @stamp { fail @unread(:changed) }
 }

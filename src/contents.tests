@@ -1,4 +1,5 @@
-import system { FakeDisk }
+import system { FakeDisk, OpenFile }
+import tasks
 
 with Fs, Disk, FileInfo, FileControl = FakeDisk.new()
 
@@ -6,7 +7,9 @@ with Fs, Disk, FileInfo, FileControl = FakeDisk.new()
 fn listed(contents: [List<u8>]) -> List<Found> {
   io.make_folders("d")
   for at, bytes in contents { Fs.files["d/{at.zero_pad(4)}"] = bytes }
-  scan.list_splits(["d"]).files
+  files = scan.list_splits(["d"]).files
+  _ = tasks.sleep(1s)  // A write doesn't show in a file's times until the disk's clock has ticked.
+  files
 }
 
 test "one different byte tells two files apart, wherever it is" {
@@ -50,6 +53,74 @@ test "a file that's replaced after it was listed is reported" {
   unread: List<Unread> = [Unread { file: 1, reason: :changed }]
   expect compare(files) == Comparison { originals: [0, 1], unread }
   expect confirm(files, [0, 1]) == Alike { unread }
+}
+
+type Write = overwrite | overwrite_and_put_time_back | append | truncate
+
+fn write_in_place(path: Path, write: Write) {
+  before = file_details.metadata(path, follow: true) else panic("the test made it")
+  file = io.open_to_write(path)
+  match write {
+    :overwrite | :overwrite_and_put_time_back => file.write_at(0, [2])
+    :append => file.add([2])
+    :truncate => file.resize(0)
+  }
+
+  if write is :overwrite_and_put_time_back {
+    file_details.set_times(path, before.modified, before.accessed)
+  }
+}
+
+test "a file that's written in place after it was listed is reported" {
+  files = listed([[1], [each(1, 2)]])
+  written: Size = each(0..2)
+  write_in_place(files[written].place.path, each(Write.all))
+
+  unread: List<Unread> = [Unread { file: written, reason: :changed }]
+  expect compare(files) == Comparison { originals: [0, 1], unread }
+  expect confirm(files, [0, 1]) == Alike { unread }
+}
+
+// Another program, which writes to a file just before one of the survey's reads.
+type Writer { target: io.File, reads_left: Int }
+
+Writer is Disk {
+  fn read_at(edit self, file: OpenFile, at: Int, edit into: [u8]) -> Disk.read_at {
+    if @reads_left == 0 {
+      @target.write_at(0, [2]) catch _ { panic("the disk works") }
+    }
+
+    @reads_left -= 1
+    Disk.read_at(file, at, edit into)
+  }
+
+  forward open, open_like, open_to_change, open_above, save_target, draft, draft_in_turn, draft_like
+  forward create_to_replace, publish, copy_range, read_at_yielding, write_at, sync, sync_yielding
+  forward resize, reserve, truncate_and_reopen, size, stat_file, lock, is_locked, sync_parent
+  forward unlink, keep_open, free_space, close, real_path
+}
+
+test "a file that's written in the middle of its comparison is reported" {
+  bytes = List.filled(chunk_bytes + 1, u8(1))
+  files = listed([bytes, bytes])
+  written: Size = each(0..2)
+  target = io.open_to_write(files[written].place.path)
+
+  // Each of the two files is read in two pieces.
+  with Disk = Writer { target, reads_left: each(0..4) } {
+    expect confirm(files, [0, 1]) == Alike { unread: [Unread { file: written, reason: :changed }] }
+  }
+}
+
+test "a file whose size or times can't be checked is reported" {
+  files = listed([[1], [1]])
+  if each(false, true) {
+    Disk.size.answer_next(:failed(:busy))
+  } else {
+    FileInfo.stat_of.answer_next(:failed(:busy))
+  }
+
+  expect confirm(files, [0, 1]) == Alike { unread: [Unread { file: 0, reason: :busy }] }
 }
 
 test "whichever call fails, the answer is right or a file is reported" {
