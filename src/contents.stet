@@ -21,10 +21,35 @@ pub data Comparison { originals: List<Size>, unread: List<Unread> }
 // Sets of two files or more that haven't been told apart, and the files that dropped out unread.
 data Alike { sets: List<List<Size>> = [], unread: List<Unread> = [] }
 
+// Whether two files are one, or every byte of theirs has been compared and found the same.
+spec fn is_confirmed(first: Int, other: Int) -> Bool {
+  first == other or any have_same_bytes(a, b) returned true { a.at == first and b.at == other }
+}
+
+spec fn are_confirmed(set: [Size]) -> Bool {
+  every at in set { is_confirmed(set[0], at) }
+}
+
+spec fn are_originals(originals: [Size]) -> Bool {
+  every at, original in originals { is_confirmed(original, at) }
+}
+
 pub fn compare(files: [Found]) -> Comparison {
+  claim result.originals.size == files.size
+  claim every at, original in result.originals {
+    any name, file in files {
+      file.stamp.file == files[at].stamp.file and is_confirmed(original, name)
+    }
+  }
+
   // A file with several names is read by the first one only.
   var first_names = Map<FileId, Size>(), first_name_of = List<Size>()
   for at, file in files {
+    invariant every id, name in first_names { name < at and files[name].stamp.file == id }
+    invariant first_name_of.size == at and every done, name in first_name_of {
+      name < at and files[name].stamp.file == files[done].stamp.file
+    }
+
     first_name_of.push(first_names.get_or_insert(file.stamp.file, at))
   }
 
@@ -34,10 +59,25 @@ pub fn compare(files: [Found]) -> Comparison {
   alike.narrow(files, :rest)
 
   var originals: List<Size> = List.filled_by(files.size, at => at), unread = take alike.unread
-  for identical in cores.map(alike.sets, set => confirm(files, set)) {
+  confirmed = cores.map(alike.sets, set => confirm(files, set))
+  prove every identical in confirmed {
+    every same in identical.sets { are_confirmed(same) }
+  }
+
+  for identical in confirmed {
+    invariant are_originals(originals)
+
     unread.extend(identical.unread)
     for set in identical.sets {
-      for at in set { originals[at] = set[0] }
+      invariant are_originals(originals)
+
+      prove are_confirmed(set)
+      for at in set {
+        invariant are_originals(originals)
+
+        prove is_confirmed(set[0], at)
+        originals[at] = set[0]
+      }
     }
   }
 
@@ -81,8 +121,12 @@ fn hash_part(files: [Found], at: Size, part: Part) -> Hashed {
 
 // Divides a set into the files that are identical. That's nearly always all of them, in one pass.
 fn confirm(files: [Found], set: [Size]) -> Alike {
+  claim every same in result.sets { are_confirmed(same) }
+
   var identical = Alike {}, waiting = copy set
   while waiting.size > 1 {
+    invariant every same in identical.sets { are_confirmed(same) }
+
     outcome = compare_with_first(files, waiting) catch unread {
       identical.unread.push(unread)
       _ = waiting.remove(0)
@@ -101,9 +145,14 @@ data Outcome { same: List<Size>, different: List<Size> = [], unread: List<Unread
 
 // Fails only if it's the first file that can't be read.
 fn compare_with_first(files: [Found], set: [Size]) -> Outcome {
+  claim if succeeds { are_confirmed(result.same) }
+
   first = Opened.new(files, set[0])
   var outcome = Outcome { same: [set[0]] }
   for at in set[1..] {
+    invariant outcome.same.size > 0 and outcome.same[0] == first.at
+    invariant are_confirmed(outcome.same)
+
     is_same = have_same_bytes(first, Opened.new(files, at)) catch unread {
       if unread.file != at { fail unread }
       outcome.unread.push(unread)
@@ -164,6 +213,9 @@ spec fn is_unchanged(opened: Opened) -> Bool {
 type Opened { file: io.File, at: Size, stamp: Stamp }
 
 fn Opened.new(files: [Found], at: Size) -> Opened {
+  claim if succeeds { result.at == at and result.stamp == files[at].stamp }
+  claim before file_details.open_regular_file(path) { path == files[at].place.path }
+
   file = file_details.open_regular_file(files[at].place.path) catch e {
     fail Unread { file: at, reason: e.reason }
   }
