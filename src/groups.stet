@@ -9,7 +9,7 @@ type Forest { parents: List<Size>, roots: ProofOnly<List<Size>> }
   }
 
 fn Forest.new(size: Size) -> Forest {
-  claim result.parents.size == size
+  claim result.parents.size == size and every node, root in result.roots { root == node }
 
   parents: List<Size> = List.filled_by(size, node => node)
   Forest { parents, roots: proof_only(parents) }
@@ -32,6 +32,12 @@ fn Forest.root(edit self, start: Size) -> Size {
 fn Forest.join(edit self, a: Size, b: Size) {
   require a < @parents.size, b < @parents.size
   claim keeps_together(old @roots, @roots) and @roots[a] == @roots[b]
+  claim every node, root in @roots {
+    spec before = old @roots
+    root == before[node]
+      or (root == before[a] and before[node] == before[b])
+      or (root == before[b] and before[node] == before[a])
+  }
 
   (root_a, root_b) = (@root(a), @root(b))
   (low, high) = (min(root_a, root_b), max(root_a, root_b))
@@ -56,9 +62,65 @@ pub spec fn respects(places: [Size], examples: [Example], reason: Reason) -> Boo
   }
 }
 
+pub spec fn keeps_neighbors(places: [Size], examples: [Example]) -> Bool {
+  respects(places, examples, :same_file)
+    and respects(places, examples, :same_contents)
+    and respects(places, examples, :same_source)
+}
+
+// Whether two examples are connected, through any number of steps: nothing can part them without
+// parting two neighbors.
+pub spec fn are_connected(examples: [Example], a: Int, b: Int) -> Bool {
+  opaque
+
+  0 <= a < examples.size and 0 <= b < examples.size and every places: List<Size> {
+    if keeps_neighbors(places, examples) { places[a] == places[b] }
+  }
+}
+
+// This holds that definition to SPEC.md: the ends of a route of any length are connected.
+pub proof fn routes_connect(examples: [Example], route: [Size]) {
+  require route.size > 0, every at in route { at < examples.size }
+  require every step in 1..route.size {
+    any reason: Reason {
+      connects(reason, examples[route[step - 1]], examples[route[step]])
+    }
+  }
+
+  claim are_connected(examples, route[0], route[route.size - 1])
+
+  if route.size > 1 { routes_connect(examples, route[..route.size - 1]) }
+  unfold are_connected(examples, route[0], route[route.size - 1])
+  if route.size > 1 {
+    unfold are_connected(examples, route[0], route[route.size - 2])
+  }
+}
+
+// Whether two examples have the same leader exactly when they're connected.
+pub spec fn are_leaders(leaders: [Size], examples: [Example]) -> Bool {
+  leaders.size == examples.size and every a in 0..examples.size {
+    every b in 0..examples.size { (leaders[a] == leaders[b]) == are_connected(examples, a, b) }
+  }
+}
+
+// Whether each example's root is one that it's connected to.
+spec fn joins_only_connected(roots: [Size], examples: [Example]) -> Bool {
+  every places: List<Size> {
+    if keeps_neighbors(places, examples) {
+      every node, root in roots {
+        root < places.size and node < places.size and places[root] == places[node]
+      }
+    }
+  }
+}
+
 // Returns the position where each tie first appears. A none appears only at its own position.
 fn first_positions(ties: [Tie?]) -> List<Size> {
   claim result.size == ties.size and every at, first in result { first <= at }
+  claim every at, first in result {
+    first == at or (ties[at] is not none and ties[first] == ties[at])
+  }
+
   claim every a in 0..ties.size {
     every b in 0..ties.size {
       if ties[a] is not none and ties[a] == ties[b] { result[a] == result[b] }
@@ -68,7 +130,11 @@ fn first_positions(ties: [Tie?]) -> List<Size> {
   var firsts = List<Size>(), seen = Map<Tie?, Size>()
   for at, tie in ties {
     invariant firsts.size == at and every done, first in firsts { first <= done }
-    invariant every _, first in seen { first < at }
+    invariant every key, first in seen { first < at and ties[first] == key }
+    invariant every done, first in firsts {
+      first == done or (ties[done] is not none and ties[first] == ties[done])
+    }
+
     invariant every done in 0..at { ties[done] is none or seen.get(ties[done]) == firsts[done] }
 
     firsts.push(if tie is none { at } else { seen.get_or_insert(tie, at) })
@@ -80,13 +146,33 @@ fn first_positions(ties: [Tie?]) -> List<Size> {
 fn Forest.join_by(edit self, examples: [Example], reason: Reason) {
   require @parents.size == examples.size
   claim keeps_together(old @roots, @roots) and respects(@roots, examples, reason)
+  claim if joins_only_connected(old @roots, examples) { joins_only_connected(@roots, examples) }
 
   firsts = first_positions(examples.map(example => example.tie(reason)))
   prove respects(firsts, examples, reason)
+  prove every at, first in firsts {
+    connects(reason, examples[first], examples[at]) or first == at
+  }
+
   for at, first in firsts {
+    invariant if joins_only_connected(old @roots, examples) {
+      joins_only_connected(@roots, examples)
+    }
+
     invariant every done in 0..at { @roots[done] == @roots[firsts[done]] }
 
     @join(first, at)
+  }
+}
+
+proof fn leaders_are_exact(leaders: List<Size>, examples: [Example]) {
+  require joins_only_connected(leaders, examples), keeps_neighbors(leaders, examples)
+  claim are_leaders(leaders, examples)
+
+  prove every a in 0..examples.size {
+    every b in 0..examples.size { (leaders[a] == leaders[b]) == are_connected(examples, a, b) }
+  } by {
+    unfold are_connected(examples, a, b)
   }
 }
 
@@ -94,6 +180,7 @@ fn Forest.join_by(edit self, examples: [Example], reason: Reason) {
 pub fn find_leaders(examples: [Example]) -> List<Size> {
   claim result.size == examples.size
   claim every reason: Reason { respects(result, examples, reason) }
+  claim are_leaders(result, examples)
 
   var forest = Forest.new(examples.size)
   forest.join_by(examples, :same_file)
@@ -102,6 +189,9 @@ pub fn find_leaders(examples: [Example]) -> List<Size> {
 
   var leaders = List<Size>()
   for at in 0..examples.size { leaders.push(forest.root(at)) }
+  prove leaders == forest.roots
+  prove joins_only_connected(leaders, examples) and keeps_neighbors(leaders, examples)
+  proof leaders_are_exact(leaders, examples)
   leaders
 }
 
