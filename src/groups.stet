@@ -195,9 +195,35 @@ pub fn find_leaders(examples: [Example]) -> List<Size> {
   leaders
 }
 
+// Whether `group` has the positions of all the examples with one leader, and no others.
+pub spec fn is_group(group: [Size], leaders: [Size]) -> Bool {
+  group.size > 0
+    and (every at in group { at < leaders.size and leaders[at] == leaders[group[0]] })
+    and every at, leader in leaders {
+      if leader == leaders[group[0]] { group.has(at) }
+    }
+}
+
+pub spec fn are_all_groups(groups: [List<Size>], leaders: [Size]) -> Bool {
+  (every group in groups { is_group(group, leaders) }) and every at in 0..leaders.size {
+    any group in groups { group.has(at) }
+  }
+}
+
 // Returns the positions of each group's examples, in order, so that its leader is first.
 pub fn gather(leaders: [Size]) -> List<List<Size>> {
+  claim are_all_groups(result, leaders)
+
   var groups = Map<Size, List<Size>>()
-  for at, leader in leaders { groups.get_or_insert(leader, []).push(at) }
+  for at, leader in leaders {
+    invariant every key, group in groups {
+      group.size > 0 and every done in group { done < at and leaders[done] == key }
+    }
+
+    invariant every done in 0..at { groups.get(leaders[done]) is some(group) and group.has(done) }
+
+    groups.get_or_insert(leader, []).push(at)
+  }
+
   groups.values()
 }

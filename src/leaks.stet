@@ -1,5 +1,6 @@
 // Explains a contaminated group, with a shortest chain from each leaked example to the other side.
 import ./examples { Example, Reason, Tie, connects }
+import ./groups { are_connected, are_leaders, gather }
 
 // One link of a chain. `to` is a position among the group's members.
 pub data Step { reason: Reason, to: Size }
@@ -12,6 +13,8 @@ pub type Contaminated {
   first_steps: List<Step?>,
 }
   claim lead_to_origin(@first_steps, @members, @origin)
+  claim every member in @members { member.split >= @origin }
+  claim any member in @members { member.split == @origin }
 
 spec fn is_true_step(members: [Example], from: Int, step: Step) -> Bool {
   0 <= from < members.size
@@ -29,19 +32,78 @@ spec fn lead_to_origin(steps: [Step?], members: [Example], origin: Size) -> Bool
   }
 }
 
+// Whether two examples are connected across the divide.
+pub spec fn is_leak(examples: [Example], a: Int, b: Int) -> Bool {
+  0 <= a < examples.size
+    and 0 <= b < examples.size
+    and examples[a].split != examples[b].split
+    and are_connected(examples, a, b)
+}
+
+pub spec fn has_leak(examples: [Example]) -> Bool {
+  any a in 0..examples.size {
+    any b in 0..examples.size { is_leak(examples, a, b) }
+  }
+}
+
+// Whether both ends of every leak are members of one of the groups.
+pub spec fn cover_every_leak(found: [Contaminated], examples: [Example]) -> Bool {
+  every a in 0..examples.size {
+    every b in 0..examples.size {
+      if is_leak(examples, a, b) {
+        any group in found {
+          group.members.has(examples[a]) and group.members.has(examples[b])
+        }
+      }
+    }
+  }
+}
+
 // Returns the groups that lie in more than one split.
-pub fn find_contaminated(examples: [Example], groups: [List<Size>]) -> List<Contaminated> {
+pub fn find_contaminated(examples: [Example], leaders: [Size]) -> List<Contaminated> {
+  proved require are_leaders(leaders, examples)
+  claim cover_every_leak(result, examples)
+  claim result.is_empty() == not has_leak(examples)
+  claim every group in result {
+    every member in group.members { examples.has(member) }
+  }
+
   var found = List<Contaminated>()
-  for group in groups {
+  gathered = gather(leaders)
+  for index, group in gathered {
+    invariant found.is_empty() or has_leak(examples)
+    invariant every each in found {
+      every member in each.members { examples.has(member) }
+    }
+
+    invariant every done in 0..index { is_covered(found, gathered[done], examples) }
+
     if group.any(at => examples[at].split != examples[group[0]].split) {
+      prove every at in group {
+        if examples[at].split != examples[group[0]].split { is_leak(examples, at, group[0]) }
+      }
+
       found.push(Contaminated.new(group.map(at => examples[at])))
+      prove every at in group { found[found.size - 1].members.has(examples[at]) }
     }
   }
 
+  prove cover_every_leak(found, examples)
   found
 }
 
+// Whether a group lies in one split, or else is among those found.
+spec fn is_covered(found: [Contaminated], group: [Size], examples: [Example]) -> Bool {
+  (every at in group { at < examples.size })
+    and ((every at in group { examples[at].split == examples[group[0]].split })
+      or any each in found {
+        every at in group { each.members.has(examples[at]) }
+      })
+}
+
 fn Contaminated.new(take members: List<Example>) -> Contaminated {
+  claim result.members == old members
+
   origin = members.map(member => member.split).min() else panic("a group has members")
   first_steps = search_from(origin, members)
   Contaminated { members, origin, first_steps }
@@ -119,6 +181,8 @@ fn search_from(origin: Size, members: [Example]) -> List<Step?> {
 
 // Returns the positions of the members that have leaked.
 pub fn Contaminated.leaks(self) -> List<Size> {
+  claim result == range_list(0, @members.size).filter(at => @members[at].split > @origin)
+
   var leaks = List<Size>()
   for at, member in @members {
     if member.split != @origin { leaks.push(at) }
@@ -139,7 +203,8 @@ pub fn Contaminated.chain(self, leak: Size) -> List<Step> {
     is_true_step(@members, position_after(leak, result, at), step)
   }
 
-  claim result.last() is some(end) and @members[end.to].split != @members[leak].split
+  claim result.last() is some(end) and @members[end.to].split == @origin
+  claim @members[leak].split > @origin
 
   if @first_steps[leak] is none { panic("the search reaches every leak of a connected group") }
 

@@ -2,7 +2,7 @@ import ./groups as grouping
 import ./samples { Sample, distances, example, examples_of }
 
 fn contaminated(examples: [Example]) -> List<Contaminated> {
-  find_contaminated(examples, grouping.gather(grouping.find_leaders(examples)))
+  find_contaminated(examples, grouping.find_leaders(examples))
 }
 
 test "a chain gives each file and each reason on the way to the earlier split" {

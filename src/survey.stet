@@ -25,15 +25,18 @@ pub table UnfitRule | message: Str {
   label             | "--label fits no example's name"
 }
 
-pub data Survey {
-  splits: List<Text>,
-  examples: List<Example>,
-  contaminated: List<Contaminated>,
-  conflicts: List<List<Size>>,  // positions in `examples`
-  proposal: Proposal,
-  ignored: List<Omission>,
-  unread: List<Omission>,
+pub type Survey {
+  pub readonly splits: List<Text>,
+  pub readonly examples: List<Example>,
+  pub readonly contaminated: List<Contaminated>,
+  pub readonly conflicts: List<List<Size>>,  // positions in `examples`
+  pub readonly proposal: Proposal,
+  pub readonly ignored: List<Omission>,
+  pub readonly unread: List<Omission>,
 }
+  // No leak is missed, and without a leak there's no contaminated group.
+  claim leaks.cover_every_leak(@contaminated, @examples)
+  claim @contaminated.is_empty() == not leaks.has_leak(@examples)
 
 pub table Verdict | exit_code: u8 {
   clean           | 0
@@ -70,6 +73,16 @@ pub fn Survey.of(folders: [Path], rules: Rules) -> Survey {
     }
   }
 
+  // Every file that was listed is an example, with the split and the identity that it was found to
+  // have, and with the contents that the comparison gave it.
+  claim if succeeds {
+    any scan.list_splits(listed) returned listing {
+      listed == folders and any contents.compare(files) returned comparison {
+        files == listing.files and are_examples_of(result.examples, files, comparison.originals)
+      }
+    }
+  }
+
   listing = scan.list_splits(folders)
   if fits_no_file(rules.sources, listing.files) { fail UnfitRule.source }
   if fits_no_file(rules.labels, listing.files) { fail UnfitRule.label }
@@ -84,12 +97,19 @@ pub fn Survey.of(folders: [Path], rules: Rules) -> Survey {
     comparison.unread.map(each => listing.files[each.file].place.omitted("{each.reason}"))
   Survey {
     splits: folders.map(folder => split_name(folder)),
-    contaminated: leaks.find_contaminated(examples, groups.gather(leaders)),
+    contaminated: leaks.find_contaminated(examples, leaders),
     conflicts: labels.find_conflicts(examples),
     proposal: propose(examples, leaders, folders.size, rules.weights),
     examples,
     ignored: listing.ignored,
     unread: listing.unread + uncompared,
+  }
+}
+
+spec fn are_examples_of(examples: [Example], files: [Found], originals: [Size]) -> Bool {
+  examples.size == files.size and originals.size == files.size and every at, example in examples {
+    (example.split, example.file, example.contents)
+      == (files[at].place.split, files[at].stamp.file, originals[at])
   }
 }
 
