@@ -1,11 +1,41 @@
 // Finds identical examples whose labels disagree.
 import ./examples { Example }
 
+spec fn disagree(a: Example, b: Example) -> Bool {
+  a.contents == b.contents and a.label is not none and b.label is not none and a.label != b.label
+}
+
+pub spec fn has_conflict(examples: [Example]) -> Bool {
+  any a in examples {
+    any b in examples { disagree(a, b) }
+  }
+}
+
 // Returns the positions of each set of identical examples that has two labels or more. An example
 // with no label disagrees with nothing, and is left out.
 pub fn find_conflicts(examples: [Example]) -> List<List<Size>> {
+  claim result.is_empty() == not has_conflict(examples)
+  claim every a, first in examples {
+    every b, second in examples {
+      if disagree(first, second) {
+        any set in result { set.has(a) and set.has(b) }
+      }
+    }
+  }
+
   var labeled = Map<Size, List<Size>>()
   for at, example in examples {
+    invariant every contents, set in labeled {
+      every done in set {
+        done < at and examples[done].contents == contents and examples[done].label is not none
+      }
+    }
+
+    invariant every done in 0..at {
+      examples[done].label is none
+        or (labeled.get(examples[done].contents) is some(set) and set.has(done))
+    }
+
     if example.label is not none { labeled.get_or_insert(example.contents, []).push(at) }
   }
 

@@ -82,6 +82,14 @@ fn complain(exit_code: u8, message: Str) -> u8 {
 fn main() -> u8 {
   claim never uses files except [files.read]
 
+  // These are README.md's exit codes.
+  claim every Survey.of(_, _) returned survey {
+    is_complete = survey.unread.size == 0 and print_report returned _
+    result == if not is_complete { 3 } else if survey.has_fault() { 1 } else { 0 }
+  }
+
+  claim if run_survey failed _ { result == 2 }
+
   options = cli.read<Options>("splitleaks", reject_repeats: true) catch e { return cli.report(e) }
   survey = run_survey(options) catch e {
     return complain(2, match e {

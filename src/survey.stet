@@ -37,6 +37,7 @@ pub type Survey {
   // No leak is missed, and without a leak there's no contaminated group.
   claim leaks.cover_every_leak(@contaminated, @examples)
   claim @contaminated.is_empty() == not leaks.has_leak(@examples)
+  claim @conflicts.is_empty() == not labels.has_conflict(@examples)
 
 pub table Verdict | exit_code: u8 {
   clean           | 0
@@ -44,7 +45,14 @@ pub table Verdict | exit_code: u8 {
   incomplete      | 3
 }
 
+pub spec fn Survey.has_fault(self) -> Bool {
+  leaks.has_leak(@examples) or labels.has_conflict(@examples)
+}
+
 pub fn Survey.verdict(self) -> Verdict {
+  claim (result is :incomplete) == (@unread.size > 0)
+  claim (result is :clean) == (@unread.size == 0 and not @has_fault())
+
   if not @unread.is_empty() { return :incomplete }
   if @contaminated.is_empty() and @conflicts.is_empty() { :clean } else { :faulty }
 }
@@ -79,6 +87,16 @@ pub fn Survey.of(folders: [Path], rules: Rules) -> Survey {
     any scan.list_splits(listed) returned listing {
       listed == folders and any contents.compare(files) returned comparison {
         files == listing.files and are_examples_of(result.examples, files, comparison.originals)
+      }
+    }
+  }
+
+  // Nothing that either step couldn't read is forgotten.
+  claim if succeeds {
+    any scan.list_splits(_) returned listing {
+      any contents.compare(_) returned comparison {
+        listing.unread.is_prefix_of(result.unread)
+          and result.unread.size == listing.unread.size + comparison.unread.size
       }
     }
   }
