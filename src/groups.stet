@@ -54,7 +54,7 @@ spec fn keeps_together(before: [Size], after: [Size]) -> Bool {
 }
 
 // Whether any two examples that `reason` connects have the same place, which is a group or a split.
-pub spec fn respects(places: [Size], examples: [Example], reason: Reason) -> Bool {
+spec fn respects(places: [Size], examples: [Example], reason: Reason) -> Bool {
   places.size == examples.size and every a in 0..examples.size {
     every b in 0..examples.size {
       if connects(reason, examples[a], examples[b]) { places[a] == places[b] }
@@ -62,7 +62,7 @@ pub spec fn respects(places: [Size], examples: [Example], reason: Reason) -> Boo
   }
 }
 
-pub spec fn keeps_neighbors(places: [Size], examples: [Example]) -> Bool {
+spec fn keeps_neighbors(places: [Size], examples: [Example]) -> Bool {
   respects(places, examples, :same_file)
     and respects(places, examples, :same_contents)
     and respects(places, examples, :same_source)
@@ -98,8 +98,17 @@ pub proof fn routes_connect(examples: [Example], route: [Size]) {
 
 // Whether two examples have the same leader exactly when they're connected.
 pub spec fn are_leaders(leaders: [Size], examples: [Example]) -> Bool {
-  leaders.size == examples.size and every a in 0..examples.size {
+  keeps_neighbors(leaders, examples) and every a in 0..examples.size {
     every b in 0..examples.size { (leaders[a] == leaders[b]) == are_connected(examples, a, b) }
+  }
+}
+
+// Whether any two connected examples have the same place.
+pub spec fn keeps_groups(places: [Size], examples: [Example]) -> Bool {
+  keeps_neighbors(places, examples) and every a in 0..examples.size {
+    every b in 0..examples.size {
+      if are_connected(examples, a, b) { places[a] == places[b] }
+    }
   }
 }
 
@@ -178,8 +187,6 @@ proof fn leaders_are_exact(leaders: List<Size>, examples: [Example]) {
 
 // Returns each example's leader, which is the first example of its group.
 pub fn find_leaders(examples: [Example]) -> List<Size> {
-  claim result.size == examples.size
-  claim every reason: Reason { respects(result, examples, reason) }
   claim are_leaders(result, examples)
 
   var forest = Forest.new(examples.size)

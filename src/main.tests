@@ -2,6 +2,7 @@
 import file_details
 import json
 import server/scenarios { CommandResult, main_host, run_command }
+import ./samples { Sample }
 
 fn with_files(files: [(Str, Str)], scene: fn()) {
   scenarios.run(main, autostart: false, () => {
@@ -58,6 +59,73 @@ test "the proposal reunites a group, and follows --sizes" with scenarios {
       """)
     expect run_command(`--source {*}_* --sizes 0.25,0.75 train test`).stdout
       .contains("Proposed moves:\n  train/a_1 -> test\n  train/a_2 -> test\n\n")
+  })
+}
+
+test "with three splits, each move names the split that was proposed" with scenarios {
+  files = [
+    ("train/a_1", "1"),
+    ("train/b_1", "2"),
+    ("train/b_2", "3"),
+    ("train/b_3", "4"),
+    ("val/c_1", "5"),
+    ("test/a_2", "6"),
+    ("test/a_3", "7"),
+    ("test/a_4", "8"),
+    ("test/b_4", "9"),
+    ("test/c_2", "0"),
+  ]
+  with_files(files, () => {
+    arguments = `--source {*}_* --sizes 4,2,4 train val test`
+    expect run_command(arguments).stdout.contains("""
+      Proposed moves:
+        train/a_1 -> test
+        test/b_4 -> train
+        test/c_2 -> val
+
+      """)
+    expect json.parse(run_command("--json {arguments}").stdout).at("moves").json()
+      == `[{"path":"train/a_1","from":"train","to":"test"},`
+        + `{"path":"test/b_4","from":"test","to":"train"},`
+        + `{"path":"test/c_2","from":"test","to":"val"}]`
+  })
+}
+
+type Samples = List<Sample> where it.size <= 12
+
+const split_names: List<Text> = ["train", "val", "test"]
+
+// Moves the files as a user would, by the lines of the text report.
+fn carry_out(report: Str) {
+  (_, some(rest)) = report.cut_text("Proposed moves:\n") else return
+  for line in rest.cut_text("\n\n").0.lines() {
+    (path, some(split)) = line.trim().cut_text(" -> ") else panic("a move has an arrow")
+    (_, some(name)) = path.cut('/') else panic("a path begins with its split")
+    contents = scenarios.read_file(path) else panic("a move names a file")
+    scenarios.remove_file(path)
+    scenarios.write_file("{split}/{name}", contents)
+  }
+}
+
+fn sizes_in(json_report: Str, column: Str) -> List<Int?> {
+  splits = json.parse(json_report).at("splits")
+  List.filled_by(split_names.size, at => splits.item(at).at(column).int())
+}
+
+test "the printed moves, once carried out, leave no leak and the promised sizes" (samples: Samples)
+    with scenarios {
+  with_files([("train/x_", "x"), ("val/y_", "y"), ("test/z_", "z")], () => {
+    for at, sample in samples {
+      name = if sample.source is some(source) { "{source}_{at}" } else { "{at}" }
+      scenarios.write_file("{split_names[sample.split]}/{name}", "{sample.contents}")
+    }
+
+    arguments = `--source {*}_* --sizes 1,1,2 train val test`
+    promised = sizes_in(run_command("--json {arguments}").stdout, "proposed")
+    carry_out(run_command(arguments).stdout)
+
+    again = run_command("--json {arguments}")
+    expect again.exit_code == 0 and sizes_in(again.stdout, "now") == promised
   })
 }
 

@@ -1,8 +1,8 @@
 // Proposes a split for every example.
 import decimal
 import ./balance { Parcel, Share }
-import ./examples { Example, Reason }
-import ./groups { respects }
+import ./examples { Example }
+import ./groups
 
 // A split's size, in examples.
 pub data Sizes { now: Size, intended: Size, proposed: Size }
@@ -17,8 +17,8 @@ pub fn propose(
   split_count: Size,
   weights: [Int]?,
 ) -> Proposal {
-  proved require every reason: Reason { respects(leaders, examples, reason) }
-  claim every reason: Reason { respects(result.destinations, examples, reason) }
+  proved require groups.are_leaders(leaders, examples)
+  claim groups.keeps_groups(result.destinations, examples)
 
   now = tally(examples.map(example => example.split), split_count)
   intended = if weights is some(given) { apportion(examples.size, given) } else { copy now }

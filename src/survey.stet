@@ -1,7 +1,7 @@
 // Runs the steps of a survey, and holds all that a report needs.
 import json { Json }
 import ./contents
-import ./examples { Example, Reason }
+import ./examples { Example }
 import ./groups
 import ./labels
 import ./leaks { Contaminated }
@@ -38,6 +38,8 @@ pub type Survey {
   claim leaks.cover_every_leak(@contaminated, @examples)
   claim @contaminated.is_empty() == not leaks.has_leak(@examples)
   claim @conflicts.is_empty() == not labels.has_conflict(@examples)
+  // The proposal never divides a group, however many steps it spans.
+  claim groups.keeps_groups(@proposal.destinations, @examples)
 
 pub table Verdict | exit_code: u8 {
   clean           | 0
@@ -61,12 +63,74 @@ pub fn Survey.count_without_source(self) -> Size { @examples.count(each => each.
 
 pub data Move is Json { path: Text, from: Text, to: Text }
 
+// The name of the split that an example is in, once the user has carried out `moves`.
+spec fn Survey.split_after(self, moves: [Move], example: Example) -> Text? {
+  if moves.first_where(move => move.path == example.path) is some(move) { return move.to }
+  @splits.get(example.split)
+}
+
+// Moves name examples by their paths, so they'd be ambiguous without this.
+spec fn Survey.has_one_file_per_path(self) -> Bool {
+  every a in @examples {
+    every b in @examples {
+      if a.path == b.path { a.file == b.file }
+    }
+  }
+}
+
+spec fn Survey.is_move_of(self, move: Move, at: Int) -> Bool {
+  0 <= at < @examples.size
+    and at < @proposal.destinations.size
+    and move.path == @examples[at].path
+    and @splits.get(@examples[at].split) == move.from
+    and @splits.get(@proposal.destinations[at]) == move.to
+    and @proposal.destinations[at] != @examples[at].split
+}
+
 pub fn Survey.moves(self) -> List<Move> {
+  claim every move in result {
+    any at in 0..@examples.size { @is_move_of(move, at) }
+  }
+
+  claim if @has_one_file_per_path() {
+    every at, example in @examples {
+      @split_after(result, example) == @splits.get(@proposal.destinations[at])
+    }
+  }
+
+  // Carried out as they're given, the moves never divide a group.
+  claim if @has_one_file_per_path() {
+    every a, first in @examples {
+      every b, second in @examples {
+        if groups.are_connected(@examples, a, b) {
+          @split_after(result, first) == @split_after(result, second)
+        }
+      }
+    }
+  }
+
   var moves = List<Move>()
   for at, example in @examples {
+    invariant every move in moves {
+      any done in 0..at { @is_move_of(move, done) }
+    }
+
+    invariant every done in 0..at {
+      @proposal.destinations[done] == @examples[done].split
+        or any move in moves { @is_move_of(move, done) }
+    }
+
     to = @proposal.destinations[at]
     if to != example.split {
       moves.push(Move { path: example.path, from: @splits[example.split], to: @splits[to] })
+    }
+  }
+
+  prove every a in 0..@examples.size {
+    every b in 0..@examples.size {
+      if @examples[a].file == @examples[b].file {
+        @proposal.destinations[a] == @proposal.destinations[b]
+      }
     }
   }
 
@@ -74,13 +138,6 @@ pub fn Survey.moves(self) -> List<Move> {
 }
 
 pub fn Survey.of(folders: [Path], rules: Rules) -> Survey {
-  // Neighbors share a destination, and so a whole group does, however many steps it spans.
-  claim if succeeds {
-    every reason: Reason {
-      groups.respects(result.proposal.destinations, result.examples, reason)
-    }
-  }
-
   // Every file that was listed is an example, with the split and the identity that it was found to
   // have, and with the contents that the comparison gave it.
   claim if succeeds {
