@@ -21,7 +21,7 @@ fn Parcel.moves_to(self, split: Size) -> Int {
 
 fn Parcel.extra_moves_to(self, split: Size) -> Int { @moves_to(split) - @moves_to(@home) }
 
-spec fn load(parcels: [Parcel], split: Int) -> Int {
+pub spec fn load(parcels: [Parcel], split: Int) -> Int {
   parcels.sum(parcel => if parcel.home == split { parcel.size } else { 0 })
 }
 

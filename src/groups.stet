@@ -217,9 +217,31 @@ pub spec fn are_all_groups(groups: [List<Size>], leaders: [Size]) -> Bool {
   }
 }
 
+pub spec fn count_in(group: [Size], places: [Size], place: Int) -> Int {
+  group.count(at => places.get(at) == place)
+}
+
+// Whether no example is in the groups twice, so that counting group by group gives true totals.
+pub spec fn count_each_once(groups: [List<Size>], leaders: [Size]) -> Bool {
+  (every group in groups {
+    group.size > 0
+      and group[0] < leaders.size
+      and group.size == leaders.count(leader => leader == leaders[group[0]])
+  })
+    and (every a, first in groups {
+      every b, second in groups { a == b or leaders[first[0]] != leaders[second[0]] }
+    })
+    and every places: List<Size> {
+      every place: Size {
+        groups.sum(group => count_in(group, places, place))
+          == range_list(0, leaders.size).count(at => places.get(at) == place)
+      }
+    }
+}
+
 // Returns the positions of each group's examples, in order, so that its leader is first.
 pub fn gather(leaders: [Size]) -> List<List<Size>> {
-  claim are_all_groups(result, leaders)
+  claim are_all_groups(result, leaders) and count_each_once(result, leaders)
 
   var groups = Map<Size, List<Size>>()
   for at, leader in leaders {
@@ -228,6 +250,14 @@ pub fn gather(leaders: [Size]) -> List<List<Size>> {
     }
 
     invariant every done in 0..at { groups.get(leaders[done]) is some(group) and group.has(done) }
+
+    invariant every key, group in groups { group.size == leaders[..at].count(each => each == key) }
+    invariant every places: List<Size> {
+      every place: Size {
+        groups.values().sum(group => count_in(group, places, place))
+          == range_list(0, at).count(done => places.get(done) == place)
+      }
+    }
 
     groups.get_or_insert(leader, []).push(at)
   }

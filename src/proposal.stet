@@ -1,4 +1,6 @@
 // Proposes a split for every example.
+part lemmas/proposal
+
 import decimal
 import ./balance { Parcel, Share }
 import ./examples { Example }
@@ -10,6 +12,41 @@ pub data Sizes { now: Size, intended: Size, proposed: Size }
 // There's a destination for each example, and there are sizes for each split.
 pub data Proposal { destinations: List<Size>, sizes: List<Sizes>, largest_group: Size }
 
+spec fn group_size(examples: [Example], at: Int) -> Int {
+  range_list(0, examples.size).count(other => groups.are_connected(examples, at, other))
+}
+
+// Whether `size` is that of the largest group, or 0 if there are no examples.
+spec fn is_largest_group(size: Int, examples: [Example]) -> Bool {
+  (every at in 0..examples.size { group_size(examples, at) <= size })
+    and (size == 0 or any at in 0..examples.size { group_size(examples, at) == size })
+}
+
+// Whether the sizes are true counts, and each split is at its intended size, or off by less than
+// the largest group.
+pub spec fn Proposal.has_true_and_near_sizes(self, examples: [Example]) -> Bool {
+  is_largest_group(@largest_group, examples)
+    and (every destination in @destinations { destination < @sizes.size })
+    and every split, sizes in @sizes {
+      sizes.now == examples.count(example => example.split == split)
+        and sizes.proposed == @destinations.count(destination => destination == split)
+        and (sizes.proposed == sizes.intended
+          or -@largest_group < sizes.proposed - sizes.intended < @largest_group)
+    }
+}
+
+// Whether each intended size is the split's share of `total`, rounded up or down, or with no
+// weights its size today.
+pub spec fn Proposal.intends(self, weights: [Int]?, total: Int) -> Bool {
+  if weights is some(given) {
+    given.size == @sizes.size and every split, sizes in @sizes {
+      -given.sum() < sizes.intended * given.sum() - total * given[split] < given.sum()
+    }
+  } else {
+    every sizes in @sizes { sizes.intended == sizes.now }
+  }
+}
+
 // `weights` are the splits' intended proportions. With none, the splits keep their sizes.
 pub fn propose(
   examples: [Example],
@@ -18,16 +55,21 @@ pub fn propose(
   weights: [Int]?,
 ) -> Proposal {
   proved require groups.are_leaders(leaders, examples)
+  require if weights is some(given) { given.size == split_count }
   claim groups.keeps_groups(result.destinations, examples)
+  claim result.sizes.size == split_count and result.has_true_and_near_sizes(examples)
+  claim result.intends(weights, examples.size)
 
   now = tally(examples.map(example => example.split), split_count)
   intended = if weights is some(given) { apportion(examples.size, given) } else { copy now }
   gathered = groups.gather(leaders)
   parcels = balance.balance(gathered.map(group => parcel_of(examples, group)), intended)
+  prove parcels.size == gathered.size
+    and every at, group in gathered { parcels[at].size == group.size }
 
-  var homes_by_leader: List<Size> = examples.map(example => example.split)
-  for at, group in gathered { homes_by_leader[group[0]] = parcels[at].home }
-  destinations: List<Size> = leaders.map(leader => homes_by_leader[leader])
+  destinations = destinations_of(leaders, gathered, parcels)
+  largest_group = parcels.map(parcel => parcel.size).max() else 0
+  proof largest_parcel_is_largest_group(examples, leaders, gathered, largest_group)
 
   proposed = tally(destinations, split_count)
   Proposal {
@@ -35,11 +77,57 @@ pub fn propose(
     sizes: List.filled_by(split_count, split => {
       Sizes { now: now[split], intended: intended[split], proposed: proposed[split] }
     }),
-    largest_group: parcels.map(parcel => parcel.size).max() else 0,
+    largest_group,
   }
 }
 
+// Sends each example to the home of its group's parcel.
+fn destinations_of(leaders: [Size], gathered: [List<Size>], parcels: [Parcel]) -> List<Size> {
+  proved require groups.are_all_groups(gathered, leaders) and parcels.size == gathered.size
+  proved require groups.count_each_once(gathered, leaders)
+  proved require every index, group in gathered { parcels[index].size == group.size }
+  claim result.size == leaders.size
+  claim every split: Size {
+    result.count(each => each == split) == balance.load(parcels, split)
+  }
+
+  claim every a in 0..leaders.size {
+    every b in 0..leaders.size {
+      if leaders[a] == leaders[b] { result[a] == result[b] }
+    }
+  }
+
+  var homes_by_leader = List<Size>.filled(leaders.size, 0)
+  for index, group in gathered {
+    invariant every done in 0..index {
+      homes_by_leader.get(leaders[gathered[done][0]]) == parcels[done].home
+    }
+
+    homes_by_leader[leaders[group[0]]] = parcels[index].home
+  }
+
+  destinations: List<Size> = leaders.map(leader => homes_by_leader[leader])
+  prove every index, group in gathered {
+    every at in group { destinations.get(at) == parcels[index].home }
+  }
+
+  prove every split: Size {
+    destinations.count(each => each == split) == balance.load(parcels, split)
+  } by {
+    loads_are_counts(destinations, gathered, parcels, split)
+    count_by_position(destinations, split)
+    prove gathered.sum(group => groups.count_in(group, destinations, split))
+      == range_list(0, leaders.size).count(at => destinations.get(at) == split)
+  }
+
+  destinations
+}
+
 fn tally(splits: [Size], split_count: Size) -> List<Size> {
+  claim result.size == split_count
+    and every split, count in result { count == splits.count(each => each == split) }
+  claim every split in splits { split < split_count }
+
   var counts = List<Size>.filled(split_count, 0)
   for split in splits { counts[split] += 1 }
   counts
@@ -51,7 +139,19 @@ fn apportion(total: Size, weights: [Int]) -> List<Size> {
 }
 
 fn parcel_of(examples: [Example], group: [Size]) -> Parcel {
+  claim result.size == group.size
+
   var counts = Map<Size, Int>()
-  for at in group { counts.increment(examples[at].split) }
-  Parcel.new(counts.map((split, count) => Share { split, count }))
+  for done, at in group {
+    invariant counts.values().sum() == done and every _, count in counts { 0 <= count <= done }
+
+    counts.increment(examples[at].split)
+  }
+
+  shares = counts.map((split, count) => Share { split, count })
+  prove shares.size == counts.size
+    and every at, share in shares { share.count == counts.values()[at] }
+  prove shares.map(share => Int(share.count)) == counts.values()
+  prove shares.sum(share => share.count) == counts.values().sum()
+  Parcel.new(shares)
 }

@@ -40,6 +40,7 @@ pub type Survey {
   claim @conflicts.is_empty() == not labels.has_conflict(@examples)
   // The proposal never divides a group, however many steps it spans.
   claim groups.keeps_groups(@proposal.destinations, @examples)
+  claim @proposal.sizes.size == @splits.size and @proposal.has_true_and_near_sizes(@examples)
 
 pub table Verdict | exit_code: u8 {
   clean           | 0
@@ -138,6 +139,11 @@ pub fn Survey.moves(self) -> List<Move> {
 }
 
 pub fn Survey.of(folders: [Path], rules: Rules) -> Survey {
+  claim if succeeds {
+    result.splits.size == folders.size
+      and result.proposal.intends(rules.weights, result.examples.size)
+  }
+
   // Every file that was listed is an example, with the split and the identity that it was found to
   // have, and with the contents that the comparison gave it.
   claim if succeeds {

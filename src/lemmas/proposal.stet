@@ -1,0 +1,63 @@
+// The lemmas that carry balance's bound on parcels over to the proposal's counts of examples.
+part of proposal
+
+proof fn group_size_by_leader(examples: [Example], leaders: [Size], at: Int) {
+  require groups.are_leaders(leaders, examples), 0 <= at < examples.size
+  claim group_size(examples, at) == leaders.count(leader => leader == leaders[at])
+
+  count_same(
+    range_list(0, examples.size),
+    other => groups.are_connected(examples, at, other),
+    other => leaders.get(other) == leaders[at],
+  )
+}
+
+proof fn largest_parcel_is_largest_group(
+  examples: [Example],
+  leaders: [Size],
+  gathered: [List<Size>],
+  largest: Int,
+) {
+  require groups.are_leaders(leaders, examples),
+    groups.are_all_groups(gathered, leaders),
+    groups.count_each_once(gathered, leaders)
+  require every group in gathered { group.size <= largest }
+  require largest == 0 or any group in gathered { group.size == largest }
+  claim is_largest_group(largest, examples)
+
+  prove every at in 0..examples.size {
+    group_size(examples, at) == leaders.count(leader => leader == leaders[at])
+  } by {
+    group_size_by_leader(examples, leaders, at)
+  }
+
+  prove every group in gathered { group_size(examples, group[0]) == group.size }
+}
+
+proof fn count_by_position(places: [Size], place: Int) {
+  claim range_list(0, places.size).count(at => places.get(at) == place)
+    == places.count(each => each == place)
+}
+
+proof fn loads_are_counts(
+  destinations: [Size],
+  gathered: [List<Size>],
+  parcels: [Parcel],
+  split: Int,
+) {
+  require parcels.size == gathered.size
+  require every index, group in gathered {
+    parcels[index].size == group.size
+      and every at in group { destinations.get(at) == parcels[index].home }
+  }
+
+  claim gathered.sum(group => groups.count_in(group, destinations, split))
+    == balance.load(parcels, split)
+
+  if parcels.size > 0 {
+    last = parcels.size - 1
+    loads_are_counts(destinations, gathered[..last], parcels[..last], split)
+    prove groups.count_in(gathered[last], destinations, split)
+      == if parcels[last].home == split { parcels[last].size } else { 0 }
+  }
+}
