@@ -22,6 +22,12 @@ test "a pattern sees folders only if it has a slash" {
   expect part(`{**}/*`, "cat/2020/x") == "cat/2020"
 }
 
+test "only two stars, or a slash itself, fit a slash" {
+  expect part(`{a}?b/*`, "a_b/c") == "a"
+  expect part(each(`{a}?b/*`, `{a}*b/*`, `{a}#b/*`), "a/b/c") is none
+  expect part(each(`{a}**b/*`, `{a}/b/*`), "a/b/c") == "a"
+}
+
 test "the whole name has to fit, and the part can't be empty" {
   expect part(`{*}_#`, "a_1.csv") is none
   expect part(`{*}_*`, "_1.csv") is none
@@ -52,4 +58,55 @@ test "two patterns cut a name at its first and last underscore" (are_underscores
 test "any text is refused, or reads a part of the path" (before: Text, after: Text, path: Text) {
   found = part(before + `{*}` + after, path) catch _ { return }
   if found is some(text) { expect path.contains(text) }
+}
+
+table Piece | text: Str {
+  letter    | "a"
+  slash     | "/"
+  one       | "?"
+  digits    | "#"
+  star      | "*"
+  stars     | "**"
+  folders   | "**/"
+}
+
+// README.md's table, for whether a piece fits `run`, which comes after `before`.
+fn Piece.fits(self, before: Str, run: Str) -> Bool {
+  match self {
+    :letter | :slash => run == @text
+    :one => run.size == 1 and run != "/"
+    :digits => run.size > 0 and run.bytes.all(byte => byte.is_digit())
+    :star => not run.contains("/")
+    :stars => true
+    :folders => (before + run).is_empty() or (before + run).ends_with("/")
+  }
+}
+
+// Tries every way to divide the rest of the name, and returns where each piece starts.
+fn divide(pieces: [Piece], name: Str, at: Int) -> List<Int>? {
+  piece = pieces.first() else return if at == name.size { [at] } else { none }
+  for tried in 0..=name.size - at {
+    end = if piece is :star { at + tried } else { name.size - tried }
+    if piece.fits(name[..at], name[at..end]) and divide(pieces[1..], name, end) is some(rest) {
+      return [at] + rest
+    }
+  }
+
+  none
+}
+
+fn all_names(max_size: Size) -> List<Text> {
+  if max_size == 0 { return [""] }
+  [""] + all_names(max_size - 1).flat_map(rest => ["a{rest}", "1{rest}", "/{rest}"])
+}
+
+test "every pattern of three pieces reads every short name as a plain search does" {
+  pieces = [each(Piece.all), each(Piece.all), each(Piece.all)]
+  pattern = Pattern.parse("{pieces[0].text}\{{pieces[1].text}}{pieces[2].text}")
+  sees_folders = pieces.any(piece => piece.text.contains("/"))
+  for path in all_names(4) {
+    name = if sees_folders { path[..] } else { path.split('/').last() else panic("it has a part") }
+    expected = divide(pieces, name, 0).map(starts => "{name[starts[1]..starts[2]]}")
+    expect pattern.read(path) == if expected == "" { none } else { expected }
+  }
 }
