@@ -1,9 +1,10 @@
 #!/usr/bin/env python3
-"""Surveys random folders on the real disk, and checks each JSON report against a slow reference."""
+"""Surveys random folders on the real disk, and checks both reports against a slow reference."""
 import json
 import os
 import random
 import subprocess
+from collections import Counter
 from pathlib import Path
 
 SPLITS = ["train", "val", "test"]
@@ -26,6 +27,18 @@ def make_files(rng):
             path.write_text("x" * rng.choice([0, 5000]) + str(rng.randrange(20)))
         paths.append(str(path))
     return paths
+
+
+def make_broken_links(rng):
+    paths = [f"{split}/broken" for split in SPLITS if rng.randrange(10) == 0]
+    for path in paths:
+        os.symlink("gone", path)
+    return paths
+
+
+def snapshot():
+    stats = {path: path.lstat() for path in Path().rglob("*")}
+    return {path: (stat.st_ino, stat.st_ctime_ns) for path, stat in stats.items()}
 
 
 def split_of(path):
@@ -61,6 +74,17 @@ def find_groups(examples):
     return sorted(groups)
 
 
+def distances_to(origin, members):
+    distances = {member: 0 for member in members if split_of(member) == origin}
+    reached = list(distances)
+    for member in reached:
+        for other in members:
+            if other not in distances and any(reasons(member, other).values()):
+                distances[other] = distances[member] + 1
+                reached.append(other)
+    return distances
+
+
 def check_leaks(report, groups):
     reported = []
     for group in report["contaminated_groups"]:
@@ -69,10 +93,16 @@ def check_leaks(report, groups):
         origin = min(map(split_of, members))
         leaked = [member for member in members if split_of(member) != origin]
         assert sorted(leak["path"] for leak in group["leaks"]) == leaked
+        assert group["leak_count"] == len(leaked)
+        assert all(each["split"] == SPLITS[split_of(each["path"])] for each in group["members"])
+        distances = distances_to(origin, members)
         for leak in group["leaks"]:
+            assert len(leak["chain"]) == distances[leak["path"]]
             at = leak["path"]
             for link in leak["chain"]:
                 assert reasons(at, link["path"])[link["reason"]]
+                is_by_source = link["reason"] == "same_source"
+                assert link.get("source") == (source_of(at) if is_by_source else None)
                 at = link["path"]
             assert split_of(at) == origin
     assert sorted(reported) == [group for group in groups if len(set(map(split_of, group))) > 1]
@@ -83,10 +113,18 @@ def check_conflicts(report, examples):
     twins = {frozenset(b for b in labeled if reasons(a, b)["same_contents"]) for a in labeled}
     reported = {frozenset(each["path"] for each in paths) for paths in report["label_conflicts"]}
     assert reported == {paths for paths in twins if len(set(map(label_of, paths))) > 1}
+    for conflict in report["label_conflicts"]:
+        assert all(each["label"] == label_of(each["path"]) for each in conflict)
 
 
-def check_proposal(report, groups):
+def check_proposal(report, groups, weights):
     homes = {path: SPLITS[split_of(path)] for group in groups for path in group}
+    now = [list(homes.values()).count(split) for split in SPLITS]
+    assert [(split["name"], split["now"]) for split in report["splits"]] == list(zip(SPLITS, now))
+    shares = [len(homes) * weight / sum(weights) for weight in weights] if weights else now
+    assert all(abs(split["intended"] - share) < 1 for split, share in zip(report["splits"], shares))
+    assert report["largest_group"] == max(map(len, groups), default=0)
+
     for move in report["moves"]:
         assert homes[move["path"]] == move["from"] != move["to"]
         homes[move["path"]] = move["to"]
@@ -96,14 +134,79 @@ def check_proposal(report, groups):
         assert abs(split["proposed"] - split["intended"]) < max(map(len, groups), default=1)
 
 
+def counted(count, noun):
+    return f"{count} {noun}" + ("" if count == 1 else "s")
+
+
+def describe(start, link):
+    if link["reason"] == "same_file":
+        is_by_link = os.path.islink(start) or os.path.islink(link["path"])
+        return "same file, by a symbolic link" if is_by_link else "same file"
+    return f"same source: {link['source']}" if "source" in link else "identical contents"
+
+
+def text_sections(report):
+    """What the text report has to say, given a JSON report that has been checked."""
+    groups, splits = report["contaminated_groups"], report["splits"]
+    for number, group in enumerate(groups, 1):
+        counts = Counter(member["split"] for member in group["members"])
+        spread = ", ".join(f"{counts[split]} in {split}" for split in SPLITS if counts[split])
+        lines = [f"Contaminated group {number}: {spread}"]
+        lines += [f"    {member['path']}" for member in group["members"]]
+        for leak in group["leaks"]:
+            lines.append(f"  Leak: {leak['path']}")
+            for start, link in zip([leak, *leak["chain"]], leak["chain"]):
+                lines.append(f"     -> {link['path']} ({describe(start['path'], link)})")
+        yield lines
+
+    conflicting = "Identical examples with conflicting labels"
+    lists = [(conflicting, "{path} ({label})", each) for each in report["label_conflicts"]]
+    lists.append(("Proposed moves", "{path} -> {to}", report["moves"]))
+    lists.append(("Ignored", "{path} ({why})", report["ignored"]))
+    lists.append(("Not read", "{path} ({why})", report["unread"]))
+    for title, form, items in lists:
+        if items:
+            yield [f"{title}:", *("  " + form.format(**item) for item in items)]
+
+    lines = ["Split  Now  Intended  Proposed"]
+    lines += ["{name:5}  {now:3}  {intended:8}  {proposed:8}".format(**split) for split in splits]
+    emptied = [split["name"] for split in splits if split["proposed"] == 0]
+    lines += [f"The proposal leaves {name} with no examples." for name in emptied]
+    if any(split["proposed"] != split["intended"] for split in splits):
+        largest = report["largest_group"]
+        lines.append(f"Groups are kept whole, and the largest has {largest} examples.")
+    yield lines
+
+    totals = [
+        counted(sum(split["now"] for split in splits), "example"),
+        counted(len(groups), "contaminated group"),
+        counted(sum(group["leak_count"] for group in groups), "leak"),
+        counted(len(report["label_conflicts"]), "label conflict"),
+        counted(len(report["moves"]), "move"),
+    ]
+    lines = [", ".join(totals) + "."]
+    if report["without_source"]:
+        lines.append(f"No source was read for {counted(report['without_source'], 'example')}.")
+    if report["unread"]:
+        paths = counted(len(report["unread"]), "path")
+        warning = f"{paths} couldn't be read, so there may be more leaks."
+        lines.append(f"The survey is incomplete: {warning}")
+    yield lines
+
+
 def check_case(seed):
     rng = random.Random(seed)
     for split in SPLITS:
         os.mkdir(split)
-    examples = [path for path in make_files(rng) if os.path.getsize(path) > 0]
-    sizes = rng.choice([[], ["--sizes", "70,15,15"]])
-    command = [os.environ["PROGRAM"], "--json", "--source", "{*}_*", *sizes, *SPLITS]
-    run = subprocess.run(command, capture_output=True)
+    paths = make_files(rng)
+    examples = [path for path in paths if os.path.getsize(path) > 0]
+    weights = rng.choice([None, [70, 15, 15], [1, 2, 3]])
+    broken = make_broken_links(rng)
+    before = snapshot()
+
+    sizes = ["--sizes", ",".join(map(str, weights))] if weights else []
+    command = [os.environ["PROGRAM"], "--source", "{*}_*", *sizes, *SPLITS]
+    run = subprocess.run([*command, "--json"], capture_output=True)
     if examples and not any(map(source_of, examples)):
         assert (run.returncode, run.stderr) == (2, b"splitleaks: --source fits no example's name\n")
         return
@@ -112,12 +215,22 @@ def check_case(seed):
     groups = find_groups(examples)
     check_leaks(report, groups)
     check_conflicts(report, examples)
-    check_proposal(report, groups)
+    check_proposal(report, groups, weights)
+    assert report["without_source"] == sum(source_of(path) is None for path in examples)
+    assert sorted(each["path"] for each in report["ignored"]) == sorted({*paths} - {*examples})
+    assert [each["path"] for each in report["unread"]] == broken
     is_faulty = report["contaminated_groups"] or report["label_conflicts"]
-    assert (run.returncode, report["verdict"]) == ((1, "faulty") if is_faulty else (0, "clean"))
+    verdict = (3, "incomplete") if broken else (1, "faulty") if is_faulty else (0, "clean")
+    assert (run.returncode, report["verdict"]) == verdict
+
+    text_run = subprocess.run(command, capture_output=True, text=True)
+    expected = "\n\n".join("\n".join(lines) for lines in text_sections(report)) + "\n"
+    assert text_run.stdout == expected, f"expected:\n{expected}\nbut got:\n{text_run.stdout}"
+    assert text_run.returncode == run.returncode
+    assert snapshot() == before
 
 
-for seed in range(200):
+for seed in range(400):
     os.mkdir(str(seed))
     os.chdir(str(seed))
     try:
