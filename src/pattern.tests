@@ -31,6 +31,7 @@ test "only two stars, or a slash itself, fit a slash" {
 test "the whole name has to fit, and the part can't be empty" {
   expect part(`{*}_#`, "a_1.csv") is none
   expect part(`{*}_*`, "_1.csv") is none
+  expect part(`{*}.csv`, "a.CSV") is none
 }
 
 test "the first pattern that fits decides" {
