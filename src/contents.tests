@@ -35,6 +35,21 @@ test "every name of a copy has the same original" {
   expect compare(scan.list_splits(["d"]).files).originals == [0, 0, 0]
 }
 
+test "a copy is found on another disk, with other times and another mode" {
+  io.make_folders("other")
+  Fs.mount("other")
+  _ = listed([[1]])
+  io.save_private("other/copy", [1])
+  expect compare(scan.list_splits(["d", "other"]).files)
+    == Comparison { originals: [0, 0], unread: [] }
+}
+
+test "a file isn't opened unless another has its size" {
+  files = listed([[1], [1, 2], [1]])
+  Fs.denied = ["d/0001"]
+  expect compare(files) == Comparison { originals: [0, 1, 0], unread: [] }
+}
+
 test "a file that can't be read is reported, and the others are still compared" {
   files = listed([[1], [1], [1]])
   lost: Size = each(0..3)

@@ -248,6 +248,7 @@ test "the splits have to be separate folders" with scenarios {
     expect run_command("train").exit_code == 2
     expect run_command("train gone") == refusal("gone: no such file or folder")
     expect run_command("train train/sub") == refusal("the splits train and train/sub overlap")
+    expect run_command("train/sub train") == refusal("the splits train and train/sub overlap")
     expect run_command("train train") == refusal("the splits train and train overlap")
   })
 }

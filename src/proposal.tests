@@ -1,4 +1,4 @@
-import ./samples { Sample, distances, examples_of }
+import ./samples { Sample, distances, example, examples_of }
 
 type Weight = Int where 1 <= it <= 9
 
@@ -17,11 +17,24 @@ test "groups stay whole, and the sizes are true and near those intended" (
 
   expect proposal.largest_group == largest
   for split, sizes in proposal.sizes {
-    expect sizes.now == examples.count(example => example.split == split)
+    expect sizes.now == examples.count(each => each.split == split)
     expect sizes.proposed == proposal.destinations.count(destination => destination == split)
     expect (sizes.intended * weights.sum() - examples.size * weights[split]).abs() < weights.sum()
     expect (sizes.proposed - sizes.intended).abs() < max(largest, 1)
   }
+}
+
+test "a divided group goes where most of it is, so that the fewest examples move" {
+  examples = [
+    example(0, 1, 1, "a"),
+    example(0, 2, 2, "b"),
+    example(0, 3, 3, "b"),
+    example(1, 4, 4, "a"),
+    example(1, 5, 5, "a"),
+    example(1, 6, 6, "b"),
+  ]
+  expect propose(examples, groups.find_leaders(examples), 2, none).destinations
+    == [1, 0, 0, 1, 1, 0]
 }
 
 test "once a proposal is carried out, a new survey moves nothing" (samples: List<Sample>) {

@@ -88,6 +88,13 @@ test "a folder that's linked into two splits is listed in both" {
   expect listing.ignored.is_empty() and listing.unread.is_empty()
 }
 
+test "two links to one folder are both followed" {
+  Fs.files["pool/a"] = [1]
+  io.make_folders("train")
+  for name in ["cat", "dog"] { file_details.make_symlink("../pool", "train/{name}") }
+  expect list_splits(["train"]).paths() == ["train/cat/a", "train/dog/a"]
+}
+
 test "a link to a folder beside it isn't a loop, and a second route to a link is unread" {
   for name in ["pool/x", "train/a/y"] { Fs.files[name] = [1] }
   file_details.make_symlink("../../pool", "train/a/pool")

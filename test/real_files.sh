@@ -73,6 +73,14 @@ mkdir pool/31
 ln -s ../pool/1 train/maze
 expect_exit 3
 
+# Splits overlap by where they lead, and not by how they're spelled.
+begin overlap
+mkdir train2
+"$PROGRAM" train train2 > out
+rmdir test
+ln -s train test
+expect_exit 2
+
 begin full
 code=0
 "$PROGRAM" train test > /dev/full 2> out || code=$?
