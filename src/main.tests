@@ -239,6 +239,39 @@ test "a file that can't be read still connects by its source" with scenarios {
   })
 }
 
+test "no name reaches the terminal unescaped, in any part of the text report" with scenarios {
+  files = [("a\t/cat\t/x\t_1", "1"), ("a\t/dog\t/x\t_2", "1"), ("b\t/x\t_3", "2"), ("b\t/\t", "")]
+  with_files(files, () => {
+    expect run_command("--source \{*}_* 'a\t' 'b\t'").stdout.replace(`\t`, "~") == """
+      Contaminated group 1: 2 in a~, 1 in b~
+          a~/cat~/x~_1
+          a~/dog~/x~_2
+          b~/x~_3
+        Leak: b~/x~_3
+           -> a~/cat~/x~_1 (same source: x~)
+
+      Identical examples with conflicting labels:
+        a~/cat~/x~_1 (cat~)
+        a~/dog~/x~_2 (dog~)
+
+      Proposed moves:
+        b~/x~_3 -> a~
+
+      Ignored:
+        b~/~ (empty)
+
+      Split  Now  Intended  Proposed
+      a~      2         2         3
+      b~      1         1         0
+      The proposal leaves b~ with no examples.
+      Groups are kept whole, and the largest has 3 examples.
+
+      3 examples, 1 contaminated group, 1 leak, 1 label conflict, 1 move.
+
+      """
+  })
+}
+
 fn refusal(message: Str) -> CommandResult {
   CommandResult { exit_code: 2, stderr: "splitleaks: {message}\n" }
 }

@@ -1,8 +1,10 @@
 #!/usr/bin/env python3
-"""Surveys inputs whose size matters: a very long chain, large files and a deep tree."""
+"""Surveys inputs whose size matters: a long chain, many or large files and a deep tree."""
 import json
 import os
+import re
 import subprocess
+from collections import Counter
 from pathlib import Path
 
 
@@ -30,6 +32,32 @@ def check_long_chain():
     assert [len(leak["chain"]) for leak in group["leaks"]] == [1, 2, 20_001]
 
 
+def check_many_files():
+    """Neither report leaves out a leak or a move, with 120,000 files in five splits."""
+    sizes = {"f0": 110_000, "f1": 2500, "f2": 2500, "f3": 2500, "f4": 2500}
+    homes = {}
+    for split, size in sizes.items():
+        os.mkdir(split)
+        for number in range(size):
+            # The first 1,000 of each split are all copies of one file.
+            Path(split, str(number)).write_text("copy" if number < 1000 else f"{split} {number}")
+            homes[f"{split}/{number}"] = split
+    leaks = sorted(f"{split}/{number}" for split in [*sizes][1:] for number in range(1000))
+
+    arguments = ["--sizes", "1,1,1,1,1", *sizes]
+    report = survey(*arguments)
+    [group] = report["contaminated_groups"]
+    assert [leak["path"] for leak in group["leaks"]] == leaks
+
+    run = subprocess.run([os.environ["PROGRAM"], *arguments], stdout=subprocess.PIPE, text=True)
+    assert re.findall(r"^  Leak: (.*)", run.stdout, re.MULTILINE) == leaks
+    moves = re.findall(r"^  (\S+) -> (.*)", run.stdout, re.MULTILINE)
+    assert moves == [(move["path"], move["to"]) for move in report["moves"]]
+    homes.update(moves)
+    assert len({homes[member["path"]] for member in group["members"]}) == 1
+    assert Counter(homes.values()) == {split: 24_000 for split in sizes}
+
+
 def check_large_files():
     """These are sparse files of 256 MiB, of which one differs in its last byte."""
     train, test = begin("large")
@@ -51,5 +79,6 @@ def check_deep_tree():
 
 
 check_long_chain()
+check_many_files()
 check_large_files()
 check_deep_tree()
