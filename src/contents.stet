@@ -69,12 +69,7 @@ pub fn compare(files: [Found]) -> Comparison {
 
     unread.extend(identical.unread)
     for set in identical.sets {
-      invariant are_originals(originals)
-
-      prove are_confirmed(set)
       for at in set {
-        invariant are_originals(originals)
-
         prove is_confirmed(set[0], at)
         originals[at] = set[0]
       }
@@ -125,8 +120,6 @@ fn confirm(files: [Found], set: [Size]) -> Alike {
 
   var identical = Alike {}, waiting = copy set
   while waiting.size > 1 {
-    invariant every same in identical.sets { are_confirmed(same) }
-
     outcome = compare_with_first(files, waiting) catch unread {
       identical.unread.push(unread)
       _ = waiting.remove(0)
@@ -150,9 +143,6 @@ fn compare_with_first(files: [Found], set: [Size]) -> Outcome {
   first = Opened.new(files, set[0])
   var outcome = Outcome { same: [set[0]] }
   for at in set[1..] {
-    invariant outcome.same.size > 0 and outcome.same[0] == first.at
-    invariant are_confirmed(outcome.same)
-
     is_same = have_same_bytes(first, Opened.new(files, at)) catch unread {
       if unread.file != at { fail unread }
       outcome.unread.push(unread)

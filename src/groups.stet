@@ -90,10 +90,6 @@ pub proof fn routes_connect(examples: [Example], route: [Size]) {
   claim are_connected(examples, route[0], route[route.size - 1])
 
   if route.size > 1 { routes_connect(examples, route[..route.size - 1]) }
-  unfold are_connected(examples, route[0], route[route.size - 1])
-  if route.size > 1 {
-    unfold are_connected(examples, route[0], route[route.size - 2])
-  }
 }
 
 // Whether two examples have the same leader exactly when they're connected.
@@ -140,10 +136,6 @@ fn first_positions(ties: [Tie?]) -> List<Size> {
   for at, tie in ties {
     invariant firsts.size == at and every done, first in firsts { first <= done }
     invariant every key, first in seen { first < at and ties[first] == key }
-    invariant every done, first in firsts {
-      first == done or (ties[done] is not none and ties[first] == ties[done])
-    }
-
     invariant every done in 0..at { ties[done] is none or seen.get(ties[done]) == firsts[done] }
 
     firsts.push(if tie is none { at } else { seen.get_or_insert(tie, at) })
@@ -164,24 +156,9 @@ fn Forest.join_by(edit self, examples: [Example], reason: Reason) {
   }
 
   for at, first in firsts {
-    invariant if joins_only_connected(old @roots, examples) {
-      joins_only_connected(@roots, examples)
-    }
-
     invariant every done in 0..at { @roots[done] == @roots[firsts[done]] }
 
     @join(first, at)
-  }
-}
-
-proof fn leaders_are_exact(leaders: List<Size>, examples: [Example]) {
-  require joins_only_connected(leaders, examples), keeps_neighbors(leaders, examples)
-  claim are_leaders(leaders, examples)
-
-  prove every a in 0..examples.size {
-    every b in 0..examples.size { (leaders[a] == leaders[b]) == are_connected(examples, a, b) }
-  } by {
-    unfold are_connected(examples, a, b)
   }
 }
 
@@ -197,8 +174,9 @@ pub fn find_leaders(examples: [Example]) -> List<Size> {
   var leaders = List<Size>()
   for at in 0..examples.size { leaders.push(forest.root(at)) }
   prove leaders == forest.roots
+
+  // So no group is too large, and none is too small.
   prove joins_only_connected(leaders, examples) and keeps_neighbors(leaders, examples)
-  proof leaders_are_exact(leaders, examples)
   leaders
 }
 

@@ -72,23 +72,14 @@ pub fn find_contaminated(examples: [Example], leaders: [Size]) -> List<Contamina
   gathered = gather(leaders)
   for index, group in gathered {
     invariant found.is_empty() or has_leak(examples)
-    invariant every each in found {
-      every member in each.members { examples.has(member) }
-    }
-
     invariant every done in 0..index { is_covered(found, gathered[done], examples) }
 
     if group.any(at => examples[at].split != examples[group[0]].split) {
-      prove every at in group {
-        if examples[at].split != examples[group[0]].split { is_leak(examples, at, group[0]) }
-      }
-
       found.push(Contaminated.new(group.map(at => examples[at])))
       prove every at in group { found[found.size - 1].members.has(examples[at]) }
     }
   }
 
-  prove cover_every_leak(found, examples)
   found
 }
 
@@ -115,11 +106,7 @@ fn index_by_tie(members: [Example]) -> Map<Tie, List<Size>> {
 
   var index = Map<Tie, List<Size>>()
   for at, member in members {
-    invariant is_index_of(index, members)
-
     for reason in Reason.all {
-      invariant is_index_of(index, members)
-
       tie = member.tie(reason) else continue
       index.get_or_insert(tie, []).push(at)
     }

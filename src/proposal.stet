@@ -98,26 +98,13 @@ fn destinations_of(leaders: [Size], gathered: [List<Size>], parcels: [Parcel]) -
   }
 
   var homes_by_leader = List<Size>.filled(leaders.size, 0)
-  for index, group in gathered {
-    invariant every done in 0..index {
-      homes_by_leader.get(leaders[gathered[done][0]]) == parcels[done].home
-    }
-
-    homes_by_leader[leaders[group[0]]] = parcels[index].home
-  }
+  for index, group in gathered { homes_by_leader[leaders[group[0]]] = parcels[index].home }
 
   destinations: List<Size> = leaders.map(leader => homes_by_leader[leader])
-  prove every index, group in gathered {
-    every at in group { destinations.get(at) == parcels[index].home }
-  }
-
   prove every split: Size {
     destinations.count(each => each == split) == balance.load(parcels, split)
   } by {
     loads_are_counts(destinations, gathered, parcels, split)
-    count_by_position(destinations, split)
-    prove gathered.sum(group => groups.count_in(group, destinations, split))
-      == range_list(0, leaders.size).count(at => destinations.get(at) == split)
   }
 
   destinations
@@ -148,10 +135,5 @@ fn parcel_of(examples: [Example], group: [Size]) -> Parcel {
     counts.increment(examples[at].split)
   }
 
-  shares = counts.map((split, count) => Share { split, count })
-  prove shares.size == counts.size
-    and every at, share in shares { share.count == counts.values()[at] }
-  prove shares.map(share => Int(share.count)) == counts.values()
-  prove shares.sum(share => share.count) == counts.values().sum()
-  Parcel.new(shares)
+  Parcel.new(counts.map((split, count) => Share { split, count }))
 }

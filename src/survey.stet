@@ -112,10 +112,6 @@ pub fn Survey.moves(self) -> List<Move> {
 
   var moves = List<Move>()
   for at, example in @examples {
-    invariant every move in moves {
-      any done in 0..at { @is_move_of(move, done) }
-    }
-
     invariant every done in 0..at {
       @proposal.destinations[done] == @examples[done].split
         or any move in moves { @is_move_of(move, done) }

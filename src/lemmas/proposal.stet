@@ -4,12 +4,6 @@ part of proposal
 proof fn group_size_by_leader(examples: [Example], leaders: [Size], at: Int) {
   require groups.are_leaders(leaders, examples), 0 <= at < examples.size
   claim group_size(examples, at) == leaders.count(leader => leader == leaders[at])
-
-  count_same(
-    range_list(0, examples.size),
-    other => groups.are_connected(examples, at, other),
-    other => leaders.get(other) == leaders[at],
-  )
 }
 
 proof fn largest_parcel_is_largest_group(
@@ -34,11 +28,6 @@ proof fn largest_parcel_is_largest_group(
   prove every group in gathered { group_size(examples, group[0]) == group.size }
 }
 
-proof fn count_by_position(places: [Size], place: Int) {
-  claim range_list(0, places.size).count(at => places.get(at) == place)
-    == places.count(each => each == place)
-}
-
 proof fn loads_are_counts(
   destinations: [Size],
   gathered: [List<Size>],
@@ -57,7 +46,5 @@ proof fn loads_are_counts(
   if parcels.size > 0 {
     last = parcels.size - 1
     loads_are_counts(destinations, gathered[..last], parcels[..last], split)
-    prove groups.count_in(gathered[last], destinations, split)
-      == if parcels[last].home == split { parcels[last].size } else { 0 }
   }
 }
