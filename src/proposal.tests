@@ -25,16 +25,18 @@ test "groups stay whole, and the sizes are true and near those intended" (
 }
 
 test "a divided group goes where most of it is, so that the fewest examples move" {
+  (early, late) = each(("a", "b"), ("b", "a"))
   examples = [
     example(0, 1, 1, "a"),
     example(0, 2, 2, "b"),
-    example(0, 3, 3, "b"),
+    example(0, 3, 3, early),
     example(1, 4, 4, "a"),
-    example(1, 5, 5, "a"),
-    example(1, 6, 6, "b"),
+    example(1, 5, 5, "b"),
+    example(1, 6, 6, late),
   ]
-  expect propose(examples, groups.find_leaders(examples), 2, none).destinations
-    == [1, 0, 0, 1, 1, 0]
+  for at, to in propose(examples, groups.find_leaders(examples), 2, none).destinations {
+    expect to == if examples[at].source == early { 0 } else { 1 }
+  }
 }
 
 test "once a proposal is carried out, a new survey moves nothing" (samples: List<Sample>) {
