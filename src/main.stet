@@ -90,6 +90,13 @@ fn main() -> u8 {
 
   claim if run_survey failed _ { result == 2 }
 
+  // There's no other way to exit with 0, apart from --help.
+  claim result != 0
+    or cli.report called
+    or any Survey.of(_, _) returned survey {
+      any print_report(printed, _) returned _ { identical(printed, survey) }
+    }
+
   options = cli.read<Options>("splitleaks", reject_repeats: true) catch e { return cli.report(e) }
   survey = run_survey(options) catch e {
     return complain(2, match e {

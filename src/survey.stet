@@ -140,8 +140,8 @@ pub fn Survey.of(folders: [Path], rules: Rules) -> Survey {
       and result.proposal.intends(rules.weights, result.examples.size)
   }
 
-  // Every file that was listed is an example, with the split and the identity that it was found to
-  // have, and with the contents that the comparison gave it.
+  // Every file that was listed is an example, with the path, split and identity that it was found
+  // to have, and with the contents that the comparison gave it.
   claim if succeeds {
     any scan.list_splits(listed) returned listing {
       listed == folders and any contents.compare(files) returned comparison {
@@ -185,8 +185,9 @@ pub fn Survey.of(folders: [Path], rules: Rules) -> Survey {
 
 spec fn are_examples_of(examples: [Example], files: [Found], originals: [Size]) -> Bool {
   examples.size == files.size and originals.size == files.size and every at, example in examples {
-    (example.split, example.file, example.contents)
-      == (files[at].place.split, files[at].stamp.file, originals[at])
+    example.path == files[at].place.path.display()
+      and (example.split, example.file, example.contents)
+        == (files[at].place.split, files[at].stamp.file, originals[at])
   }
 }
 
