@@ -11,17 +11,21 @@ pub spec fn has_conflict(examples: [Example]) -> Bool {
   }
 }
 
+pub spec fn cover_every_conflict(sets: [List<Size>], examples: [Example]) -> Bool {
+  every a, first in examples {
+    every b, second in examples {
+      if disagree(first, second) {
+        any set in sets { set.has(a) and set.has(b) }
+      }
+    }
+  }
+}
+
 // Returns the positions of each set of identical examples that has two labels or more. An example
 // with no label disagrees with nothing, and is left out.
 pub fn find_conflicts(examples: [Example]) -> List<List<Size>> {
   claim result.is_empty() == not has_conflict(examples)
-  claim every a, first in examples {
-    every b, second in examples {
-      if disagree(first, second) {
-        any set in result { set.has(a) and set.has(b) }
-      }
-    }
-  }
+  claim cover_every_conflict(result, examples)
 
   var labeled = Map<Size, List<Size>>()
   for at, example in examples {

@@ -37,6 +37,7 @@ pub type Survey {
   // No leak is missed, and without a leak there's no contaminated group.
   claim leaks.cover_every_leak(@contaminated, @examples)
   claim @contaminated.is_empty() == not leaks.has_leak(@examples)
+  claim labels.cover_every_conflict(@conflicts, @examples)
   claim @conflicts.is_empty() == not labels.has_conflict(@examples)
   // The proposal never divides a group, however many steps it spans.
   claim groups.keeps_groups(@proposal.destinations, @examples)
