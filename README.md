@@ -72,20 +72,30 @@ It looks for a plan with a low cost, which is 1 for each example that moves, plu
 of each split's distance from its intended size. That's a search, and may not find the very best plan.
 
 ## How far it's checked
-Proved:
-- Two examples that were found to share a file, contents or a source are given the same split, so
-  the proposal never divides a group.
-- In each chain, every step joins two examples that were found to share what its reason says, and
-  the two ends are in different splits.
-- The final comparison of two files says that they're identical exactly when all their bytes are
-  equal, if neither changes meanwhile. Choosing the pairs and recording its answers are only tested.
-- The list of files to survey never has one that was empty when it was listed.
-- Given the groups' sizes, the search leaves each split at its intended size, or off by less than the
-  largest group. Counting the groups and working out the intended sizes are only tested.
+The proofs start from the files, identities, copies, sources and labels that the survey found, and
+end at the values that the reports are written from. Below, "connected" means by what was found,
+through any number of steps. A proof says nothing of a run that panics or never ends.
 
-The compiler checks that the program only reads files. Each run checks that every leak it prints has
-a chain, and that a file it reads has kept the identity, size and times that it was listed with.
+### Proved
+| What's proved | Where it stops |
+|-|-|
+| **No leak is missed.** Any two connected examples in different splits are members of one contaminated group, and each member outside the group's earliest split is one of its leaks. If there are no such two, there's no contaminated group. | Every file that was listed is an example. Finding the files, their copies and their sources is only tested. |
+| **Each chain is true.** Every step joins two examples that share what its reason says, and the last is in the group's earliest split. | That each leak has a chain is checked as it's printed. That it's a shortest one is only tested. |
+| **The moves never divide a group.** Once they're carried out, each example is in its proposed split, and connected examples are in the same one. | Moves name files by path, so this supposes that a path wasn't listed as two different files. That they're few is only tested. |
+| **The sizes are true and near.** Now and Proposed are the real counts. Intended is today's size, or the split's proportion rounded up or down. Proposed equals Intended, or is off by less than the largest set of connected examples. | Reading the proportions from `--sizes` is only tested. |
+| **Identical means every byte.** Two files only count as copies once they've passed the final comparison, with each other or with the same third file. That passes exactly when all their bytes are equal, if neither changes meanwhile. | That every copy gets as far as that comparison is only tested. |
+| **Other files and changed files are told apart.** Two identities are equal exactly when both the disk and the inode match. Hashing or comparing a file fails unless, after its last read, it has the identity, size and times that it was listed with. | Looking those up for the right file is only tested. NOTES.md says which changes don't show in them. |
+| **An empty file connects nothing.** No file that was empty when it was listed is an example. | |
+| **No label conflict is missed.** Any two identical examples with different labels are in one conflict. If there are no such two, there's no conflict. | Reading the labels is only tested, as is that a conflict has no other examples. |
+| **The verdict and the exit code are right.** If the listing or the comparison reported anything unread, the survey is incomplete and exits with 3, as it does if the report couldn't be written. Otherwise it exits with 1 if there's a leak or a conflict, and with 0 if not. | That those two steps report each failure is only tested. |
 
-The rest is only tested, mostly against slow references on random data: that every file and
-connection is found, that groups are no larger than they have to be, that chains are shortest,
-patterns, label conflicts, the number of moves, what happens to unreadable files, and the reports.
+The compiler checks that the program only reads files.
+
+### Only tested
+- **Listing and comparing** run on a simulated disk, with links, a second disk, a failure at each
+  call in turn, and files that are written before and during their comparison.
+- **Patterns, shortest chains and the search for a plan** are compared with slow, plain versions.
+- **The reports.** On 400 random trees on a real disk, the JSON is checked against a slow reference,
+  and the whole text against the JSON. Another test carries out the printed moves and surveys again.
+- **Size and odd input:** 120,000 files in five splits, a chain of 20,000 steps, large files, a deep
+  tree, pipes, and names with control characters or bytes that aren't UTF-8.
