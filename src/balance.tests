@@ -10,6 +10,23 @@ fn homes(groups: [List<Size>], targets: [Size]) -> List<Size> {
   balance(groups.map(counts => parcel_of(counts)), targets).map(parcel => parcel.home)
 }
 
+fn sizes_after(groups: [List<Size>], targets: [Size]) -> List<Int> {
+  placed = balance(groups.map(counts => parcel_of(counts)), targets)
+  List.filled_by(targets.size, split => {
+    placed.filter(each => each.home == split).sum(each => each.size)
+  })
+}
+
+// Examples that are connected to nothing, given how many of them each split has.
+fn singles(counts: [Size]) -> List<List<Size>> {
+  var groups = List<List<Size>>()
+  for split, count in counts {
+    groups.grow_by(count, List.filled_by(counts.size, at => if at == split { 1 } else { 0 }))
+  }
+
+  groups
+}
+
 test "clean splits of the right sizes are left alone" {
   expect homes([[3, 0], [0, 3], [1, 0], [0, 1]], [4, 4]) == [0, 1, 0, 1]
 }
@@ -29,6 +46,11 @@ test "groups are swapped when no single move helps" {
 
 test "thousands of examples aren't moved to gain one" {
   expect homes([[1000, 1], [0, 1000]], [1000, 1001]) == [0, 1]
+}
+
+test "a group that overfills one split doesn't keep the others from being evened out" {
+  groups = singles([0, 100, 1400]) + [[8500, 0, 0]]
+  expect sizes_after(groups, [8000, 1000, 1000]) == [8500, 750, 750]
 }
 
 expect homes([], [0, 0]).is_empty()
