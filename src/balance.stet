@@ -35,6 +35,7 @@ pub fn balance(take parcels: List<Parcel>, targets: [Size]) -> List<Parcel> {
   require targets.sum() == parcels.sum(parcel => parcel.size)
   claim have_same_sizes(result, old parcels)
   claim every split, target in targets { is_within_a_parcel(load(result, split) - target, result) }
+  claim is_even(result, targets)
 
   var plan = Plan.new(parcels, targets)
   plan.settle()
@@ -49,6 +50,16 @@ spec fn have_same_sizes(after: [Parcel], before: [Parcel]) -> Bool {
 
 spec fn is_within_a_parcel(excess: Int, parcels: [Parcel]) -> Bool {
   excess == 0 or any parcel in parcels { -parcel.size < excess < parcel.size }
+}
+
+// Whether no parcel could narrow the gap between its split's excess and another's by moving there.
+pub spec fn is_even(parcels: [Parcel], targets: [Size]) -> Bool {
+  every from, from_target in targets {
+    every to, to_target in targets {
+      spec gap = (load(parcels, from) - from_target) - (load(parcels, to) - to_target)
+      every parcel in parcels { parcel.home != from or gap <= parcel.size }
+    }
+  }
 }
 
 fn Plan.new(take parcels: List<Parcel>, targets: [Size]) -> Plan {
@@ -87,6 +98,7 @@ fn Plan.parcels_in(self, split: Size) -> List<Size> {
 fn Plan.settle(edit self) {
   claim @targets == old @targets and have_same_sizes(@parcels, old @parcels)
   claim every excess in @excess { is_within_a_parcel(excess, @parcels) }
+  claim is_even(@parcels, @targets)
 
   loop {
     from = @excess.find_max_by(excess => excess) else return

@@ -35,6 +35,18 @@ pub spec fn Proposal.has_true_and_near_sizes(self, examples: [Example]) -> Bool 
     }
 }
 
+spec fn Sizes.excess(self) -> Int { @proposed - @intended }
+
+// Whether no group could even out its split and another by moving there. The bound above is loose
+// when one group is huge, and this holds each of the others to its own size.
+pub spec fn Proposal.is_even(self, examples: [Example]) -> Bool {
+  every at, destination in @destinations {
+    destination < @sizes.size and every other in @sizes {
+      @sizes[destination].excess() - other.excess() <= group_size(examples, at)
+    }
+  }
+}
+
 // Whether each intended size is the split's share of `total`, rounded up or down, or with no
 // weights its size today.
 pub spec fn Proposal.intends(self, weights: [Int]?, total: Int) -> Bool {
@@ -58,6 +70,7 @@ pub fn propose(
   require if weights is some(given) { given.size == split_count }
   claim groups.keeps_groups(result.destinations, examples)
   claim result.sizes.size == split_count and result.has_true_and_near_sizes(examples)
+  claim result.is_even(examples)
   claim result.intends(weights, examples.size)
 
   now = tally(examples.map(example => example.split), split_count)
@@ -87,6 +100,10 @@ fn destinations_of(leaders: [Size], gathered: [List<Size>], parcels: [Parcel]) -
   proved require groups.count_each_once(gathered, leaders)
   proved require every index, group in gathered { parcels[index].size == group.size }
   claim result.size == leaders.size
+  claim every index, group in gathered {
+    every at in group { result[at] == parcels[index].home }
+  }
+
   claim every split: Size {
     result.count(each => each == split) == balance.load(parcels, split)
   }

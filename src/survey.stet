@@ -42,6 +42,7 @@ pub type Survey {
   // The proposal never divides a group, however many steps it spans.
   claim groups.keeps_groups(@proposal.destinations, @examples)
   claim @proposal.sizes.size == @splits.size and @proposal.has_true_and_near_sizes(@examples)
+  claim @proposal.is_even(@examples)
 
 pub table Verdict | exit_code: u8 {
   clean           | 0
