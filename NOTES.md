@@ -17,6 +17,8 @@
 3. Two files are called identical only when every byte has been compared.
 4. An empty file connects nothing.
 5. Each proposed split is near its intended size: never further off than the largest group's size.
+   What a large group takes from the other splits is shared among them, so that moving one more
+   group wouldn't even it out.
 6. A survey that couldn't read something says so, and never passes as clean.
 7. The survey changes none of my files.
 

@@ -93,28 +93,47 @@ fn Plan.parcels_in(self, split: Size) -> List<Size> {
   found
 }
 
-// Moves parcels from the fullest split to the emptiest for as long as that narrows their gap. Each
-// move lowers the sum of the squares of `excess`, so it ends.
+// Moves parcels to the emptiest split for as long as any would narrow its gap from there, starting
+// with the fullest split that has one. Each move lowers the sum of the squares of `excess`, so it
+// ends.
 fn Plan.settle(edit self) {
   claim @targets == old @targets and have_same_sizes(@parcels, old @parcels)
   claim every excess in @excess { is_within_a_parcel(excess, @parcels) }
   claim is_even(@parcels, @targets)
 
   loop {
-    from = @excess.find_max_by(excess => excess) else return
     to = @excess.find_min_by(excess => excess) else return
-    if @excess[from] <= 0 or @excess[to] >= 0 { return }
+    best = @parcels_that_narrow_gap(to).min_by(at => {
+      parcel = @parcels[at]
+      (-@excess[parcel.home], parcel.size, parcel.extra_moves_to(to))
+    }) else return
 
-    smallest = @parcels_in(from).min_by(at => (@parcels[at].size, @parcels[at].extra_moves_to(to)))
-      else panic("a split that's above its target has a parcel")
-    size = @parcels[smallest].size
-    if size >= @excess[from] - @excess[to] { return }
-    if size <= @room(from, to) { @pour(from, to) } else { @move(smallest, to) }
+    from = @parcels[best].home
+    if @parcels[best].size <= @room(from, to) { @pour(from, to) } else { @move(best, to) }
   }
 }
 
-// How much can move before one of the two splits passes its target.
-fn Plan.room(self, from: Size, to: Size) -> Int { min(@excess[from], -@excess[to]) }
+fn Plan.parcels_that_narrow_gap(self, to: Size) -> List<Size> {
+  claim result.is_empty()
+    == every parcel in @parcels { @excess[parcel.home] - @excess[to] <= parcel.size }
+
+  var found = List<Size>()
+  for at, parcel in @parcels {
+    if parcel.size < @excess[parcel.home] - @excess[to] { found.push(at) }
+  }
+
+  found
+}
+
+// How much can move before one of the two splits passes its target. If neither is above its target,
+// they share what they're short of.
+fn Plan.room(self, from: Size, to: Size) -> Int {
+  if @excess[from] > 0 {
+    min(@excess[from], -@excess[to])
+  } else {
+    (@excess[from] - @excess[to]) / 2
+  }
+}
 
 // Fills the room between two splits, first with the parcels that add the fewest moves for their
 // size.
@@ -126,8 +145,11 @@ fn Plan.pour(edit self, from: Size, to: Size) {
     (F64(parcel.extra_moves_to(to)) / F64(parcel.size), -parcel.size)
   })
 
+  var room = @room(from, to)
   for at in cheapest_first {
-    if @parcels[at].size <= @room(from, to) { @move(at, to) }
+    if @parcels[at].size > room { continue }
+    room -= @parcels[at].size
+    @move(at, to)
   }
 }
 

@@ -79,6 +79,23 @@ test "only the homes change, and each split is near its target" (
   }
 }
 
+type Crowd = Int where 0 <= it <= 600
+
+test "single examples reach the exact sizes in the fewest moves" (
+  counts: (Crowd, Crowd, Crowd),
+  weights: (Weight, Weight, Weight),
+) {
+  now: List<Size> = [counts.0, counts.1, counts.2]
+  parcels = singles(now).map(group => parcel_of(group))
+  targets = targets_for(parcels, [weights.0, weights.1, weights.2])
+  placed = balance(parcels, targets)
+  for split, target in targets {
+    expect placed.count(each => each.home == split) == target
+    expect placed.count(each => each.home == split and each.shares[0].split == split)
+      == min(now[split], target)
+  }
+}
+
 // The cost that README.md gives, for two splits.
 fn cost_of(groups: [(Count, Count)], first_target: Int, is_first: fn(Int) -> Bool) -> Int {
   var size = 0, moves = 0

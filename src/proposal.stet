@@ -83,6 +83,7 @@ pub fn propose(
   destinations = destinations_of(leaders, gathered, parcels)
   largest_group = parcels.map(parcel => parcel.size).max() else 0
   proof largest_parcel_is_largest_group(examples, leaders, gathered, largest_group)
+  proof examples_have_parcels(examples, leaders, gathered, parcels, destinations)
 
   proposed = tally(destinations, split_count)
   Proposal {

@@ -28,6 +28,35 @@ proof fn largest_parcel_is_largest_group(
   prove every group in gathered { group_size(examples, group[0]) == group.size }
 }
 
+proof fn examples_have_parcels(
+  examples: [Example],
+  leaders: [Size],
+  gathered: [List<Size>],
+  parcels: [Parcel],
+  destinations: [Size],
+) {
+  require groups.are_leaders(leaders, examples),
+    groups.are_all_groups(gathered, leaders),
+    groups.count_each_once(gathered, leaders)
+  require parcels.size == gathered.size, destinations.size == examples.size
+  require every index, group in gathered {
+    parcels[index].size == group.size
+      and every at in group { destinations[at] == parcels[index].home }
+  }
+
+  claim every at, destination in destinations {
+    any parcel in parcels {
+      parcel.home == destination and parcel.size == group_size(examples, at)
+    }
+  }
+
+  prove every at in 0..examples.size {
+    group_size(examples, at) == leaders.count(leader => leader == leaders[at])
+  } by {
+    group_size_by_leader(examples, leaders, at)
+  }
+}
+
 proof fn loads_are_counts(
   destinations: [Size],
   gathered: [List<Size>],
