@@ -53,6 +53,10 @@ test "a group that overfills one split doesn't keep the others from being evened
   expect sizes_after(groups, [8000, 1000, 1000]) == [8500, 750, 750]
 }
 
+test "a group that's too large for its split changes places with many single examples" {
+  expect sizes_after(singles([5000, 0]) + [[400, 600]], [5400, 600]) == [5400, 600]
+}
+
 expect homes([], [0, 0]).is_empty()
 
 type Count = Int where 0 <= it <= 12
