@@ -100,6 +100,26 @@ test "single examples reach the exact sizes in the fewest moves" (
   }
 }
 
+type Split = Size where it < 3
+
+// With twice as many singles as the largest group has examples, one of three splits always has room
+// for the next group, and the singles fill what's left. That plan moves every example at worst.
+test "where exact sizes are easy, a plan is only off if that's cheaper than moving everything" (
+  drawn: [(Crowd, Crowd, Crowd); 3],
+  split_with_singles: Split,
+  weights: (Weight, Weight, Weight),
+) {
+  large: List<List<Size>> = drawn.filter(group => group != (0, 0, 0)).map(((a, b, c)) => [a, b, c])
+  var counts = List<Size>.filled(3, 0)
+  counts[split_with_singles] = 2 * (large.map(group => group.sum()).max() else 0)
+
+  groups = large + singles(counts)
+  targets = targets_for(groups.map(group => parcel_of(group)), [weights.0, weights.1, weights.2])
+  var cost = 0
+  for split, size in sizes_after(groups, targets) { cost += 10 * (size - targets[split]).pow(2) }
+  expect cost <= targets.sum()
+}
+
 // The cost that README.md gives, for two splits.
 fn cost_of(groups: [(Count, Count)], first_target: Int, is_first: fn(Int) -> Bool) -> Int {
   var size = 0, moves = 0
