@@ -38,10 +38,17 @@ pub fn balance(take parcels: List<Parcel>, targets: [Size]) -> List<Parcel> {
   claim is_even(result, targets)
 
   var plan = Plan.new(parcels, targets)
-  plan.settle()
-  plan.trade()
-  plan.settle()  // A trade may have opened a gap that a parcel outside the shortlists fits.
-  plan.parcels
+  plan.improve()
+  if plan.excess.all(excess => excess == 0) { return plan.parcels }
+
+  // Small steps can't exchange a large parcel for hundreds of small ones, so try a fresh start too.
+  var repacked = copy plan
+  repacked.repack()
+  repacked.settle()
+  if repacked.cost() >= plan.cost() { return plan.parcels }
+
+  repacked.improve()
+  repacked.parcels
 }
 
 spec fn have_same_sizes(after: [Parcel], before: [Parcel]) -> Bool {
@@ -91,6 +98,34 @@ fn Plan.parcels_in(self, split: Size) -> List<Size> {
   }
 
   found
+}
+
+fn Plan.improve(edit self) {
+  claim @targets == old @targets and have_same_sizes(@parcels, old @parcels)
+  claim every excess in @excess { is_within_a_parcel(excess, @parcels) }
+  claim is_even(@parcels, @targets)
+
+  @settle()
+  @trade()
+  @settle()  // A trade may have opened a gap that a parcel outside the shortlists fits.
+}
+
+// Fills the splits from empty, with the largest parcels first. Each stays where it is if there's
+// still room for it, and otherwise goes where there's the most.
+fn Plan.repack(edit self) {
+  claim @targets == old @targets and have_same_sizes(@parcels, old @parcels)
+
+  var largest_first: List<Size> = List.filled_by(@parcels.size, at => at)
+  largest_first.sort_by(at => (-@parcels[at].size, @parcels[at].moves_to(@parcels[at].home)))
+
+  var rooms: List<Int> = @targets.map(target => Int(target))
+  for at in largest_first {
+    if @parcels[at].size > rooms[@parcels[at].home] {
+      @move(at, rooms.find_max_by(room => room) else panic("the parcel is in a split"))
+    }
+
+    rooms[@parcels[at].home] -= @parcels[at].size
+  }
 }
 
 // Moves parcels to the emptiest split for as long as any would narrow its gap from there, starting
@@ -158,6 +193,11 @@ fn Plan.pour(edit self, from: Size, to: Size) {
 const distance_weight = 10
 
 fn distance_cost(excess: Int) -> i128 { i128(excess) * excess * distance_weight }
+
+fn Plan.cost(self) -> i128 {
+  @excess.sum(excess => distance_cost(excess))
+    + @parcels.sum(parcel => parcel.moves_to(parcel.home))
+}
 
 // A trade takes time in proportion to the number of parcels on offer, times their total size.
 const shortlist_size = 64
