@@ -81,6 +81,15 @@ rmdir test
 ln -s train test
 expect_exit 2
 
+# A split is inside another even if it's kept elsewhere, and only linked there.
+begin nested
+echo one > pool/a
+ln -s ../pool train/held_out
+code=0
+"$PROGRAM" train train/held_out > out 2>&1 || code=$?
+expect_line 'splitleaks: the splits train and train/held_out overlap'
+[ "$code" = 2 ]
+
 begin full
 code=0
 "$PROGRAM" train test > /dev/full 2> out || code=$?
