@@ -33,8 +33,9 @@
   so it's not unread merely for being unreadable, or for changing later.
 - A change is noticed by the file's identity, size and times. So a write that keeps the size goes
   unnoticed if it comes in the same tick of the disk's clock as the one before it.
-- Split folders that are the same, or one inside another once links are resolved, are refused. If one
-  split merely has a link to another, that one's files are in both, and so are leaks.
+- Split folders that are the same, or one inside another, are refused. That goes by where they lead
+  and by how they're named, so `train train/link` is refused too. If one split merely has a link to
+  another that's named by its own path, that one's files are in both, and so are leaks.
 - `--source` or `--label` is refused if it fits no example at all. Otherwise an example that it doesn't
   fit, or in which it reads nothing, has no source or label. The report counts those with no source.
 - Sources and labels are compared exactly, so `042` isn't `42`, and `Cat` isn't `cat`.
