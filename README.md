@@ -51,6 +51,7 @@ test     2         2         2
 
 It exits with 0 if the splits are clean, 1 if there's a leak or a label conflict, 2 if it couldn't
 start, and 3 if something couldn't be read or the report couldn't be written, whatever else it found.
+If the report's reader stops early, as `| head` does, it ends quietly with 141, as other commands do.
 
 A million small files take about 12 seconds and 800 MB on four cores, once they're in the disk cache.
 
@@ -87,7 +88,7 @@ through any number of steps. A proof says nothing of a run that panics or never 
 | **Other files and changed files are told apart.** Two identities are equal exactly when both the disk and the inode match. Hashing or comparing a file fails unless, after its last read, it has the identity, size and times that it was listed with. | Looking those up for the right file is only tested. NOTES.md says which changes don't show in them. |
 | **An empty file connects nothing.** No file that was empty when it was listed is an example. | |
 | **No label conflict is missed.** Any two identical examples with different labels are in one conflict. If there are no such two, there's no conflict. | Reading the labels is only tested, as is that a conflict has no other examples. |
-| **The verdict and the exit code are right.** If the listing or the comparison reported anything unread, the survey is incomplete and exits with 3, as it does if the report couldn't be written. Otherwise it exits with 1 if there's a leak or a conflict, and with 0 if not. | That those two steps report each failure is only tested. |
+| **The verdict and the exit code are right.** If the listing or the comparison reported anything unread, the survey is incomplete and exits with 3, as it does if writing the report returns an error. Otherwise it exits with 1 if there's a leak or a conflict, and with 0 if not. | A closed pipe ends the run before that, with 141. That those two steps report each failure, and that a good command isn't refused, are only tested. |
 
 The compiler checks that the program only reads files.
 

@@ -94,3 +94,12 @@ begin full
 code=0
 "$PROGRAM" train test > /dev/full 2> out || code=$?
 [ "$code" = 3 ]
+
+# A reader that has gone, as after `| head`, ends the survey quietly, and never as clean.
+begin closed
+mkfifo pipe
+exec 4<> pipe 5> pipe 4<&-
+code=0
+"$PROGRAM" train test >&5 2> out || code=$?
+[ "$code" = 141 ]
+[ ! -s out ]
