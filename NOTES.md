@@ -10,6 +10,19 @@
   unless the user gives proportions.
 - **What is one leak?** A group of n examples has some n² pairs across the divide. So each example
   outside its group's earliest split is one leak, whose other end is the nearest example in that split.
+- **Should a move name a free path?** It only names a split. If train and test each have a different
+  `1.png`, carrying out `train/1.png -> test` with `mv` destroys one, and the report doesn't warn. Nor
+  can a file move alone if it's in a folder that both splits link to. The report could flag such moves.
+- **Can a survey be clean if a rule only fits some names?** It can. With `{*}_*`, `train/oslo_1` and
+  `test/oslo-2` exit with 0, and the report only counts the examples that have no source. Those with no
+  label aren't even counted. It could exit with 3, but then every stray README would need a rule.
+- **Should a survey notice changes after the listing?** It only does in files that it compares. A copy
+  that's still being made into test is listed with another size, so the survey exits with 0. Listing
+  everything again at the end would catch most of those, and take twice as long over the listing.
+- **Should a second route to a linked folder be followed?** It counts as unread, so that a maze of links
+  can't take forever. But then `train/latest -> 2026` makes every survey exit with 3, if `2026` holds a
+  link to a folder. A few routes could be allowed for each link.
+- **Are hidden files examples?** They are, so the same `.gitignore` in two splits is a leak.
 
 ## Rules that must always hold
 1. The proposal never puts two connected examples in different splits, however many steps join them.
@@ -39,6 +52,8 @@
 - `--source` or `--label` is refused if it fits no example at all. Otherwise an example that it doesn't
   fit, or in which it reads nothing, has no source or label. The report counts those with no source.
 - Sources and labels are compared exactly, so `042` isn't `42`, and `Cat` isn't `cat`.
+- Two names of one file are said to be so "by a symbolic link" if either is reached through one, even
+  where it's a hard link that joins them.
 - Labels conflict even within one split. An example with no label conflicts with nothing.
 - The proposal only names a split for each example. Whoever carries it out has to mind names that
   clash and links whose targets move.
