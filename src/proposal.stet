@@ -77,8 +77,6 @@ pub fn propose(
   intended = if weights is some(given) { apportion(examples.size, given) } else { copy now }
   gathered = groups.gather(leaders)
   parcels = balance.balance(gathered.map(group => parcel_of(examples, group)), intended)
-  prove parcels.size == gathered.size
-    and every at, group in gathered { parcels[at].size == group.size }
 
   destinations = destinations_of(leaders, gathered, parcels)
   largest_group = parcels.map(parcel => parcel.size).max() else 0

@@ -52,8 +52,6 @@ proof fn examples_have_parcels(
 
   prove every at in 0..examples.size {
     group_size(examples, at) == leaders.count(leader => leader == leaders[at])
-  } by {
-    group_size_by_leader(examples, leaders, at)
   }
 }
 
