@@ -50,6 +50,10 @@ test "many stars don't take exponential time" {
   expect part("*a".repeat(30) + `{b}`, "a".repeat(255)) is none
 }
 
+test "a long pattern doesn't stall on a long name" {
+  expect part("**?".repeat(1750) + `{*}` + "a".repeat(3864), "a".repeat(5921)) is none
+}
+
 test "two patterns cut a name at its first and last underscore" (are_underscores: List<Bool>) {
   name = "x" + are_underscores.map(is_underscore => if is_underscore { "_" } else { "é" }).join("")
   expect part(`{*}_*`, name) == name.find('_').map(at => name[..at])
