@@ -115,3 +115,8 @@ test "every pattern of three pieces reads every short name as a plain search doe
     expect pattern.read(path) == if expected == "" { none } else { expected }
   }
 }
+
+test "no piece is slow on the longest path, however often it's repeated" {
+  pattern = "{each(Piece.all).text}?".repeat(400) + `/{b}`
+  expect part(pattern, each("a", "1", "/").repeat(4095)) is none
+}
