@@ -73,16 +73,20 @@ fn Pattern.read(self, path: Str) -> Text? {
 }
 
 // Returns where each token starts in the preferred match, and then where the last one ends. It
-// backtracks, but tries a token only once at each position, so it's never exponential.
+// backtracks, but tries a token only once at each position, and each try has two ways on at most.
+// So its time is in proportion to the pattern's length times the name's.
 fn Pattern.align(self, chars: [Char]) -> List<Int>? {
   var starts = List.filled(@tokens.size + 1, 0)
   var is_tried = List.filled(starts.size * (chars.size + 1), false)
-  var choices: List<(Int, Int)> = [(0, 0)]
-  while choices.pop() is some((token, at)) {
+  var choices: List<(Int, Int, Int)> = [(0, 0, 0)]
+  while choices.pop() is some((token, start, at)) {
     if replace(edit is_tried[at * starts.size + token], true) { continue }
-    starts[token] = at
+    starts[token] = start
     if token < @tokens.size {
-      @tokens[token].each_end(chars, at, end => choices.push((token + 1, end)))
+      @tokens[token].each_way(chars, at, way => choices.push(match way {
+        :end_at(end) => (token + 1, end, end)
+        :go_on => (token, start, at + 1)
+      }))
     } else if at == chars.size {
       return starts
     }
@@ -91,24 +95,31 @@ fn Pattern.align(self, chars: [Char]) -> List<Int>? {
   none
 }
 
-// Offers each place where the token could end, with the preferred one last.
-fn Token.each_end(self, chars: [Char], start: Int, offer: fn(Int)) {
+// A token can end, or take one character and go on.
+type Way = end_at(Int) | go_on
+
+// Offers each way that's open to a token which has got as far as `at`, with the preferred one last.
+fn Token.each_way(self, chars: [Char], at: Int, offer: fn(Way)) {
+  next = chars.get(at)
+  is_in_name = next is not none and next != '/'
   match self {
-    :literal(char) => if chars.get(start) == char { offer(start + 1) }
-    :one_char => if start < chars.size and chars[start] != '/' { offer(start + 1) }
-    :digits => for end in start + 1..=run_end(chars, start, char => char.is_digit()) { offer(end) }
-    :shortest_run => for end in reverse start..=run_end(chars, start, char => char != '/') {
-      offer(end)
+    :literal(char) => if next == char { offer(:end_at(at + 1)) }
+    :one_char => if is_in_name { offer(:end_at(at + 1)) }
+    :digits => if next is some(char) and char.is_digit() {
+      offer(:end_at(at + 1))
+      offer(:go_on)
     }
-    :longest_run => for end in start..=chars.size { offer(end) }
-    :whole_folders => for end in start..=chars.size {
-      if end == 0 or chars[end - 1] == '/' { offer(end) }
+    :shortest_run => {
+      if is_in_name { offer(:go_on) }
+      offer(:end_at(at))
+    }
+    :longest_run => {
+      offer(:end_at(at))
+      if next is not none { offer(:go_on) }
+    }
+    :whole_folders => {
+      if at == 0 or chars[at - 1] == '/' { offer(:end_at(at)) }
+      if next is not none { offer(:go_on) }
     }
   }
-}
-
-fn run_end(chars: [Char], start: Int, belongs: fn(Char) -> Bool) -> Int {
-  var end = start
-  while end < chars.size and belongs(chars[end]) { end += 1 }
-  end
 }
