@@ -78,7 +78,8 @@ of the same name, which you'd overwrite, and moving a link or a file behind one 
 ## How far it's checked
 The proofs start from the files, identities, copies, sources and labels that the survey found, and
 end at the values that the reports are written from. Below, "connected" means by what was found,
-through any number of steps. A proof says nothing of a run that panics or never ends.
+through any number of steps, and a group is an example with all that are connected to it. A proof says
+nothing of a run that panics or never ends.
 
 ### Proved
 | What's proved | Where it stops |
@@ -86,7 +87,7 @@ through any number of steps. A proof says nothing of a run that panics or never 
 | **No leak is missed.** Any two connected examples in different splits are members of one contaminated group, and each member outside the group's earliest split is one of its leaks. If there are no such two, there's no contaminated group. | Every file that was listed is an example. Finding the files, their copies and their sources is only tested. |
 | **Each chain is true.** Every step joins two examples that share what its reason says, and the last is in the group's earliest split. | That each leak has a chain is checked as it's printed. That it's a shortest one is only tested. |
 | **The moves never divide a group.** Once they're carried out, each example is in its proposed split, and connected examples are in the same one. | This supposes that each move changes the split of just the file that it names, and that a path wasn't listed as two different files. That the moves are few is only tested. |
-| **The sizes are true and near.** Now and Proposed are the real counts. Intended is today's size, or the split's proportion rounded up or down. Proposed equals Intended, or is off by less than the largest group. No group could even out two splits' distances from Intended by moving from one to the other. | Exchanging several groups could still come nearer, and how well the search does that is only tested. So is reading the proportions from `--sizes`. |
+| **The sizes are true and near.** Now and Proposed are the real counts. Intended is today's size, or the split's proportion rounded up or down. Proposed equals Intended, or is off by less than the largest group. Moving any one group to another split wouldn't bring the sizes nearer, as the plan's cost measures that. | Exchanging several groups could still come nearer, and how well the search does that is only tested. So is reading the proportions from `--sizes`. |
 | **Identical means every byte.** Two files only count as copies once they've passed the final comparison, with each other or with the same third file. That passes exactly when all their bytes are equal, if neither changes meanwhile. | That every copy gets as far as that comparison is only tested. |
 | **Other files and changed files are told apart.** Two identities are equal exactly when both the disk and the inode match. Hashing or comparing a file fails unless, after its last read, it has the identity, size and times that it was listed with. | Looking those up for the right file is only tested. NOTES.md says which changes don't show in them. |
 | **An empty file connects nothing.** No file that was empty when it was listed is an example. | |
