@@ -1,28 +1,12 @@
 # Notes
 
 ## Open questions
-- **Does an empty file connect by its name, or by a link?** SPEC.md says that empty files connect
-  nothing, and that's taken at its word. An empty file isn't an example: it's listed as ignored, has
-  no group, doesn't count toward a split's size and is never moved.
-- **Where does a label come from?** SPEC.md doesn't say. It's the first folder below the split,
-  unless the user gives a rule for it.
-- **What are the intended sizes?** They're counts of examples, not of bytes. They're today's sizes,
-  unless the user gives proportions.
-- **What is one leak?** A group of n examples has some n² pairs across the divide. So each example
-  outside its group's earliest split is one leak, whose other end is the nearest example in that split.
 - **Should a move name a free path?** It only names a split. If train and test each have a different
   `1.png`, carrying out `train/1.png -> test` with `mv` destroys one, and the report doesn't warn. Nor
   can a file move alone if it's in a folder that both splits link to. The report could flag such moves.
 - **Can a survey be clean if a rule only fits some names?** It can. With `{*}_*`, `train/oslo_1` and
   `test/oslo-2` exit with 0, and the report only counts the examples that have no source. Those with no
   label aren't even counted. It could exit with 3, but then every stray README would need a rule.
-- **Should a survey notice changes after the listing?** It only does in files that it compares. A copy
-  that's still being made into test is listed with another size, so the survey exits with 0. Listing
-  everything again at the end would catch most of those, and take twice as long over the listing.
-- **Should a second route to a linked folder be followed?** It counts as unread, so that a maze of links
-  can't take forever. But then `train/latest -> 2026` makes every survey exit with 3, if `2026` holds a
-  link to a folder. A few routes could be allowed for each link.
-- **Are hidden files examples?** They are, so the same `.gitignore` in two splits is a leak.
 
 ## Rules that must always hold
 1. The proposal never puts two connected examples in different splits, however many steps join them.
@@ -36,8 +20,17 @@
 7. The survey changes none of my files.
 
 ## Other rules
-- Every name of a regular file is an example, hidden ones too. Pipes, sockets and devices are listed
-  as ignored, and aren't opened.
+- Every name of a regular file is an example. Pipes, sockets and devices are listed as ignored, and
+  aren't opened.
+- An empty file isn't an example, so it doesn't even connect by its name or by a link. It's listed as
+  ignored, has no group, doesn't count toward a split's size and is never moved.
+- A label is the first folder below the split, unless the user gives a rule for it.
+- Sizes are counts of examples, not of bytes. The intended ones are today's, unless the user gives
+  proportions.
+- Each example outside its group's earliest split is one leak, whose other end is the nearest example
+  in that split.
+- Hidden files are examples like any others.
+- The splits are listed once. A later change is only noticed in a file that's compared.
 - Symbolic links to files and folders are followed, even out of the splits. A loop is ignored.
 - Each link to a folder is followed once for each split. A second route to it counts as unread.
 - A broken link, a path that's too long for Linux and a file that changes before it has been compared

@@ -75,6 +75,14 @@ of each split's distance from its intended size. That's a search, and may not fi
 **Don't feed the moves straight to `mv`.** A move only names a split. That split may have another file
 of the same name, which you'd overwrite, and moving a link or a file behind one can break other names.
 
+### Limits
+- **Changes after the listing** are only noticed in files that are compared. A copy that's still being
+  made into test is listed with another size, so the survey can exit with 0. Let copying finish first.
+- **A second route to a linked folder** isn't followed, so that a maze of links can't take forever. It
+  counts as unread, so `train/latest -> 2026` makes every survey exit with 3 if `2026` holds a link to
+  a folder.
+- **Hidden files are examples,** so the same `.gitignore` in two splits is a leak.
+
 ## How far it's checked
 The proofs start from the files, identities, copies, sources and labels that the survey found, and
 end at the values that the reports are written from. Below, "connected" means by what was found,
