@@ -92,6 +92,171 @@ test "with three splits, each move names the split that was proposed" with scena
   })
 }
 
+test "a move onto another file is marked" with scenarios {
+  files = [
+    ("train/oslo_1", "a"),
+    ("train/oslo_2", "b"),
+    ("train/rome_1", "c"),
+    ("test/oslo_1", "d"),
+    ("test/bern_1", "e"),
+    ("test/bern_2", "f"),
+  ]
+  with_files(files, () => {
+    run = run_command(`-s {*}_* train test`)
+    expect run.exit_code == 1
+    expect run.stdout == """
+      Contaminated group 1: 2 in train, 1 in test
+          train/oslo_1
+          train/oslo_2
+          test/oslo_1
+        Leak: test/oslo_1
+           -> train/oslo_1 (same source: oslo)
+
+      Proposed moves:
+        train/rome_1 -> test
+        test/oslo_1 -> train (name taken)
+      Don't make the marked moves with a plain mv.
+
+      Split  Now  Intended  Proposed
+      train    3         3         3
+      test     3         3         3
+
+      6 examples, 1 contaminated group, 1 leak, 0 label conflicts, 2 moves.
+
+      """
+  })
+}
+
+test "a move is marked even if the file in its way is to move too" with scenarios {
+  files = [
+    ("train/cat/1", "a"),
+    ("train/cat/2", "b"),
+    ("train/cat/3", "b"),
+    ("test/cat/1", "b"),
+    ("test/cat/4", "a"),
+    ("test/cat/5", "a"),
+  ]
+  with_files(files, () => {
+    run = run_command(`train test`)
+    expect run.exit_code == 1
+    expect run.stdout == """
+      Contaminated group 1: 1 in train, 2 in test
+          train/cat/1
+          test/cat/4
+          test/cat/5
+        Leak: test/cat/4
+           -> train/cat/1 (identical contents)
+        Leak: test/cat/5
+           -> train/cat/1 (identical contents)
+
+      Contaminated group 2: 2 in train, 1 in test
+          train/cat/2
+          train/cat/3
+          test/cat/1
+        Leak: test/cat/1
+           -> train/cat/2 (identical contents)
+
+      Proposed moves:
+        train/cat/1 -> test (name taken)
+        test/cat/1 -> train (name taken)
+      Don't make the marked moves with a plain mv.
+
+      Split  Now  Intended  Proposed
+      train    3         3         3
+      test     3         3         3
+
+      6 examples, 2 contaminated groups, 3 leaks, 0 label conflicts, 2 moves.
+      No source was read for 6 examples.
+
+      """
+  })
+}
+
+test "two moves with one landing path are both marked" with scenarios {
+  files = [
+    ("train/oslo_1", "a"),
+    ("train/oslo_2", "b"),
+    ("val/oslo_3", "c"),
+    ("val/rome_1", "d"),
+    ("test/oslo_3", "e"),
+    ("test/bern_1", "f"),
+  ]
+  with_files(files, () => {
+    run = run_command(`-s {*}_* --sizes 4,1,1 train val test`)
+    expect run.exit_code == 1
+    expect run.stdout == """
+      Contaminated group 1: 2 in train, 1 in val, 1 in test
+          train/oslo_1
+          train/oslo_2
+          val/oslo_3
+          test/oslo_3
+        Leak: val/oslo_3
+           -> train/oslo_1 (same source: oslo)
+        Leak: test/oslo_3
+           -> train/oslo_1 (same source: oslo)
+
+      Proposed moves:
+        val/oslo_3 -> train (name taken)
+        test/oslo_3 -> train (name taken)
+      Don't make the marked moves with a plain mv.
+
+      Split  Now  Intended  Proposed
+      train    2         4         4
+      val      2         1         1
+      test     2         1         1
+
+      6 examples, 1 contaminated group, 2 leaks, 0 label conflicts, 2 moves.
+
+      """
+  })
+}
+
+test "an empty file is in a move's way, and a missing folder isn't" with scenarios {
+  files = [
+    ("train/oslo_1", "a"),
+    ("train/oslo_2", ""),
+    ("train/old", ""),
+    ("test/new/oslo_3", "b"),
+    ("test/old/oslo_4", "c"),
+    ("test/oslo_2", "d"),
+    ("test/rome_1", "e"),
+  ]
+  with_files(files, () => {
+    run = run_command(`-s {*}_* --sizes 4,1 train test`)
+    expect run.exit_code == 1
+    expect run.stdout == """
+      Contaminated group 1: 1 in train, 3 in test
+          train/oslo_1
+          test/new/oslo_3
+          test/old/oslo_4
+          test/oslo_2
+        Leak: test/new/oslo_3
+           -> train/oslo_1 (same source: oslo)
+        Leak: test/old/oslo_4
+           -> train/oslo_1 (same source: oslo)
+        Leak: test/oslo_2
+           -> train/oslo_1 (same source: oslo)
+
+      Proposed moves:
+        test/new/oslo_3 -> train
+        test/old/oslo_4 -> train (name taken)
+        test/oslo_2 -> train (name taken)
+      Don't make the marked moves with a plain mv.
+
+      Ignored:
+        train/old (empty)
+        train/oslo_2 (empty)
+
+      Split  Now  Intended  Proposed
+      train    1         4         4
+      test     4         1         1
+
+      5 examples, 1 contaminated group, 3 leaks, 0 label conflicts, 3 moves.
+
+      """
+  })
+}
+
 type Samples = List<Sample> where it.size <= 12
 
 const split_names: List<Text> = ["train", "val", "test"]
