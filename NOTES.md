@@ -1,9 +1,10 @@
 # Notes
 
 ## Open questions
-- **Should a move name a free path?** It only names a split. If train and test each have a different
-  `1.png`, carrying out `train/1.png -> test` with `mv` destroys one, and the report doesn't warn. Nor
-  can a file move alone if it's in a folder that both splits link to. The report could flag such moves.
+- **Should a move be marked if the disk gives one place two paths, with no symbolic link?** It isn't,
+  since rule 9 allows no other reason. So rule 8 supposes that there are none. On a disk that ignores
+  case, two moves that land at `a.png` and `A.png` would overwrite each other. A folder that's mounted
+  at two places in the splits loses a file from both when it's moved from one.
 - **Can a survey be clean if a rule only fits some names?** It can. With `{*}_*`, `train/oslo_1` and
   `test/oslo-2` exit with 0, and the report only counts the examples that have no source. Those with no
   label aren't even counted. It could exit with 3, but then every stray README would need a rule.
@@ -18,6 +19,11 @@
    group wouldn't even it out.
 6. A survey that couldn't read something says so, and never passes as clean.
 7. The survey changes none of my files.
+8. If nothing has changed since a complete survey, making all the unmarked moves with `mkdir -p` and
+   `mv`, in any order, overwrites nothing, and leaves every example's contents readable at its old path
+   or, if it moved, at its landing path.
+9. A move is marked only for a reason that README.md gives. Marks change neither the plan nor the exit
+   code.
 
 ## Other rules
 - Every name of a regular file is an example. Pipes, sockets and devices are listed as ignored, and
@@ -48,8 +54,9 @@
 - Two names of one file are said to be so "by a symbolic link" if either is reached through one, even
   where it's a hard link that joins them.
 - Labels conflict even within one split. An example with no label conflicts with nothing.
-- The proposal only names a split for each example. Whoever carries it out has to mind names that
-  clash and links whose targets move.
+- Two moves' landing paths are compared as they're spelled. If they only meet through a link, the move
+  that goes through it is marked as a symbolic link, and the other isn't marked for that.
+- A landing path that can't be looked up doesn't count as unread.
 - The proposal can leave a split empty, if its groups are too large, and the text report then says so.
 - In a name, the text report escapes backslashes, control characters and bytes that aren't UTF-8, as
   in `\xff`. JSON writes such a byte b as the character U+10FE00 + b.

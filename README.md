@@ -72,8 +72,14 @@ slash. Braces mark the part to read.
 It looks for a plan with a low cost, which is 1 for each example that moves, plus 10 times the square
 of each split's distance from its intended size. That's a search, and may not find the very best plan.
 
-**Don't feed the moves straight to `mv`.** A move only names a split. That split may have another file
-of the same name, which you'd overwrite, and moving a link or a file behind one can break other names.
+A move's landing path is its new split, followed by the example's path below its own split. If nothing
+has changed since a complete survey, you can make the unmarked moves with `mkdir -p` and `mv`, in any
+order. **Don't make the marked moves with a plain `mv`,** which could destroy a file or break a link.
+
+| Mark | `"caution"` in JSON | When |
+|-|-|-|
+| `(name taken)` | `"name_taken"` | Anything is at the landing path, even a copy or a file that's also to move. Or something other than a folder, or a link to one, stands where the path needs a folder. Or another move has the same landing path, or one of the two needs a folder where the other lands. Or the path can't be looked up. |
+| `(symbolic link)` | `"symbolic_link"` | The name isn't taken, but the example, or another that's the same file, is a symbolic link or lies behind one below its split. Or the landing path goes through one below its split. |
 
 ### Limits
 - **Changes after the listing** are only noticed in files that are compared. A copy that's still being
@@ -82,6 +88,8 @@ of the same name, which you'd overwrite, and moving a link or a file behind one 
   counts as unread, so `train/latest -> 2026` makes every survey exit with 3 if `2026` holds a link to
   a folder.
 - **Hidden files are examples,** so the same `.gitignore` in two splits is a leak.
+- **The marks go by paths and symbolic links.** They miss two landing paths that differ only in case,
+  on a disk that ignores it, and a folder that's mounted at two places in the splits.
 
 ## How far it's checked
 The proofs start from the files, identities, copies, sources and labels that the survey found, and
@@ -112,5 +120,7 @@ The compiler checks that the program only reads files.
 - **Overlapping splits** are tried with every pair of folders, links and spellings in a small tree.
 - **The reports.** On 400 random trees on a real disk, the JSON is checked against a slow reference,
   and the whole text against the JSON. Another test carries out the printed moves and surveys again.
+- **The marks.** On 600 random trees whose names often clash, they're checked against a slow reference.
+  If the survey is complete, the unmarked moves are then made with the real `mv`, and nothing may be lost.
 - **Size and odd input:** 120,000 files in five splits, a chain of 20,000 steps, large files, a deep
   tree, pipes, and names with control characters or bytes that aren't UTF-8.

@@ -32,12 +32,16 @@ pub proof fn stamps_tell_files_apart(a: Metadata, b: Metadata) {
 // A name in a split.
 pub data Place { path: Path, split: Size, below_split: Text = "", is_through_link: Bool = false }
 
-fn Place.child(self, name: Str) -> Place {
+// `names` has to come from listings, as one name or as several with slashes between them.
+pub fn path_below(folder: Path, names: Str) -> Path {
   // An interpolated Path won't follow a link out of its folder, and `any_links` doesn't lift that
   // for every name. A name from a listing has no slash, and is never `..`.
-  path = system.any_path("{@path.display().trim_suffix("/")}/{name}")
+  system.any_path("{folder.display().trim_suffix("/")}/{names}")
+}
+
+fn Place.child(self, name: Str) -> Place {
   below_split = if @below_split.is_empty() { "{name}" } else { "{@below_split}/{name}" }
-  Place { ..self, path, below_split }
+  Place { ..self, path: path_below(@path, name), below_split }
 }
 
 pub data Found { place: Place, stamp: Stamp }

@@ -1,5 +1,6 @@
 // Runs the steps of a survey, and holds all that a report needs.
 import json { Json }
+import ./cautions { Caution }
 import ./contents
 import ./examples { Example }
 import ./groups
@@ -31,6 +32,7 @@ pub type Survey {
   pub readonly contaminated: List<Contaminated>,
   pub readonly conflicts: List<List<Size>>,  // positions in `examples`
   pub readonly proposal: Proposal,
+  cautions: List<Caution?>,  // for each example's move
   pub readonly ignored: List<Omission>,
   pub readonly unread: List<Omission>,
 }
@@ -64,7 +66,7 @@ pub fn Survey.verdict(self) -> Verdict {
 
 pub fn Survey.count_without_source(self) -> Size { @examples.count(each => each.source is none) }
 
-pub data Move is Json { path: Text, from: Text, to: Text }
+pub data Move is Json { path: Text, from: Text, to: Text, caution: Caution? }
 
 // The name of the split that an example is in, once the user has carried out `moves`.
 spec fn Survey.split_after(self, moves: [Move], example: Example) -> Text? {
@@ -121,7 +123,12 @@ pub fn Survey.moves(self) -> List<Move> {
 
     to = @proposal.destinations[at]
     if to != example.split {
-      moves.push(Move { path: example.path, from: @splits[example.split], to: @splits[to] })
+      moves.push(Move {
+        path: example.path,
+        from: @splits[example.split],
+        to: @splits[to],
+        caution: @cautions[at],
+      })
     }
   }
 
@@ -172,13 +179,15 @@ pub fn Survey.of(folders: [Path], rules: Rules) -> Survey {
   })
 
   leaders = groups.find_leaders(examples)
+  proposal = propose(examples, leaders, folders.size, rules.weights)
   uncompared =
     comparison.unread.map(each => listing.files[each.file].place.omitted("{each.reason}"))
   Survey {
     splits: folders.map(folder => split_name(folder)),
     contaminated: leaks.find_contaminated(examples, leaders),
     conflicts: labels.find_conflicts(examples),
-    proposal: propose(examples, leaders, folders.size, rules.weights),
+    cautions: cautions.find(folders, listing.files, proposal.destinations),
+    proposal,
     examples,
     ignored: listing.ignored,
     unread: listing.unread + uncompared,

@@ -72,7 +72,14 @@ fn write_moves(survey: Survey, add: fn([u8]) fails io.Error) {
   moves = survey.moves()
   if moves.is_empty() { return }
   add("Proposed moves:\n")
-  for move in moves { add("  {printable(move.path)} -> {printable(move.to)}\n") }
+  for move in moves {
+    mark = if move.caution is some(caution) { " ({caution.words})" } else { "" }
+    add("  {printable(move.path)} -> {printable(move.to)}{mark}\n")
+  }
+
+  if moves.any(move => move.caution is not none) {
+    add("Don't make the marked moves with a plain mv.\n")
+  }
 
   add("\n")
 }

@@ -145,6 +145,14 @@ def describe(start, link):
     return f"same source: {link['source']}" if "source" in link else "identical contents"
 
 
+def move_lines(moves):
+    marks = {None: "", "name_taken": " (name taken)", "symbolic_link": " (symbolic link)"}
+    lines = [f"  {move['path']} -> {move['to']}{marks[move.get('caution')]}" for move in moves]
+    if any("caution" in move for move in moves):
+        lines.append("Don't make the marked moves with a plain mv.")
+    return lines
+
+
 def text_sections(report):
     """What the text report has to say, given a JSON report that has been checked."""
     groups, splits = report["contaminated_groups"], report["splits"]
@@ -159,10 +167,13 @@ def text_sections(report):
                 lines.append(f"     -> {link['path']} ({describe(start['path'], link)})")
         yield lines
 
-    conflicting = "Identical examples with conflicting labels"
-    lists = [(conflicting, "{path} ({label})", each) for each in report["label_conflicts"]]
-    lists.append(("Proposed moves", "{path} -> {to}", report["moves"]))
-    lists.append(("Ignored", "{path} ({why})", report["ignored"]))
+    for conflict in report["label_conflicts"]:
+        lines = ["  {path} ({label})".format(**each) for each in conflict]
+        yield ["Identical examples with conflicting labels:", *lines]
+    if report["moves"]:
+        yield ["Proposed moves:", *move_lines(report["moves"])]
+
+    lists = [("Ignored", "{path} ({why})", report["ignored"])]
     lists.append(("Not read", "{path} ({why})", report["unread"]))
     for title, form, items in lists:
         if items:

@@ -33,7 +33,7 @@ def check_long_chain():
 
 
 def check_many_files():
-    """Neither report leaves out a leak or a move, with 120,000 files in five splits."""
+    """Neither report leaves out a leak, a move or a mark, with 120,000 files in five splits."""
     sizes = {"f0": 110_000, "f1": 2500, "f2": 2500, "f3": 2500, "f4": 2500}
     homes = {}
     for split, size in sizes.items():
@@ -52,8 +52,13 @@ def check_many_files():
     run = subprocess.run([os.environ["PROGRAM"], *arguments], stdout=subprocess.PIPE, text=True)
     assert re.findall(r"^  Leak: (.*)", run.stdout, re.MULTILINE) == leaks
     moves = re.findall(r"^  (\S+) -> (.*)", run.stdout, re.MULTILINE)
-    assert moves == [(move["path"], move["to"]) for move in report["moves"]]
-    homes.update(moves)
+    landings = [f"{move['to']}/{Path(move['path']).name}" for move in report["moves"]]
+    arrivals = Counter(landings)
+    for line, move, landing in zip(moves, report["moves"], landings, strict=True):
+        is_taken = landing in homes or arrivals[landing] > 1
+        assert move.get("caution") == ("name_taken" if is_taken else None)
+        assert line == (move["path"], move["to"] + (" (name taken)" if is_taken else ""))
+    homes.update((move["path"], move["to"]) for move in report["moves"])
     assert len({homes[member["path"]] for member in group["members"]}) == 1
     assert Counter(homes.values()) == {split: 24_000 for split in sizes}
 

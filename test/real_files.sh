@@ -62,6 +62,17 @@ expect_line '  Leak: test/b\nLeak\x1b'
 expect_line '  Leak: test/..\\c'
 expect_line '     -> train/a\xff (identical contents)'
 
+# A landing path that's too long for Linux can't be looked up, though its folders are just missing.
+begin long
+long=$(printf '%0250d' 0)
+below=$(for _ in $(seq 1 16); do printf '%s/' "$long"; done)a
+mkdir -p "$long" "test/${below%a}"
+for path in "$long/b" "$long/c" "test/$below"; do echo same > "$path"; done
+code=0
+"$PROGRAM" "$long" test > out || code=$?
+[ "$code" = 1 ]
+expect_line "  test/$below -> $long (name taken)"
+
 # The last folder has 2^30 names, and the survey still ends.
 begin maze
 for level in $(seq 1 30); do

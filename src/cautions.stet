@@ -1,0 +1,89 @@
+// Finds the moves that a plain `mv` can't be trusted with.
+import file_details
+import ./scan { Found }
+
+pub table Caution | words: Str {
+  name_taken      | "name taken"
+  symbolic_link   | "symbolic link"
+}
+
+// A path below a split. It needn't exist.
+data Spot { split: Size, below_split: Text }
+
+fn Spot.path(self, splits: [Path]) -> Path { scan.path_below(splits[@split], @below_split) }
+
+// Returns none if the spot is directly in its split.
+fn Spot.folder(self) -> Spot? {
+  (folder, some(_)) = @below_split.cut_last('/') else return none
+  Spot { split: @split, below_split: folder }
+}
+
+// Where a file lands, or none if it stays where it is.
+fn landing_of(file: Found, destination: Size) -> Spot? {
+  if destination == file.place.split { return none }
+  Spot { split: destination, below_split: file.place.below_split }
+}
+
+// Returns the caution for each file's move to its destination, or none if it needs none.
+pub fn find(splits: [Path], files: [Found], destinations: [Size]) -> List<Caution?> {
+  var arrivals = Map<Spot, Int>()
+  for at, file in files {
+    if landing_of(file, destinations[at]) is some(landing) { arrivals.increment(landing) }
+  }
+
+  var folders = Map<Spot, Caution?>()
+  for landing, _ in arrivals { _ = check_folders(landing, splits, arrivals, edit folders) }
+
+  linked = Set.of(files.filter_map(file => if file.place.is_through_link {
+    file.stamp.file
+  } else {
+    none
+  }))
+
+  List.filled_by(files.size, at => {
+    landing = try landing_of(files[at], destinations[at])
+    on_the_way = check_folders(landing, splits, arrivals, edit folders)
+    is_contested = arrivals.get(landing) != 1 or folders.has(landing)
+    if is_contested or on_the_way == :name_taken or not is_free(landing.path(splits)) {
+      return :name_taken
+    }
+
+    if linked.has(files[at].stamp.file) { :symbolic_link } else { on_the_way }
+  })
+}
+
+// Returns the caution that the folders above a spot call for. Each folder is looked up once, and
+// kept in `folders` with the caution for whatever lands below it.
+fn check_folders(
+  spot: Spot,
+  splits: [Path],
+  arrivals: Map<Spot, Int>,
+  edit folders: Map<Spot, Caution?>,
+) -> Caution? {
+  folder = try spot.folder()
+  if folders.get(folder) is some(known) { return known }
+
+  above = check_folders(folder, splits, arrivals, edit folders)
+  caution: Caution? = if above == :name_taken or arrivals.has(folder) {
+    :name_taken
+  } else {
+    (check_folder(folder.path(splits)) catch _ { :name_taken }) else above
+  }
+
+  folders[folder] = caution
+  caution
+}
+
+// A folder that's missing can be made, so it's no reason for caution.
+fn check_folder(path: Path) -> Caution? {
+  match (try file_details.metadata(path, follow: false)).kind {
+    :folder => none
+    :link if file_details.metadata(path, follow: true)?.kind == :folder => :symbolic_link
+    else => :name_taken
+  }
+}
+
+// A path that can't be looked up isn't known to be free.
+fn is_free(path: Path) -> Bool {
+  (file_details.metadata(path, follow: false) is none) catch _ { false }
+}
