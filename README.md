@@ -103,6 +103,7 @@ nothing of a run that panics or never ends.
 | **No leak is missed.** Any two connected examples in different splits are members of one contaminated group, and each member outside the group's earliest split is one of its leaks. If there are no such two, there's no contaminated group. | Every file that was listed is an example. Finding the files, their copies and their sources is only tested. |
 | **Each chain is true.** Every step joins two examples that share what its reason says, and the last is in the group's earliest split. | That each leak has a chain is checked as it's printed. That it's a shortest one is only tested. |
 | **The moves never divide a group.** Once they're carried out, each example is in its proposed split, and connected examples are in the same one. | This supposes that each move changes the split of just the file that it names, and that a path wasn't listed as two different files. That the moves are few is only tested. |
+| **An unmarked move has a free name.** A lookup found nothing at its landing path, no other move has the same split and path below it, and no example that's the same file was reached through a symbolic link. | The folders on the way to the landing path are only tested. So are that no move is marked without a reason, and that each mark is printed with its move. |
 | **The sizes are true and near.** Now and Proposed are the real counts. Intended is today's size, or the split's proportion rounded up or down. Proposed equals Intended, or is off by less than the largest group. Moving any one group to another split wouldn't bring the sizes nearer, as the plan's cost measures that. | Exchanging several groups could still come nearer, and how well the search does that is only tested. So is reading the proportions from `--sizes`. |
 | **Identical means every byte.** Two files only count as copies once they've passed the final comparison, with each other or with the same third file. That passes exactly when all their bytes are equal, if neither changes meanwhile. | That every copy gets as far as that comparison is only tested. |
 | **Other files and changed files are told apart.** Two identities are equal exactly when both the disk and the inode match. Hashing or comparing a file fails unless, after its last read, it has the identity, size and times that it was listed with. | Looking those up for the right file is only tested. NOTES.md says which changes don't show in them. |

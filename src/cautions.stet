@@ -1,5 +1,6 @@
 // Finds the moves that a plain `mv` can't be trusted with.
 import file_details
+import ./examples { FileId }
 import ./scan { Found }
 
 pub table Caution | words: Str {
@@ -24,26 +25,87 @@ fn landing_of(file: Found, destination: Size) -> Spot? {
   Spot { split: destination, below_split: file.place.below_split }
 }
 
-// Returns the caution for each file's move to its destination, or none if it needs none.
-pub fn find(splits: [Path], files: [Found], destinations: [Size]) -> List<Caution?> {
-  var arrivals = Map<Spot, Int>()
-  for at, file in files {
-    if landing_of(file, destinations[at]) is some(landing) { arrivals.increment(landing) }
+// Which of the files land at a spot.
+type Arrival = only(Size) | several
+
+fn find_arrivals(files: [Found], destinations: [Size]) -> Map<Spot, Arrival> {
+  require destinations.size == files.size
+  claim every at, file in files {
+    if landing_of(file, destinations[at]) is some(landing) {
+      result.get(landing) == :only(at) or result.get(landing) == :several
+    }
   }
 
+  var arrivals = Map<Spot, Arrival>()
+  for at, file in files {
+    landing = landing_of(file, destinations[at]) else continue
+    arrivals[landing] = if arrivals.has(landing) { :several } else { :only(at) }
+  }
+
+  arrivals
+}
+
+// The files that have a name which is a symbolic link, or lies behind one.
+fn find_linked(files: [Found]) -> Set<FileId> {
+  claim every file in files {
+    not file.place.is_through_link or result.has(file.stamp.file)
+  }
+
+  var linked = Set<FileId>()
+  for file in files {
+    if file.place.is_through_link { _ = linked.add(file.stamp.file) }
+  }
+
+  linked
+}
+
+// Returns the caution for each file's move to its destination, or none if it needs none.
+pub fn find(splits: [Path], files: [Found], destinations: [Size]) -> List<Caution?> {
+  require destinations.size == files.size and every to in destinations { to < splits.size }
+  claim result.size == files.size
+
+  // An unmarked move lands where a lookup found nothing.
+  claim every at, file in files {
+    if result[at] is none and destinations[at] != file.place.split {
+      any file_details.metadata(path, follow) returned none {
+        path == scan.path_below(splits[destinations[at]], file.place.below_split) and not follow
+      }
+    }
+  }
+
+  // No other move lands there.
+  claim every at, file in files {
+    if result[at] is none and destinations[at] != file.place.split {
+      every other_at, other in files {
+        other_at == at
+          or destinations[other_at] == other.place.split
+          or destinations[other_at] != destinations[at]
+          or other.place.below_split != file.place.below_split
+      }
+    }
+  }
+
+  // No name of the file that it moves is reached through a symbolic link.
+  claim every at, file in files {
+    if result[at] is none and destinations[at] != file.place.split {
+      every other in files {
+        other.stamp.file != file.stamp.file or not other.place.is_through_link
+      }
+    }
+  }
+
+  arrivals = find_arrivals(files, destinations)
+
+  // Every move's folders have to be known first, since an earlier move may land on one of them.
   var folders = Map<Spot, Caution?>()
   for landing, _ in arrivals { _ = check_folders(landing, splits, arrivals, edit folders) }
 
-  linked = Set.of(files.filter_map(file => if file.place.is_through_link {
-    file.stamp.file
-  } else {
-    none
-  }))
+  linked = find_linked(files)
 
   List.filled_by(files.size, at => {
     landing = try landing_of(files[at], destinations[at])
     on_the_way = check_folders(landing, splits, arrivals, edit folders)
-    is_contested = arrivals.get(landing) != 1 or folders.has(landing)
+    is_contested = arrivals.get(landing) != :only(at) or folders.has(landing)
     if is_contested or on_the_way == :name_taken or not is_free(landing.path(splits)) {
       return :name_taken
     }
@@ -57,7 +119,7 @@ pub fn find(splits: [Path], files: [Found], destinations: [Size]) -> List<Cautio
 fn check_folders(
   spot: Spot,
   splits: [Path],
-  arrivals: Map<Spot, Int>,
+  arrivals: Map<Spot, Arrival>,
   edit folders: Map<Spot, Caution?>,
 ) -> Caution? {
   folder = try spot.folder()
