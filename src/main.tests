@@ -332,6 +332,66 @@ test "labels conflict even inside one split, and a rule says where they are" wit
   })
 }
 
+test "the examples that a rule missed are named, but not the empty files" with scenarios {
+  files = [
+    ("train/oslo_1.cat", "a"),
+    ("train/rome_1", "b"),
+    ("train/zero", ""),
+    ("test/oslo-2.cat", "c"),
+    ("test/README", "d"),
+  ]
+  with_files(files, () => {
+    run = run_command(`-s {*}_* -l *.{*} train test`)
+    expect run.exit_code == 0
+    expect run.stdout == """
+      No source:
+        test/README
+        test/oslo-2.cat
+
+      No label:
+        train/rome_1
+        test/README
+
+      Ignored:
+        train/zero (empty)
+
+      Split  Now  Intended  Proposed
+      train    2         2         2
+      test     2         2         2
+
+      4 examples, 0 contaminated groups, 0 leaks, 0 label conflicts, 0 moves.
+      No source was read for 2 examples.
+
+      """
+  })
+}
+
+test "JSON has each move's caution, and ends with what the rules missed" with scenarios {
+  files = [
+    ("train/oslo_1", "a"),
+    ("train/oslo_2", "b"),
+    ("test/oslo_1", "d"),
+    ("test/bern_1", "e"),
+    ("test/bern_2", "f"),
+    ("train/README", "c"),
+  ]
+  with_files(files, () => {
+    run = run_command(`-s {*}_* --json train test`)
+    expect run.exit_code == 1
+    expect run.stdout
+      == `{"verdict":"faulty","splits":[{"name":"train","now":3,"intended":3,"proposed":3},`
+        + `{"name":"test","now":3,"intended":3,"proposed":3}],"largest_group":3,"without_source":1,`
+        + `"contaminated_groups":[{"members":[{"path":"train/oslo_1","split":"train"},`
+        + `{"path":"train/oslo_2","split":"train"},{"path":"test/oslo_1","split":"test"}],`
+        + `"leak_count":1,"leaks":[{"path":"test/oslo_1",`
+        + `"chain":[{"path":"train/oslo_1","reason":"same_source","source":"oslo"}]}]}],`
+        + `"label_conflicts":[],"moves":[{"path":"train/README","from":"train","to":"test"},`
+        + `{"path":"test/oslo_1","from":"test","to":"train","caution":"name_taken"}],`
+        + `"ignored":[],"unread":[],"no_source":["train/README"],"no_label":[]}`
+        + "\n"
+  })
+}
+
 test "empty files connect nothing" with scenarios {
   files = [("train/a_1", ""), ("train/a_2", "one"), ("test/a_3", ""), ("test/b_1", "two")]
   with_files(files, () => {
