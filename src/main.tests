@@ -498,6 +498,14 @@ test "no name reaches the terminal unescaped, in any part of the text report" wi
   })
 }
 
+test "what the rules missed is escaped too, and --max-leaks doesn't shorten it" with scenarios {
+  with_files([("train/a_1.cat", "1"), ("test/\n", "2"), ("test/b\\", "3")], () => {
+    run = run_command(`--source {*}_* --label *.{*} --max-leaks 0 train test`)
+    paths = "  test/\\n\n  test/b\\\\\n"
+    expect run.stdout.starts_with("No source:\n{paths}\nNo label:\n{paths}\nSplit")
+  })
+}
+
 fn refusal(message: Str) -> CommandResult {
   CommandResult { exit_code: 2, stderr: "splitleaks: {message}\n" }
 }

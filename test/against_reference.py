@@ -173,11 +173,12 @@ def text_sections(report):
     if report["moves"]:
         yield ["Proposed moves:", *move_lines(report["moves"])]
 
-    lists = [("Ignored", "{path} ({why})", report["ignored"])]
-    lists.append(("Not read", "{path} ({why})", report["unread"]))
-    for title, form, items in lists:
-        if items:
-            yield [f"{title}:", *("  " + form.format(**item) for item in items)]
+    for title, paths in [("No source", report["no_source"]), ("No label", report["no_label"])]:
+        if paths:
+            yield [f"{title}:", *(f"  {path}" for path in paths)]
+    for title, omissions in [("Ignored", report["ignored"]), ("Not read", report["unread"])]:
+        if omissions:
+            yield [f"{title}:", *("  {path} ({why})".format(**each) for each in omissions)]
 
     lines = ["Split  Now  Intended  Proposed"]
     lines += ["{name:5}  {now:3}  {intended:8}  {proposed:8}".format(**split) for split in splits]
@@ -203,6 +204,29 @@ def text_sections(report):
         warning = f"{paths} couldn't be read, so there may be more leaks."
         lines.append(f"The survey is incomplete: {warning}")
     yield lines
+
+
+def check_text(command, report, exit_code):
+    run = subprocess.run(command, capture_output=True, text=True)
+    expected = "\n\n".join("\n".join(lines) for lines in text_sections(report)) + "\n"
+    assert run.stdout == expected, f"expected:\n{expected}\nbut got:\n{run.stdout}"
+    assert run.returncode == exit_code
+
+
+def check_missed(examples, rng):
+    """With either rule, both or neither, just the examples that a given rule misses are named."""
+    listed = sorted(examples, key=lambda path: (split_of(path), Path(path).parts))
+    rules = {"no_source": ("--source={*}_*", source_of), "no_label": ("--label={*}/*", label_of)}
+    command, missed = [os.environ["PROGRAM"], *SPLITS], []
+    for key, (option, read) in rules.items():
+        is_given = rng.randrange(2) and any(map(read, examples))
+        command += [option] if is_given else []
+        missed.append((key, [path for path in listed if is_given and read(path) is None]))
+
+    run = subprocess.run([*command, "--json"], capture_output=True)
+    report = json.loads(run.stdout)
+    assert [*report.items()][-2:] == missed
+    check_text(command, report, run.returncode)
 
 
 def check_case(seed):
@@ -234,10 +258,8 @@ def check_case(seed):
     verdict = (3, "incomplete") if broken else (1, "faulty") if is_faulty else (0, "clean")
     assert (run.returncode, report["verdict"]) == verdict
 
-    text_run = subprocess.run(command, capture_output=True, text=True)
-    expected = "\n\n".join("\n".join(lines) for lines in text_sections(report)) + "\n"
-    assert text_run.stdout == expected, f"expected:\n{expected}\nbut got:\n{text_run.stdout}"
-    assert text_run.returncode == run.returncode
+    check_missed(examples, rng)
+    check_text(command, report, run.returncode)
     assert snapshot() == before
 
 
