@@ -5,9 +5,6 @@
   since rule 9 allows no other reason. So rule 8 supposes that there are none. On a disk that ignores
   case, two moves that land at `a.png` and `A.png` would overwrite each other. A folder that's mounted
   at two places in the splits loses a file from both when it's moved from one.
-- **Can a survey be clean if a rule only fits some names?** It can. With `{*}_*`, `train/oslo_1` and
-  `test/oslo-2` exit with 0, and the report only counts the examples that have no source. Those with no
-  label aren't even counted. It could exit with 3, but then every stray README would need a rule.
 
 ## Rules that must always hold
 1. The proposal never puts two connected examples in different splits, however many steps join them.
@@ -49,7 +46,8 @@
   and by how they're named, so `train train/link` is refused too. If one split merely has a link to
   another that's named by its own path, that one's files are in both, and so are leaks.
 - `--source` or `--label` is refused if it fits no example at all. Otherwise an example that it doesn't
-  fit, or in which it reads nothing, has no source or label. The report counts those with no source.
+  fit, or in which it reads nothing, has no source or label. The report names it, and the survey can
+  still be clean.
 - Sources and labels are compared exactly, so `042` isn't `42`, and `Cat` isn't `cat`.
 - Two names of one file are said to be so "by a symbolic link" if either is reached through one, even
   where it's a hard link that joins them.

@@ -68,6 +68,10 @@ slash. Braces mark the part to read.
 | `**/` | any folders, or none | `**/{*}/*` | 2026/**oslo**/1.csv |
 | `\` | the next character itself | `{*}\#*` | **oslo**#1.csv |
 
+The report lists the examples that `--source` missed under `No source:`, and those that `--label` missed
+under `No label:`. In JSON they're `"no_source"` and `"no_label"`, which are empty without their option.
+They don't change the exit code, so look through them: with `{*}_*`, `oslo-2` isn't joined to `oslo_1`.
+
 ### The proposal
 It looks for a plan with a low cost, which is 1 for each example that moves, plus 10 times the square
 of each split's distance from its intended size. That's a search, and may not find the very best plan.
@@ -120,7 +124,8 @@ The compiler checks that the program only reads files.
   The search is also tried on data that's known to have a plan with the exact sizes.
 - **Overlapping splits** are tried with every pair of folders, links and spellings in a small tree.
 - **The reports.** On 400 random trees on a real disk, the JSON is checked against a slow reference,
-  and the whole text against the JSON. Another test carries out the printed moves and surveys again.
+  and the whole text against the JSON. That includes the lists of what the rules missed. Another test
+  carries out the printed moves and surveys again.
 - **The marks.** On 600 random trees whose names often clash, they're checked against a slow reference.
   If the survey is complete, the unmarked moves are then made with the real `mv`, and nothing may be lost.
 - **Size and odd input:** 120,000 files in five splits, a chain of 20,000 steps, large files, a deep

@@ -29,6 +29,8 @@ pub fn write(survey: Survey, max_leaks: Size?, add: fn([u8]) fails io.Error) {
   add(member("moves", json.encode(survey.moves())))
   add(member("ignored", json.encode(survey.ignored)))
   add(member("unread", json.encode(survey.unread)))
+  add(member("no_source", json.encode(survey.no_source)))
+  add(member("no_label", json.encode(survey.no_label)))
   add("}\n")
 }
 

@@ -32,7 +32,9 @@ pub type Survey {
   pub readonly contaminated: List<Contaminated>,
   pub readonly conflicts: List<List<Size>>,  // positions in `examples`
   pub readonly proposal: Proposal,
-  cautions: List<Caution?>,  // for each example's move
+  cautions: List<Caution?>,            // for each example's move
+  pub readonly no_source: List<Text>,  // the paths of the examples that the user's rules missed
+  pub readonly no_label: List<Text>,
   pub readonly ignored: List<Omission>,
   pub readonly unread: List<Omission>,
 }
@@ -188,6 +190,8 @@ pub fn Survey.of(folders: [Path], rules: Rules) -> Survey {
     conflicts: labels.find_conflicts(examples),
     cautions: cautions.find(folders, listing.files, proposal.destinations),
     proposal,
+    no_source: missed_by(rules.sources, examples, example => example.source is none),
+    no_label: missed_by(rules.labels, examples, example => example.label is none),
     examples,
     ignored: listing.ignored,
     unread: listing.unread + uncompared,
@@ -205,6 +209,16 @@ spec fn are_examples_of(examples: [Example], files: [Found], originals: [Size]) 
 fn fits_no_file(patterns: [Pattern], files: [Found]) -> Bool {
   if patterns.is_empty() or files.is_empty() { return false }
   files.all(file => pattern.read_first(patterns, file.place.below_split) is none)
+}
+
+// A rule that wasn't given misses nothing.
+fn missed_by(
+  patterns: [Pattern],
+  examples: [Example],
+  is_missed: fn(Example) -> Bool,
+) -> List<Text> {
+  if patterns.is_empty() { return [] }
+  examples.filter_map(example => if is_missed(example) { example.path } else { none })
 }
 
 fn split_name(folder: Path) -> Text { folder.display().trim_suffix("/") }

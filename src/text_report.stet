@@ -16,6 +16,8 @@ pub fn write(survey: Survey, max_leaks: Size?, add: fn([u8]) fails io.Error) {
 
   for conflict in survey.conflicts { write_conflict(survey.examples, conflict, add) }
   write_moves(survey, add)
+  write_paths("No source", survey.no_source, add)
+  write_paths("No label", survey.no_label, add)
   write_omissions("Ignored", survey.ignored, add)
   write_omissions("Not read", survey.unread, add)
   add(size_table(survey))
@@ -81,6 +83,13 @@ fn write_moves(survey: Survey, add: fn([u8]) fails io.Error) {
     add("Don't make the marked moves with a plain mv.\n")
   }
 
+  add("\n")
+}
+
+fn write_paths(title: Str, paths: [Text], add: fn([u8]) fails io.Error) {
+  if paths.is_empty() { return }
+  add("{title}:\n")
+  for path in paths { add("  {printable(path)}\n") }
   add("\n")
 }
 

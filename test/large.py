@@ -63,6 +63,15 @@ def check_many_files():
     assert Counter(homes.values()) == {split: 24_000 for split in sizes}
 
 
+def check_many_missed():
+    """Each rule only fits the names of one length, among check_many_files' 120,000."""
+    splits = [f"f{number}" for number in range(5)]
+    report = survey("--source", "{????}", "--label", "{?????}", "--max-leaks", "0", *splits)
+    names = [(split, name) for split in splits for name in sorted(os.listdir(split))]
+    for key, digits in [("no_source", 4), ("no_label", 5)]:
+        assert report[key] == [f"{split}/{name}" for split, name in names if len(name) != digits]
+
+
 def check_large_files():
     """These are sparse files of 256 MiB, of which one differs in its last byte."""
     train, test = begin("large")
@@ -85,5 +94,6 @@ def check_deep_tree():
 
 check_long_chain()
 check_many_files()
+check_many_missed()
 check_large_files()
 check_deep_tree()
