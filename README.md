@@ -75,6 +75,7 @@ They don't change the exit code, so look through them: with `{*}_*`, `oslo-2` is
 ### The proposal
 It looks for a plan with a low cost, which is 1 for each example that moves, plus 10 times the square
 of each split's distance from its intended size. That's a search, and may not find the very best plan.
+Of two plans that it finds, it keeps the cheaper.
 
 A move's landing path is its new split, followed by the example's path below its own split. If nothing
 has changed since a complete survey, you can make the unmarked moves with `mkdir -p` and `mv`, in any
@@ -121,7 +122,8 @@ The compiler checks that the program only reads files.
 - **Listing and comparing** run on a simulated disk, with links, a second disk, a failure at each
   call in turn, and files that are written before and during their comparison.
 - **Patterns, shortest chains and the search for a plan** are compared with slow, plain versions.
-  The search is also tried on data that's known to have a plan with the exact sizes.
+  The search is also tried on data that's known to have a plan with the exact sizes, and on 3,000
+  drawn cases it has to keep the cheaper of its two plans.
 - **Overlapping splits** are tried with every pair of folders, links and spellings in a small tree.
 - **The reports.** On 400 random trees on a real disk, the JSON is checked against a slow reference,
   and the whole text against the JSON. That includes the lists of what the rules missed. Another test

@@ -1,4 +1,5 @@
 import decimal
+import random
 
 // `counts` says how many of the group's examples each split has.
 fn parcel_of(counts: [Size]) -> Parcel {
@@ -143,4 +144,47 @@ test "with two splits, trying every assignment finds none cheaper" (
   for bits in 0..(1 << groups.size) {
     expect cost <= cost_of(groups, targets[0], at => ((bits >> at) & 1) == 1)
   }
+}
+
+// The cost that README.md gives, for any number of splits.
+fn cost_of_homes(groups: [List<Size>], targets: [Size], placed: [Parcel]) -> Int {
+  var sizes = List.filled(targets.size, 0), cost = 0
+  for at, counts in groups {
+    sizes[placed[at].home] += counts.sum()
+    cost += counts.sum() - counts[placed[at].home]
+  }
+
+  for split, target in targets { cost += 10 * (sizes[split] - target).pow(2) }
+  cost
+}
+
+// Few inputs give two plans whose costs differ, so this draws many, and counts those that do.
+test "of the two plans that the search finds, the cheaper is kept" {
+  var rng = random.new(1), first_wins = 0, second_wins = 0
+  for _ in 0..3000 {
+    split_count = 3 + rng.below(2)
+    groups = List
+      .filled_by(3 + rng.below(5), _ => {
+        List.filled_by(split_count, _ => Size(rng.below(2) * rng.below(12)))
+      })
+      .filter(counts => counts.sum() > 0)
+    parcels = groups.map(counts => parcel_of(counts))
+    targets = targets_for(parcels, List.filled_by(split_count, _ => 1 + rng.below(9)))
+    kept = cost_of_homes(groups, targets, balance(parcels, targets))
+
+    var plan = Plan.new(parcels, targets)
+    plan.improve()
+    first = cost_of_homes(groups, targets, plan.parcels)
+    expect plan.cost() == first and kept <= first
+    if plan.excess.all(excess => excess == 0) { continue }  // The search ends with exact sizes.
+
+    plan.repack()
+    plan.settle()
+    second = cost_of_homes(groups, targets, plan.parcels)
+    expect kept <= second
+    if first < second { first_wins += 1 }
+    if second < first { second_wins += 1 }
+  }
+
+  expect first_wins >= 20 and second_wins >= 20
 }

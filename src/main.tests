@@ -295,6 +295,80 @@ test "the printed moves, once carried out, leave no leak and the promised sizes"
   })
 }
 
+// Writes as many examples of each source to each split as its counts say, numbered from 01.
+fn write_sources(sources: [(Str, [Int; 3])]) {
+  for (source, counts) in sources {
+    var number = 0
+    for split, count in counts {
+      for _ in 0..count {
+        number += 1
+        path = "{split_names[split]}/{source}_{number.zero_pad(2)}"
+        scenarios.write_file(path, "{source} {number}")
+      }
+    }
+  }
+}
+
+test "the search's second plan is kept if it saves moves" with scenarios {
+  with_files([], () => {
+    write_sources([
+      ("a", [0, 1, 0]),
+      ("b", [2, 7, 1]),
+      ("c", [1, 2, 0]),
+      ("d", [6, 1, 0]),
+      ("e", [11, 0, 1]),
+    ])
+    run = run_command(`-s {*}_* --max-leaks 0 train val test`)
+    expect run.exit_code == 1
+    expect run.stdout.ends_with("""
+      Proposed moves:
+        train/b_01 -> val
+        train/b_02 -> val
+        train/c_01 -> test
+        val/c_02 -> test
+        val/c_03 -> test
+        val/d_07 -> train
+        test/b_10 -> val
+        test/e_12 -> train
+
+      Split  Now  Intended  Proposed
+      train   20        20        19
+      val     11        11        11
+      test     2         2         3
+      Groups are kept whole, and the largest has 12 examples.
+
+      33 examples, 4 contaminated groups, 12 leaks, 0 label conflicts, 8 moves.
+
+      """)
+  })
+}
+
+test "the search's first plan is kept if the second is dearer" with scenarios {
+  with_files([], () => {
+    write_sources([("a", [1, 2, 1]), ("b", [2, 0, 2]), ("c", [0, 2, 2])])
+    run = run_command(`-s {*}_* --max-leaks 0 train val test`)
+    expect run.exit_code == 1
+    expect run.stdout.ends_with("""
+      Proposed moves:
+        train/a_01 -> val
+        val/c_01 -> test
+        val/c_02 -> test
+        test/a_04 -> val
+        test/b_03 -> train
+        test/b_04 -> train
+
+      Split  Now  Intended  Proposed
+      train    3         3         4
+      val      4         4         4
+      test     5         5         4
+      Groups are kept whole, and the largest has 4 examples.
+
+      12 examples, 3 contaminated groups, 7 leaks, 0 label conflicts, 6 moves.
+
+      """)
+  })
+}
+
 test "the report says when one group swallows a split" with scenarios {
   with_files([("train/a", "one"), ("test/b", "one")], () => {
     expect run_command("train test").stdout.contains("""
