@@ -1,10 +1,7 @@
 # Notes
 
 ## Open questions
-- **Should a move be marked if the disk gives one place two paths, with no symbolic link?** It isn't,
-  since rule 9 allows no other reason. So rule 8 supposes that there are none. On a disk that ignores
-  case, two moves that land at `a.png` and `A.png` would overwrite each other. A folder that's mounted
-  at two places in the splits loses a file from both when it's moved from one.
+None.
 
 ## Rules that must always hold
 1. The proposal never puts two connected examples in different splits, however many steps join them.
@@ -18,9 +15,13 @@
 7. The survey changes none of my files.
 8. If nothing has changed since a complete survey, making all the unmarked moves with `mkdir -p` and
    `mv`, in any order, overwrites nothing, and leaves every example's contents readable at its old path
-   or, if it moved, at its landing path.
+   or, if it moved, at its landing path. This supposes that no disk ignores case, and that no folder
+   is mounted twice.
 9. A move is marked only for a reason that README.md gives. Marks change neither the plan nor the exit
    code.
+10. With `--by-label`, exchanging the proposed splits of two groups of the same size, each with just
+    one label, never lowers the cost. Rules 1, 5, 8 and 9 come before any label's share.
+11. Without `--by-label`, labels have no say in the plan. Either way, the same input gives the same plan.
 
 ## Other rules
 - Every name of a regular file is an example. Pipes, sockets and devices are listed as ignored, and
@@ -56,5 +57,14 @@
   that goes through it is marked as a symbolic link, and the other isn't marked for that.
 - A landing path that can't be looked up doesn't count as unread.
 - The proposal can leave a split empty, if its groups are too large, and the text report then says so.
+- With `--by-label`, each label has an intended count in each split: today's, or with `--sizes` its
+  share of the split's intended size, rounded either way. Examples without a label count as one more.
+- With `--by-label`, if no two examples are connected, every label gets its intended counts.
+- `--by-label` is refused if no example has a label, even if that's because there are no examples or
+  `--label` fits none.
+- The text report warns of each split that has examples of a label now and would end with none.
+  Examples without a label don't count there.
+- A label that's really named `(none)` is sorted with the others, and is kept apart from the examples
+  without a label. Only its place, or the JSON, tells them apart.
 - In a name, the text report escapes backslashes, control characters and bytes that aren't UTF-8, as
   in `\xff`. JSON writes such a byte b as the character U+10FE00 + b.
