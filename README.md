@@ -77,6 +77,8 @@ It looks for a plan with a low cost, which is 1 for each example that moves, plu
 of each split's distance from its intended size. That's a search, and may not find the very best plan.
 Of two plans that it finds, it keeps the cheaper.
 
+The text report warns if a split has examples of a label now, and would end with none.
+
 A move's landing path is its new split, followed by the example's path below its own split. If nothing
 has changed since a complete survey, you can make the unmarked moves with `mkdir -p` and `mv`, in any
 order. **Don't make the marked moves with a plain `mv`,** which could destroy a file or break a link.

@@ -1,4 +1,4 @@
-// Finds identical examples whose labels disagree.
+// Finds identical examples whose labels disagree, and labels that a split would lose.
 import ./examples { Example }
 
 spec fn disagree(a: Example, b: Example) -> Bool {
@@ -45,4 +45,24 @@ pub fn find_conflicts(examples: [Example]) -> List<List<Size>> {
 
   labeled.retain((_, set) => set.any(at => examples[at].label != examples[set[0]].label))
   labeled.values()
+}
+
+// Returns each split and label such that the split has examples of the label now, and would have
+// none if each example went to its destination.
+pub fn find_lost(examples: [Example], destinations: [Size]) -> Set<(Size, Text)> {
+  require destinations.size == examples.size
+
+  var lost = Set<(Size, Text)>()
+  for at, example in examples {
+    if destinations[at] != example.split and example.label is some(label) {
+      lost.add((example.split, label))
+    }
+  }
+
+  if lost.is_empty() { return lost }
+  for at, example in examples {
+    if example.label is some(label) { lost.swap_remove((destinations[at], label)) }
+  }
+
+  lost
 }

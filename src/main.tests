@@ -250,6 +250,7 @@ test "an empty file is in a move's way, and a missing folder isn't" with scenari
       Split  Now  Intended  Proposed
       train    1         4         4
       test     4         1         1
+      The proposal leaves test without 2 of its labels. Try --by-label.
 
       5 examples, 1 contaminated group, 3 leaks, 0 label conflicts, 3 moves.
 
@@ -375,6 +376,53 @@ test "the report says when one group swallows a split" with scenarios {
       The proposal leaves test with no examples.
       Groups are kept whole, and the largest has 2 examples.
       """)
+  })
+}
+
+const cats_and_dogs: List<(Str, Str)> = [
+  ("train/cat/a_1", "1"),
+  ("train/cat/a_2", "2"),
+  ("test/cat/a_3", "3"),
+  ("train/cat/b_1", "4"),
+  ("train/dog/c_1", "5"),
+  ("train/dog/d_1", "6"),
+  ("test/dog/d_2", "7"),
+]
+
+const leaks_of_cats_and_dogs = """
+  Contaminated group 1: 2 in train, 1 in test
+      train/cat/a_1
+      train/cat/a_2
+      test/cat/a_3
+    Leak: test/cat/a_3
+       -> train/cat/a_1 (same source: a)
+
+  Contaminated group 2: 1 in train, 1 in test
+      train/dog/d_1
+      test/dog/d_2
+    Leak: test/dog/d_2
+       -> train/dog/d_1 (same source: d)
+
+
+  """
+
+test "the report warns when a split would lose a label" with scenarios {
+  with_files(cats_and_dogs, () => {
+    run = run_command(`-s {*}_* train test`)
+    expect run.exit_code == 1
+    expect run.stdout == leaks_of_cats_and_dogs + """
+      Proposed moves:
+        train/dog/d_1 -> test
+        test/cat/a_3 -> train
+
+      Split  Now  Intended  Proposed
+      train    5         5         5
+      test     2         2         2
+      The proposal leaves test without 1 of its labels. Try --by-label.
+
+      7 examples, 2 contaminated groups, 2 leaks, 0 label conflicts, 2 moves.
+
+      """
   })
 }
 

@@ -4,6 +4,7 @@ import io
 import system
 import unicode
 import ./examples { Example, Reason }
+import ./labels
 import ./leaks { Contaminated }
 import ./scan { Omission }
 import ./survey { Survey }
@@ -118,7 +119,24 @@ fn size_table(survey: Survey) -> Text {
     remarks += "Groups are kept whole, and the largest has {largest} examples.\n"
   }
 
-  unicode.format_table(rows, [:left, :right, :right, :right]) + remarks + "\n"
+  unicode.format_table(rows, [:left, :right, :right, :right]) + remarks + warnings(survey) + "\n"
+}
+
+// A line for each split that the proposal leaves without a label that it has now.
+fn warnings(survey: Survey) -> Text {
+  var counts = List.filled(survey.splits.size, 0), lines = ""
+  for (split, _) in labels.find_lost(survey.examples, survey.proposal.destinations) {
+    counts[split] += 1
+  }
+
+  for split, count in counts {
+    if count == 0 { continue }
+    name = printable(survey.splits[split])
+    lines += "The proposal leaves {name} without {count.with_commas()} of its labels."
+    lines += " Try --by-label.\n"
+  }
+
+  lines
 }
 
 fn summary(survey: Survey) -> Text {

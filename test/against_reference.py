@@ -153,7 +153,15 @@ def move_lines(moves):
     return lines
 
 
-def text_sections(report):
+def lost_labels(report, examples):
+    """How many labels each split has now, and wouldn't have after the moves."""
+    homes = {move["path"]: move["to"] for move in report["moves"]}
+    now = {(Path(path).parts[0], label_of(path)) for path in examples}
+    proposed = {(homes.get(path, Path(path).parts[0]), label_of(path)) for path in examples}
+    return Counter(split for split, label in now - proposed if label is not None)
+
+
+def text_sections(report, examples):
     """What the text report has to say, given a JSON report that has been checked."""
     groups, splits = report["contaminated_groups"], report["splits"]
     for number, group in enumerate(groups, 1):
@@ -187,6 +195,10 @@ def text_sections(report):
     if any(split["proposed"] != split["intended"] for split in splits):
         largest = report["largest_group"]
         lines.append(f"Groups are kept whole, and the largest has {largest} examples.")
+    lost = lost_labels(report, examples)
+    for split in filter(lost.get, SPLITS):
+        warning = f"The proposal leaves {split} without {lost[split]} of its labels."
+        lines.append(f"{warning} Try --by-label.")
     yield lines
 
     totals = [
@@ -206,9 +218,9 @@ def text_sections(report):
     yield lines
 
 
-def check_text(command, report, exit_code):
+def check_text(command, report, examples, exit_code):
     run = subprocess.run(command, capture_output=True, text=True)
-    expected = "\n\n".join("\n".join(lines) for lines in text_sections(report)) + "\n"
+    expected = "\n\n".join("\n".join(lines) for lines in text_sections(report, examples)) + "\n"
     assert run.stdout == expected, f"expected:\n{expected}\nbut got:\n{run.stdout}"
     assert run.returncode == exit_code
 
@@ -226,7 +238,7 @@ def check_missed(examples, rng):
     run = subprocess.run([*command, "--json"], capture_output=True)
     report = json.loads(run.stdout)
     assert [*report.items()][-2:] == missed
-    check_text(command, report, run.returncode)
+    check_text(command, report, examples, run.returncode)
 
 
 def check_case(seed):
@@ -259,7 +271,7 @@ def check_case(seed):
     assert (run.returncode, report["verdict"]) == verdict
 
     check_missed(examples, rng)
-    check_text(command, report, run.returncode)
+    check_text(command, report, examples, run.returncode)
     assert snapshot() == before
 
 
