@@ -15,6 +15,7 @@ data Link is Json { path: Text, reason: Reason, source: Text? }
 pub fn write(survey: Survey, max_leaks: Size?, add: fn([u8]) fails io.Error) {
   add(`{"verdict":` + json.quote(survey.verdict().name))
   add(member("splits", json.encode(splits(survey))))
+  if survey.label_rows() is some(rows) { add(member("labels", json.encode(rows))) }
   add(member("largest_group", "{survey.proposal.largest_group}"))
   add(member("without_source", "{survey.count_without_source()}"))
 

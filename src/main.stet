@@ -13,6 +13,7 @@ data Options {
   sources: List<Text>,      // how to read a source from a file's name, such as '{*}_*'
   labels: List<Text>,       // how to read a label, if it isn't the first folder below the split
   sizes: Text?,             // the intended proportions, such as 80,10,10, if they aren't today's
+  by_label: Bool,           // keep each label's share in every split
   max_leaks: Size?,         // show at most N leaks of each group
   json: Bool,               // print the report as JSON
 } where folders.size >= 2, "name two split folders or more"
@@ -74,6 +75,7 @@ fn run_survey(options: Options) -> Survey {
     sources: parse_patterns(options.sources),
     labels: parse_patterns(options.labels),
     weights: options.sizes.map(text => parse_weights(text, options.folders.size)),
+    is_by_label: options.by_label,
   }
 
   folders = options.folders.map(folder => folder.path())

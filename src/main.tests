@@ -426,6 +426,102 @@ test "the report warns when a split would lose a label" with scenarios {
   })
 }
 
+test "--by-label adds a table, with the examples that have no label last" with scenarios {
+  files = [
+    ("train/cat/1", "1"),
+    ("train/cat/2", "2"),
+    ("train/cat/3", "3"),
+    ("test/cat/4", "4"),
+    ("train/Dog/1", "5"),
+    ("train/Dog/2", "6"),
+    ("test/Dog/3", "7"),
+    ("train/1", "8"),
+    ("train/2", "9"),
+    ("test/3", "10"),
+  ]
+  with_files(files, () => {
+    run = run_command(`--by-label --sizes 7,3 train test`)
+    expect run.exit_code == 0
+    expect run.stdout == """
+      Split  Now  Intended  Proposed
+      train    7         7         7
+      test     3         3         3
+
+      Label   Split  Now  Intended  Proposed
+      Dog     train    2       2-3         2
+      Dog     test     1       0-1         1
+      cat     train    3       2-3         3
+      cat     test     1       1-2         1
+      (none)  train    2       2-3         2
+      (none)  test     1       0-1         1
+
+      10 examples, 0 contaminated groups, 0 leaks, 0 label conflicts, 0 moves.
+      No source was read for 10 examples.
+
+      """
+  })
+}
+
+test "the sizes come before the labels, and the warning then gives no advice" with scenarios {
+  files = [
+    ("train/cat/a_1", "1"),
+    ("train/cat/a_2", "2"),
+    ("train/cat/a_3", "3"),
+    ("test/cat/a_4", "4"),
+    ("train/dog/b_1", "5"),
+    ("train/dog/b_2", "6"),
+    ("test/dog/c_1", "7"),
+    ("test/dog/c_2", "8"),
+  ]
+  with_files(files, () => {
+    run = run_command(`-s {*}_* --by-label --max-leaks 0 train test`)
+    expect run.exit_code == 1
+    expect run.stdout == """
+      Contaminated group 1: 3 in train, 1 in test
+          train/cat/a_1
+          train/cat/a_2
+          train/cat/a_3
+          test/cat/a_4
+        1 leak not shown
+
+      Proposed moves:
+        test/cat/a_4 -> train
+
+      Split  Now  Intended  Proposed
+      train    5         5         6
+      test     3         3         2
+      Groups are kept whole, and the largest has 4 examples.
+      The proposal leaves test without 1 of its labels.
+
+      Label  Split  Now  Intended  Proposed
+      cat    train    3         3         4
+      cat    test     1         1         0
+      dog    train    2         2         2
+      dog    test     2         2         2
+
+      8 examples, 1 contaminated group, 1 leak, 0 label conflicts, 1 move.
+
+      """
+  })
+}
+
+test "labels are sorted before they're escaped, and one can be named (none)" with scenarios {
+  files = [("a\t/z/1", "1"), ("a\t/(none)/2", "2"), ("a\t/3", "3"), ("b/\n/4", "4")]
+  with_files(files, () => {
+    expect run_command("--by-label 'a\t' b").stdout.contains("""
+      Label   Split  Now  Intended  Proposed
+      \\n      a\\t      0         0         0
+      \\n      b        1         1         1
+      (none)  a\\t      1         1         1
+      (none)  b        0         0         0
+      z       a\\t      1         1         1
+      z       b        0         0         0
+      (none)  a\\t      1         1         1
+      (none)  b        0         0         0
+      """)
+  })
+}
+
 test "--max-leaks shortens both reports, but not their counts" with scenarios {
   with_files([("train/a", "one"), ("test/b", "one"), ("test/c", "one")], () => {
     text = run_command("--max-leaks 1 train test").stdout
@@ -691,6 +787,17 @@ test "a mistyped rule is refused" with scenarios {
     expect run_command(`--source *_* train test`) == refusal(
       `the pattern '*_*' needs one pair of braces around the part to read, as in '{*}_*'`
     )
+  })
+}
+
+test "--by-label is refused if no example has a label" with scenarios {
+  with_files([("train/1", "a"), ("train/cat/2", ""), ("test/3", "b"), ("bare/4", "")], () => {
+    for arguments in ["train test", `--label *.{*} train test`, "train/cat bare"] {
+      expect run_command("--by-label {arguments}")
+        == refusal("--by-label needs labels, but no example has one")
+    }
+
+    expect run_command(`--by-label --label {#} train test`).exit_code == 0
   })
 }
 

@@ -5,12 +5,18 @@ import decimal
 import ./balance { Parcel, Share }
 import ./examples { Example }
 import ./groups
+import ./quotas { Label }
 
 // A split's size, in examples.
 pub data Sizes { now: Size, intended: Size, proposed: Size }
 
 // There's a destination for each example, and there are sizes for each split.
-pub data Proposal { destinations: List<Size>, sizes: List<Sizes>, largest_group: Size }
+pub data Proposal {
+  destinations: List<Size>,
+  sizes: List<Sizes>,
+  largest_group: Size,
+  labels: List<Label>?,  // only if it's by label
+}
 
 spec fn group_size(examples: [Example], at: Int) -> Int {
   range_list(0, examples.size).count(other => groups.are_connected(examples, at, other))
@@ -65,6 +71,7 @@ pub fn propose(
   leaders: [Size],
   split_count: Size,
   weights: [Int]?,
+  is_by_label: Bool = false,
 ) -> Proposal {
   proved require groups.are_leaders(leaders, examples)
   require if weights is some(given) { given.size == split_count }
@@ -75,6 +82,12 @@ pub fn propose(
 
   now = tally(examples.map(example => example.split), split_count)
   intended = if weights is some(given) { apportion(examples.size, given) } else { copy now }
+  labels = if is_by_label {
+    quotas.find(examples, split_count, if weights is none { none } else { intended })
+  } else {
+    none
+  }
+
   gathered = groups.gather(leaders)
   parcels = balance.balance(gathered.map(group => parcel_of(examples, group)), intended)
 
@@ -90,6 +103,7 @@ pub fn propose(
       Sizes { now: now[split], intended: intended[split], proposed: proposed[split] }
     }),
     largest_group,
+    labels,
   }
 }
 

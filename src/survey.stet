@@ -11,7 +11,12 @@ import ./proposal { Proposal, propose }
 import ./scan { Found, Omission }
 
 // What the user has said about the data.
-pub data Rules { sources: List<Pattern>, labels: List<Pattern>, weights: List<Int>? }
+pub data Rules {
+  sources: List<Pattern>,
+  labels: List<Pattern>,
+  weights: List<Int>?,
+  is_by_label: Bool = false,
+}
 
 // With no rule, the label is the first folder below the split, as in train/cat/1.png.
 fn Rules.label(self, below_split: Str) -> Text? {
@@ -24,6 +29,7 @@ fn Rules.label(self, below_split: Str) -> Text? {
 pub table UnfitRule | message: Str {
   source            | "--source fits no example's name"
   label             | "--label fits no example's name"
+  by_label          | "--by-label needs labels, but no example has one"
 }
 
 pub type Survey {
@@ -67,6 +73,35 @@ pub fn Survey.verdict(self) -> Verdict {
 }
 
 pub fn Survey.count_without_source(self) -> Size { @examples.count(each => each.source is none) }
+
+// How many examples of one label a split has, is intended to have, and would have.
+pub data LabelRow is Json {
+  label: Text?,
+  split: Text,
+  now: Size,
+  least: Size,
+  most: Size,
+  proposed: Size,
+}
+
+// Returns none unless the proposal is by label.
+pub fn Survey.label_rows(self) -> List<LabelRow>? {
+  var rows = List<LabelRow>()
+  for label in try @proposal.labels {
+    for split, quota in label.quotas {
+      rows.push(LabelRow {
+        label: label.name,
+        split: @splits[split],
+        now: quota.now,
+        least: quota.least,
+        most: quota.most,
+        proposed: label.members.count(at => @proposal.destinations[at] == split),
+      })
+    }
+  }
+
+  rows
+}
 
 pub data Move is Json { path: Text, from: Text, to: Text, caution: Caution? }
 
@@ -172,6 +207,10 @@ pub fn Survey.of(folders: [Path], rules: Rules) -> Survey {
   }
 
   listing = scan.list_splits(folders)
+  if rules.is_by_label and listing.files.all(file => rules.label(file.place.below_split) is none) {
+    fail UnfitRule.by_label
+  }
+
   if fits_no_file(rules.sources, listing.files) { fail UnfitRule.source }
   if fits_no_file(rules.labels, listing.files) { fail UnfitRule.label }
 
@@ -181,7 +220,7 @@ pub fn Survey.of(folders: [Path], rules: Rules) -> Survey {
   })
 
   leaders = groups.find_leaders(examples)
-  proposal = propose(examples, leaders, folders.size, rules.weights)
+  proposal = propose(examples, leaders, folders.size, rules.weights, rules.is_by_label)
   uncompared =
     comparison.unread.map(each => listing.files[each.file].place.omitted("{each.reason}"))
   Survey {

@@ -7,7 +7,7 @@ import ./examples { Example, Reason }
 import ./labels
 import ./leaks { Contaminated }
 import ./scan { Omission }
-import ./survey { Survey }
+import ./survey { LabelRow, Survey }
 
 pub fn write(survey: Survey, max_leaks: Size?, add: fn([u8]) fails io.Error) {
   for at, group in survey.contaminated {
@@ -22,6 +22,7 @@ pub fn write(survey: Survey, max_leaks: Size?, add: fn([u8]) fails io.Error) {
   write_omissions("Ignored", survey.ignored, add)
   write_omissions("Not read", survey.unread, add)
   add(size_table(survey))
+  if survey.label_rows() is some(rows) { add(label_table(rows)) }
   add(summary(survey))
 }
 
@@ -129,14 +130,30 @@ fn warnings(survey: Survey) -> Text {
     counts[split] += 1
   }
 
+  advice = if survey.proposal.labels is none { " Try --by-label." } else { "" }
   for split, count in counts {
     if count == 0 { continue }
     name = printable(survey.splits[split])
-    lines += "The proposal leaves {name} without {count.with_commas()} of its labels."
-    lines += " Try --by-label.\n"
+    lines += "The proposal leaves {name} without {count.with_commas()} of its labels.{advice}\n"
   }
 
   lines
+}
+
+fn label_table(rows: [LabelRow]) -> Text {
+  var cells: List<List<Text>> = [["Label", "Split", "Now", "Intended", "Proposed"]]
+  for row in rows {
+    most = if row.most == row.least { "" } else { "-{row.most.with_commas()}" }
+    cells.push([
+      printable(row.label else "(none)"),
+      printable(row.split),
+      row.now.with_commas(),
+      row.least.with_commas() + most,
+      row.proposed.with_commas(),
+    ])
+  }
+
+  unicode.format_table(cells, [:left, :left, :right, :right, :right]) + "\n"
 }
 
 fn summary(survey: Survey) -> Text {

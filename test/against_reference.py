@@ -5,6 +5,8 @@ import os
 import random
 import subprocess
 from collections import Counter
+from fractions import Fraction
+from math import ceil, floor
 from pathlib import Path
 
 SPLITS = ["train", "val", "test"]
@@ -134,6 +136,21 @@ def check_proposal(report, groups, weights):
         assert abs(split["proposed"] - split["intended"]) < max(map(len, groups), default=1)
 
 
+def check_label_rows(report, examples, weights):
+    homes = {move["path"]: move["to"] for move in report["moves"]}
+    rows = []
+    for label in sorted({*map(label_of, examples)}, key=lambda label: (label is None, label)):
+        members = [path for path in examples if label_of(path) == label]
+        for split in report["splits"]:
+            name = split["name"]
+            now = sum(Path(path).parts[0] == name for path in members)
+            share = Fraction(len(members) * split["intended"], len(examples)) if weights else now
+            proposed = sum(homes.get(path, Path(path).parts[0]) == name for path in members)
+            row = dict(split=name, now=now, least=floor(share), most=ceil(share), proposed=proposed)
+            rows.append({"label": label, **row} if label else row)
+    assert [*report.items()][2] == ("labels", rows)
+
+
 def counted(count, noun):
     return f"{count} {noun}" + ("" if count == 1 else "s")
 
@@ -159,6 +176,15 @@ def lost_labels(report, examples):
     now = {(Path(path).parts[0], label_of(path)) for path in examples}
     proposed = {(homes.get(path, Path(path).parts[0]), label_of(path)) for path in examples}
     return Counter(split for split, label in now - proposed if label is not None)
+
+
+def label_lines(rows):
+    width = max(len(row.get("label", "(none)")) for row in [{"label": "Label"}, *rows])
+    yield f"{'Label':{width}}  Split  Now  Intended  Proposed"
+    for row in rows:
+        intended = "-".join(map(str, sorted({row["least"], row["most"]})))
+        label = row.get("label", "(none)").ljust(width)
+        yield f"{label}  {row['split']:5}  {row['now']:3}  {intended:>8}  {row['proposed']:8}"
 
 
 def text_sections(report, examples):
@@ -198,8 +224,10 @@ def text_sections(report, examples):
     lost = lost_labels(report, examples)
     for split in filter(lost.get, SPLITS):
         warning = f"The proposal leaves {split} without {lost[split]} of its labels."
-        lines.append(f"{warning} Try --by-label.")
+        lines.append(warning if "labels" in report else f"{warning} Try --by-label.")
     yield lines
+    if "labels" in report:
+        yield label_lines(report["labels"])
 
     totals = [
         counted(sum(split["now"] for split in splits), "example"),
@@ -241,6 +269,24 @@ def check_missed(examples, rng):
     check_text(command, report, examples, run.returncode)
 
 
+def check_by_label(command, plain, examples, groups, weights):
+    """Only the proposal may differ from the `plain` report, which was made without the option."""
+    command = [*command, "--by-label"]
+    run = subprocess.run([*command, "--json"], capture_output=True)
+    if not any(map(label_of, examples)):
+        assert (run.returncode, run.stdout) == (2, b"") and b"--by-label" in run.stderr
+        return
+
+    report = json.loads(run.stdout)
+    assert {**report, "splits": [], "moves": []} == {
+        **plain, "splits": [], "moves": [], "labels": report["labels"]
+    }
+    assert run.returncode == ["clean", "faulty", None, "incomplete"].index(plain["verdict"])
+    check_proposal(report, groups, weights)
+    check_label_rows(report, examples, weights)
+    check_text(command, report, examples, run.returncode)
+
+
 def check_case(seed):
     rng = random.Random(seed)
     for split in SPLITS:
@@ -272,6 +318,8 @@ def check_case(seed):
 
     check_missed(examples, rng)
     check_text(command, report, examples, run.returncode)
+    assert "labels" not in report
+    check_by_label(command, report, examples, groups, weights)
     assert snapshot() == before
 
 
