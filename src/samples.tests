@@ -24,6 +24,20 @@ pub fn example(split: Size, inode: Int, contents: Size, source: Text? = none) ->
   Example { path: "{inode}", split, file: FileId { device: 1, inode }, contents, source }
 }
 
+// Examples that are connected to nothing, given how many of each label each split has.
+pub fn labeled_singles(counts: [List<Size>]) -> List<Example> {
+  var examples = List<Example>()
+  for label, row in counts {
+    for split, count in row {
+      for _ in 0..count {
+        examples.push(Example { ..example(split, examples.size, examples.size), label: "{label}" })
+      }
+    }
+  }
+
+  examples
+}
+
 fn are_neighbors(a: Example, b: Example) -> Bool {
   a.file == b.file or a.contents == b.contents or (a.source is not none and a.source == b.source)
 }
