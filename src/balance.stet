@@ -15,7 +15,7 @@ pub fn Parcel.new(take shares: List<Share>) -> Parcel {
 }
 
 // How many examples have to move if the parcel's home is `split`.
-fn Parcel.moves_to(self, split: Size) -> Int {
+pub fn Parcel.moves_to(self, split: Size) -> Int {
   @shares.sum(share => if share.split == split { 0 } else { share.count })
 }
 
@@ -49,6 +49,20 @@ pub fn balance(take parcels: List<Parcel>, targets: [Size]) -> List<Parcel> {
 
   repacked.improve()
   repacked.parcels
+}
+
+// Returns the parcels in the homes that are suggested, except that some move on if the sizes would
+// break the rules that `balance` keeps.
+pub fn settle_near(take parcels: List<Parcel>, homes: [Size], targets: [Size]) -> List<Parcel> {
+  require targets.sum() == parcels.sum(parcel => parcel.size)
+  claim have_same_sizes(result, old parcels)
+  claim every split, target in targets { is_within_a_parcel(load(result, split) - target, result) }
+  claim is_even(result, targets)
+
+  var plan = Plan.new(parcels, targets)
+  for at, home in homes { plan.move(at, home) }
+  plan.settle()
+  plan.parcels
 }
 
 spec fn have_same_sizes(after: [Parcel], before: [Parcel]) -> Bool {
@@ -190,7 +204,7 @@ fn Plan.pour(edit self, from: Size, to: Size) {
 
 // A plan's cost is its moves, plus this much for the square of each split's distance from its
 // target. So a few moves are spent to make the sizes exact, but not thousands to gain one example.
-const distance_weight = 10
+pub const distance_weight = 10
 
 fn distance_cost(excess: Int) -> i128 { i128(excess) * excess * distance_weight }
 

@@ -6,6 +6,7 @@ import ./balance { Parcel, Share }
 import ./examples { Example }
 import ./groups
 import ./quotas { Label }
+import ./stratify
 
 // A split's size, in examples.
 pub data Sizes { now: Size, intended: Size, proposed: Size }
@@ -89,7 +90,13 @@ pub fn propose(
   }
 
   gathered = groups.gather(leaders)
-  parcels = balance.balance(gathered.map(group => parcel_of(examples, group)), intended)
+  today = gathered.map(group => parcel_of(examples, group))
+  parcels = if labels is some(given) {
+    homes = stratify.choose_homes(today, gathered, given, intended)
+    balance.settle_near(today, homes, intended)
+  } else {
+    balance.balance(today, intended)
+  }
 
   destinations = destinations_of(leaders, gathered, parcels)
   largest_group = parcels.map(parcel => parcel.size).max() else 0

@@ -1,0 +1,65 @@
+// Chooses a split for each group, so that each label is near its intended counts too. The search
+// only suggests homes, and balance has the last word on the sizes.
+import ./balance { Parcel }
+import ./quotas { Label }
+import ./rounding
+import ./tally { Portion, Prices, Tally }
+
+// Returns a home for each parcel. `groups` has the positions of each parcel's examples.
+pub fn choose_homes(
+  parcels: [Parcel],
+  groups: [List<Size>],
+  labels: [Label],
+  targets: [Size],
+) -> List<Size> {
+  mixes = mixes_of(groups, labels)
+
+  // Counts that are right by label and add up to the targets make the sizes right too. So the
+  // sizes can be left out at first, and don't hold back a label that needs a move.
+  var plan = Tally.new(parcels, mixes, labels, targets)
+  plan.aim_at(rounding.round(labels, targets))
+  spread_labels(edit plan)
+  plan.homes
+}
+
+fn mixes_of(groups: [List<Size>], labels: [Label]) -> List<List<Portion>> {
+  var numbers = List<Size>.filled(groups.sum(group => group.size), 0)
+  for number, label in labels {
+    for at in label.members { numbers[at] = number }
+  }
+
+  groups.map(group => {
+    runs = group.map(at => numbers[at]).sorted()
+    runs.chunks_by(number => number).map(run => Portion { label: run[0], count: run.size })
+  })
+}
+
+// Moves are dear at first, and then ever cheaper, so that those that do the most good come first.
+fn spread_labels(edit plan: Tally) {
+  var price = 4 * plan.label_cost().isqrt()
+  while price > 1 {
+    _ = sweep(edit plan, Prices { moves: F64(price), sizes: 0.0 })
+    price /= 2
+  }
+
+  _ = sweep(edit plan, Prices { sizes: 0.0 })
+}
+
+// Sends each parcel in turn to the split where it costs the least. Returns whether any moved.
+fn sweep(edit plan: Tally, prices: Prices) -> Bool {
+  var has_moved = false
+  for at in 0..plan.homes.size {
+    var best = plan.homes[at], best_change = 0.0
+    for to in 0..plan.excess.size {
+      if to == plan.homes[at] { continue }
+      change = plan.cost_of_move(at, to, prices)
+      if change < best_change { (best, best_change) = (to, change) }
+    }
+
+    if best == plan.homes[at] { continue }
+    plan.move(at, best)
+    has_moved = true
+  }
+
+  has_moved
+}

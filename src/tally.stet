@@ -1,0 +1,98 @@
+// A plan by label, with the counts that its cost depends on.
+import ./balance { Parcel, distance_weight }
+import ./quotas { Label }
+
+// How many of a group's examples have one label.
+pub data Portion { label: Size, count: Size }
+
+// How many examples of one label a split has in the plan, and how many it's meant to have.
+data Cell { count: Int = 0, least: Size, most: Size }
+
+fn Cell.cost_with(self, added: Int) -> Int {
+  distance = max(max(@least - (@count + added), @count + added - @most), 0)
+  distance_weight * distance * distance
+}
+
+fn Cell.cost_of_adding(self, added: Int) -> Int { @cost_with(added) - @cost_with(0) }
+
+// What a move and the sizes count for, beside the labels. The defaults give the plan's real cost.
+pub data Prices { moves: F64 = 1.0, sizes: F64 = 1.0 }
+
+// The parcels' own homes are only where they started.
+pub type Tally {
+  pub readonly parcels: [Parcel],
+  pub readonly mixes: [List<Portion>],  // for each parcel
+  pub readonly homes: List<Size>,
+  pub readonly excess: List<Int>,  // how far each split is above its target
+  cells: List<Cell>,               // a row of splits for each label
+}
+
+pub fn Tally.new(
+  parcels: [Parcel],
+  mixes: [List<Portion>],
+  labels: [Label],
+  targets: [Size],
+) -> Tally {
+  var tally = Tally {
+    parcels,
+    mixes,
+    homes: parcels.map(parcel => parcel.home),
+    excess: targets.map(target => -target),
+    cells: labels.flat_map(label => {
+      label.quotas.map(quota => Cell { least: quota.least, most: quota.most })
+    }),
+  }
+
+  for at, parcel in parcels { tally.count(at, parcel.home, 1) }
+  tally
+}
+
+fn Tally.cell(self, label: Size, split: Size) -> edit Cell { @cells[label * @excess.size + split] }
+
+fn Tally.count(edit self, at: Size, split: Size, sign: Int) {
+  @excess[split] += sign * @parcels[at].size
+  for portion in @mixes[at] { @cell(portion.label, split).count += sign * portion.count }
+}
+
+pub fn Tally.move(edit self, at: Size, to: Size) {
+  @count(at, @homes[at], -1)
+  @count(at, to, 1)
+  @homes[at] = to
+}
+
+pub fn Tally.move_all(edit self, homes: [Size]) {
+  for at, home in homes {
+    if home != @homes[at] { @move(at, home) }
+  }
+}
+
+// Narrows each label's range in each split to one count.
+pub fn Tally.aim_at(edit self, counts: [List<Size>]) {
+  for label, row in counts {
+    for split, count in row {
+      edit cell = @cell(label, split)
+      (cell.least, cell.most) = (count, count)
+    }
+  }
+}
+
+pub fn Tally.label_cost(self) -> Int { @cells.sum(cell => cell.cost_with(0)) }
+
+pub fn Tally.cost(self) -> Int {
+  var cost = @label_cost() + @excess.sum(excess => distance_weight * excess * excess)
+  for at, home in @homes { cost += @parcels[at].moves_to(home) }
+  cost
+}
+
+// How the cost would change if a parcel moved to another split.
+pub fn Tally.cost_of_move(self, at: Size, to: Size, prices: Prices = Prices {}) -> F64 {
+  (parcel, from) = (@parcels[at], @homes[at])
+  labels = @mixes[at].sum(portion => {
+    @cell(portion.label, from).cost_of_adding(-portion.count)
+      + @cell(portion.label, to).cost_of_adding(portion.count)
+  })
+
+  sizes = 2 * distance_weight * parcel.size * (parcel.size + @excess[to] - @excess[from])
+  moves = parcel.moves_to(to) - parcel.moves_to(from)
+  F64(labels) + prices.sizes * F64(sizes) + prices.moves * F64(moves)
+}
