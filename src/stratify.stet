@@ -1,6 +1,7 @@
 // Chooses a split for each group, so that each label is near its intended counts too. The search
 // only suggests homes, and balance has the last word on the sizes.
 import ./balance { Parcel }
+import ./exchange
 import ./quotas { Label }
 import ./rounding
 import ./tally { Portion, Prices, Tally }
@@ -16,9 +17,13 @@ pub fn choose_homes(
 
   // Counts that are right by label and add up to the targets make the sizes right too. So the
   // sizes can be left out at first, and don't hold back a label that needs a move.
+  var draft = Tally.new(parcels, mixes, labels, targets)
+  draft.aim_at(rounding.round(labels, targets))
+  spread_labels(edit draft)
+
   var plan = Tally.new(parcels, mixes, labels, targets)
-  plan.aim_at(rounding.round(labels, targets))
-  spread_labels(edit plan)
+  plan.move_all(balance.settle_near(parcels, draft.homes, targets).map(parcel => parcel.home))
+  exchange.exchange_equals(edit plan)
   plan.homes
 }
 

@@ -1,4 +1,5 @@
 // These tests go through `propose`, and work out the ticket's counts and cost for themselves.
+import random
 import ./examples { Example }
 import ./groups
 import ./proposal { propose }
@@ -38,6 +39,63 @@ fn Outcome.distances(self) -> List<Int> {
   distances
 }
 
+// The cost that the ticket gives.
+fn Outcome.cost(self) -> Int {
+  var cost = 10 * @distances().sum(distance => distance * distance)
+  for split in 0..@split_count {
+    intended = if @sizes is some(sizes) { sizes[split] } else { @count_now(split) }
+    cost += 10 * (@homes.count(home => home == split) - intended).pow(2)
+  }
+
+  for at, example in @examples {
+    if @homes[at] != example.split { cost += 1 }
+  }
+
+  cost
+}
+
+fn Outcome.count_now(self, split: Size) -> Size { @examples.count(each => each.split == split) }
+
+// The positions of each source's examples.
+fn Outcome.groups(self) -> List<List<Size>> {
+  List.filled_by(@examples.size, at => Size(at)).group_by(at => @examples[at].source).values()
+}
+
+// Draws groups of up to `largest` examples. Some are divided today, and some have several labels.
+fn draw(
+  edit rng: random.Rng,
+  group_count: Size,
+  largest: Size,
+  split_count: Size,
+) -> List<Example> {
+  names: List<Text?> = ["cat", "dog", none, "owl"]
+  label_count = 1 + rng.below(names.size)
+  var examples = List<Example>()
+  for source in 0..group_count {
+    var split = rng.below(split_count), label = rng.below(label_count)
+    (is_divided, is_mixed) = (rng.chance(0.5), rng.chance(0.25))
+    for _ in 0..=rng.below(largest) {
+      if is_divided { split = rng.below(split_count) }
+      if is_mixed { label = rng.below(label_count) }
+      at = examples.size
+      examples.push(Example { ..example(split, at, at, "{source}"), label: names[label] })
+    }
+  }
+
+  examples
+}
+
+fn draw_outcome(
+  edit rng: random.Rng,
+  group_count: Size,
+  largest: Size,
+  split_count: Size,
+) -> Outcome {
+  examples = draw(edit rng, group_count, largest, split_count)
+  weights = List.filled_by(split_count, _ => 1 + rng.below(9))
+  Outcome.of(examples, split_count, if rng.chance(0.5) { weights } else { none })
+}
+
 type Weight = Int where 1 <= it <= 9
 type SplitCount = Size where 2 <= it <= 12
 
@@ -61,4 +119,26 @@ test "500 videos with every fifth frame in test leave each class its share there
   homes = Outcome.of(examples, 2).homes
   expect homes.chunks(2000).map(class => class.count(home => home == 1))
     == [400, 400, 400, 400, 400]
+}
+
+test "exchanging two groups of one size, each with one label, never lowers the cost" {
+  var rng = random.new(1), tried = 0
+  for _ in 0..150 {
+    outcome = draw_outcome(edit rng, 2 + rng.below(40), 1 + rng.below(5), 2 + rng.below(4))
+    (examples, homes, cost) = (outcome.examples, outcome.homes, outcome.cost())
+    with_one_label = outcome.groups()
+      .filter(group => group.all(at => examples[at].label == examples[group[0]].label))
+    for a in with_one_label {
+      for b in with_one_label {
+        if a.size != b.size or homes[a[0]] >= homes[b[0]] { continue }
+        var exchanged = copy outcome
+        for at in a { exchanged.homes[at] = homes[b[0]] }
+        for at in b { exchanged.homes[at] = homes[a[0]] }
+        expect exchanged.cost() >= cost
+        tried += 1
+      }
+    }
+  }
+
+  expect tried > 5000
 }

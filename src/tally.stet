@@ -84,14 +84,15 @@ pub fn Tally.cost(self) -> Int {
   cost
 }
 
+// How one label's part of the cost would change if `count` of its examples went to another split.
+pub fn Tally.cost_of_shift(self, label: Size, from: Size, to: Size, count: Int) -> Int {
+  @cell(label, from).cost_of_adding(-count) + @cell(label, to).cost_of_adding(count)
+}
+
 // How the cost would change if a parcel moved to another split.
 pub fn Tally.cost_of_move(self, at: Size, to: Size, prices: Prices = Prices {}) -> F64 {
   (parcel, from) = (@parcels[at], @homes[at])
-  labels = @mixes[at].sum(portion => {
-    @cell(portion.label, from).cost_of_adding(-portion.count)
-      + @cell(portion.label, to).cost_of_adding(portion.count)
-  })
-
+  labels = @mixes[at].sum(portion => @cost_of_shift(portion.label, from, to, portion.count))
   sizes = 2 * distance_weight * parcel.size * (parcel.size + @excess[to] - @excess[from])
   moves = parcel.moves_to(to) - parcel.moves_to(from)
   F64(labels) + prices.sizes * F64(sizes) + prices.moves * F64(moves)
