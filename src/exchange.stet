@@ -3,8 +3,7 @@
 import ./tally { Tally }
 
 pub fn exchange_equals(edit plan: Tally) {
-  positions: List<Size> = List.filled_by(plan.homes.size, at => at)
-  with_one_label = positions.filter(at => plan.mixes[at].size == 1)
+  with_one_label = plan.positions().filter(at => plan.mixes[at].size == 1)
   var classes = with_one_label.group_by(at => plan.parcels[at].size).map((_, same_size) => {
     List.filled_by(plan.excess.size, split => same_size.filter(at => plan.homes[at] == split))
   })

@@ -1,6 +1,7 @@
 // Chooses a split for each group, so that each label is near its intended counts too. The search
 // only suggests homes, and balance has the last word on the sizes.
 import ./balance { Parcel }
+import ./descent
 import ./exchange
 import ./quotas { Label }
 import ./rounding
@@ -22,7 +23,12 @@ pub fn choose_homes(
   spread_labels(edit draft)
 
   var plan = Tally.new(parcels, mixes, labels, targets)
-  plan.move_all(balance.settle_near(parcels, draft.homes, targets).map(parcel => parcel.home))
+  plan.move_all(draft.homes)
+  approach_sizes(edit plan, labels.size)
+
+  // From here on the plan keeps the rule on sizes.
+  plan.move_all(balance.settle_near(parcels, plan.homes, targets).map(parcel => parcel.home))
+  descent.swap_equals(edit plan)
   exchange.exchange_equals(edit plan)
   plan.homes
 }
@@ -43,28 +49,20 @@ fn mixes_of(groups: [List<Size>], labels: [Label]) -> List<List<Portion>> {
 fn spread_labels(edit plan: Tally) {
   var price = 4 * plan.label_cost().isqrt()
   while price > 1 {
-    _ = sweep(edit plan, Prices { moves: F64(price), sizes: 0.0 })
+    _ = descent.sweep(edit plan, Prices { moves: F64(price), sizes: 0.0 })
     price /= 2
   }
 
-  _ = sweep(edit plan, Prices { sizes: 0.0 })
+  descent.descend(edit plan, Prices { sizes: 0.0 })
 }
 
-// Sends each parcel in turn to the split where it costs the least. Returns whether any moved.
-fn sweep(edit plan: Tally, prices: Prices) -> Bool {
-  var has_moved = false
-  for at in 0..plan.homes.size {
-    var best = plan.homes[at], best_change = 0.0
-    for to in 0..plan.excess.size {
-      if to == plan.homes[at] { continue }
-      change = plan.cost_of_move(at, to, prices)
-      if change < best_change { (best, best_change) = (to, change) }
-    }
-
-    if best == plan.homes[at] { continue }
-    plan.move(at, best)
-    has_moved = true
+// The sizes count for little at first, or the first labels that are met would make up all the gap.
+fn approach_sizes(edit plan: Tally, label_count: Size) {
+  var discount = label_count
+  while discount > 1 and plan.excess.any(excess => excess != 0) {
+    _ = descent.sweep(edit plan, Prices { sizes: 1.0 / F64(discount) })
+    discount /= 2
   }
 
-  has_moved
+  descent.descend(edit plan, Prices {})
 }

@@ -142,3 +142,52 @@ test "exchanging two groups of one size, each with one label, never lowers the c
 
   expect tried > 5000
 }
+
+// The chances are that a scan has another label than its patient's, and is in another split.
+fn patients(
+  edit rng: random.Rng,
+  chance_of_other_label: F64,
+  chance_of_leak: F64,
+) -> List<Example> {
+  (label_odds, split_odds) = ([70.0, 20.0, 8.0, 2.0], [8.0, 1.0, 1.0])
+  var examples = List<Example>()
+  for patient in 0..2000 {
+    (usual_label, usual_split) = (pick(edit rng, label_odds), pick(edit rng, split_odds))
+    for _ in 0..rng.between(1, 19) {
+      label = if rng.chance(chance_of_other_label) {
+        pick(edit rng, label_odds)
+      } else {
+        usual_label
+      }
+
+      split = if rng.chance(chance_of_leak) { pick(edit rng, split_odds) } else { usual_split }
+      at = examples.size
+      examples.push(Example { ..example(split, at, at, "{patient}"), label: "{label}" })
+    }
+  }
+
+  examples
+}
+
+fn pick(edit rng: random.Rng, odds: [F64]) -> Size {
+  rng.weighted(odds) else panic("there are odds")
+}
+
+test "with 2,000 patients of 1 to 19 scans, no distance exceeds 2" {
+  var rng = random.new(2)
+  examples = patients(edit rng, each(0.0, 0.2, 1.0), each(0.1, 1.0))
+  weights: List<Int>? = each(none, [70, 15, 15])
+  expect Outcome.of(examples, 3, weights).distances().all(distance => distance <= 2)
+}
+
+test "many labels share what their large groups leave the splits short of" {
+  examples = List.filled_by(3000, at => Example {
+    ..example(0, at, at, "video {at / 10}"),
+    label: "{at / 30}",
+  })
+
+  // Each label's three videos would be nearest its counts if they all stayed in the first split.
+  outcome = Outcome.of(examples, 3, [8, 1, 1])
+  expect outcome.homes.count(home => home == 1) == 300
+  expect outcome.homes.chunks(30).all(label => label.count(home => home == 0) >= 20)
+}

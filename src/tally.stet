@@ -49,6 +49,13 @@ pub fn Tally.new(
 
 fn Tally.cell(self, label: Size, split: Size) -> edit Cell { @cells[label * @excess.size + split] }
 
+pub fn Tally.positions(self) -> List<Size> { List.filled_by(@homes.size, at => at) }
+
+// The label that most of a parcel's examples have.
+pub fn Tally.main_label(self, at: Size) -> Size {
+  (@mixes[at].max_by(portion => portion.count) else panic("a group has members")).label
+}
+
 fn Tally.count(edit self, at: Size, split: Size, sign: Int) {
   @excess[split] += sign * @parcels[at].size
   for portion in @mixes[at] { @cell(portion.label, split).count += sign * portion.count }
@@ -96,4 +103,27 @@ pub fn Tally.cost_of_move(self, at: Size, to: Size, prices: Prices = Prices {}) 
   sizes = 2 * distance_weight * parcel.size * (parcel.size + @excess[to] - @excess[from])
   moves = parcel.moves_to(to) - parcel.moves_to(from)
   F64(labels) + prices.sizes * F64(sizes) + prices.moves * F64(moves)
+}
+
+// Returns the split where a parcel costs the least, which is its home unless another is cheaper.
+// `costs` is room to work in, with an item for each split.
+pub fn Tally.cheapest_home(self, at: Size, prices: Prices, edit costs: [F64]) -> Size {
+  (parcel, home) = (@parcels[at], @homes[at])
+  size_price = prices.sizes * F64(2 * distance_weight * parcel.size)
+  for split, excess in @excess { costs[split] = size_price * F64(excess) }
+  costs[home] -= size_price * F64(parcel.size)
+  for share in parcel.shares { costs[share.split] -= prices.moves * F64(share.count) }
+  for portion in @mixes[at] {
+    for split, cell in @cells[portion.label * costs.size..][..costs.size] {
+      without = if split == home { -portion.count } else { 0 }
+      costs[split] += F64(cell.cost_with(without + portion.count) - cell.cost_with(without))
+    }
+  }
+
+  var best = home
+  for split, cost in costs {
+    if cost < costs[best] { best = split }
+  }
+
+  best
 }
