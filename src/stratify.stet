@@ -4,6 +4,7 @@ import ./balance { Parcel }
 import ./descent
 import ./exchange
 import ./quotas { Label }
+import ./rearrange
 import ./rounding
 import ./tally { Portion, Prices, Tally }
 
@@ -29,6 +30,7 @@ pub fn choose_homes(
   // From here on the plan keeps the rule on sizes.
   plan.move_all(balance.settle_near(parcels, plan.homes, targets).map(parcel => parcel.home))
   descent.swap_equals(edit plan)
+  rearrange.rearrange(edit plan)
   exchange.exchange_equals(edit plan)
   plan.homes
 }

@@ -41,12 +41,7 @@ fn Outcome.distances(self) -> List<Int> {
 
 // The cost that the ticket gives.
 fn Outcome.cost(self) -> Int {
-  var cost = 10 * @distances().sum(distance => distance * distance)
-  for split in 0..@split_count {
-    intended = if @sizes is some(sizes) { sizes[split] } else { @count_now(split) }
-    cost += 10 * (@homes.count(home => home == split) - intended).pow(2)
-  }
-
+  var cost = 10 * (@distances() + @excess()).sum(distance => distance * distance)
   for at, example in @examples {
     if @homes[at] != example.split { cost += 1 }
   }
@@ -54,7 +49,13 @@ fn Outcome.cost(self) -> Int {
   cost
 }
 
-fn Outcome.count_now(self, split: Size) -> Size { @examples.count(each => each.split == split) }
+// How far each split is above its intended size.
+fn Outcome.excess(self) -> List<Int> {
+  List.filled_by(@split_count, split => {
+    now = @examples.count(each => each.split == split)
+    @homes.count(home => home == split) - if @sizes is some(sizes) { sizes[split] } else { now }
+  })
+}
 
 // The positions of each source's examples.
 fn Outcome.groups(self) -> List<List<Size>> {
@@ -190,4 +191,35 @@ test "many labels share what their large groups leave the splits short of" {
   outcome = Outcome.of(examples, 3, [8, 1, 1])
   expect outcome.homes.count(home => home == 1) == 300
   expect outcome.homes.chunks(30).all(label => label.count(home => home == 0) >= 20)
+}
+
+// The ticket's rule: each split is off by less than the largest group, and moving any one group
+// wouldn't bring the sizes nearer.
+fn Outcome.keeps_rule_on_sizes(self) -> Bool {
+  (excess, all) = (@excess(), @groups())
+  all.all(group => {
+    from = excess[@homes[group[0]]]
+    excess.all(to => {
+      (from - group.size).pow(2) + (to + group.size).pow(2) >= from.pow(2) + to.pow(2)
+    })
+  }) and excess.all(each => all.any(group => each.abs() < group.size))
+}
+
+test "with a few groups, no plan that keeps the rule on sizes is cheaper" {
+  var rng = random.new(3)
+  for _ in 0..100 {
+    outcome = draw_outcome(edit rng, 1 + rng.below(6), 1 + rng.below(8), 2 + rng.below(2))
+    expect outcome.keeps_rule_on_sizes()
+
+    (all, cost) = (outcome.groups(), outcome.cost())
+    var other = copy outcome
+    for code in 0..outcome.split_count.pow(all.size) {
+      for digit, group in all {
+        home = code / outcome.split_count.pow(digit) % outcome.split_count
+        for at in group { other.homes[at] = home }
+      }
+
+      expect not other.keeps_rule_on_sizes() or cost <= other.cost()
+    }
+  }
 }
