@@ -16,24 +16,29 @@ pub fn choose_homes(
   targets: [Size],
 ) -> List<Size> {
   mixes = mixes_of(groups, labels)
-
-  // Counts that are right by label and add up to the targets make the sizes right too. So the
-  // sizes can be left out at first, and don't hold back a label that needs a move.
-  var draft = Tally.new(parcels, mixes, labels, targets)
-  draft.aim_at(rounding.round(labels, targets))
-  spread_labels(edit draft)
-
   var plan = Tally.new(parcels, mixes, labels, targets)
-  plan.move_all(draft.homes)
+  plan.move_all(draft(plan, rounding.round(labels, targets)))
   approach_sizes(edit plan, labels.size)
+  plan.move_all(homes_of(balance.settle_near(parcels, plan.homes, targets)))
 
-  // From here on the plan keeps the rule on sizes.
-  plan.move_all(balance.settle_near(parcels, plan.homes, targets).map(parcel => parcel.home))
-  descent.swap_equals(edit plan)
-  rearrange.rearrange(edit plan)
-  exchange.exchange_equals(edit plan)
-  plan.homes
+  // The draft gave single examples every intended count, which no saving of moves is to undo.
+  if parcels.all(parcel => parcel.size == 1) {
+    exchange.exchange_equals(edit plan)
+    return plan.homes
+  }
+
+  polish(edit plan)
+
+  // The search that ignores labels is better at exact sizes, and sometimes that's worth more.
+  var plain = copy plan
+  plain.move_all(homes_of(balance.balance(parcels, targets)))
+  if plain.cost() >= plan.cost() { return plan.homes }
+
+  polish(edit plain)
+  plain.homes
 }
+
+fn homes_of(parcels: [Parcel]) -> List<Size> { parcels.map(parcel => parcel.home) }
 
 fn mixes_of(groups: [List<Size>], labels: [Label]) -> List<List<Portion>> {
   var numbers = List<Size>.filled(groups.sum(group => group.size), 0)
@@ -45,6 +50,23 @@ fn mixes_of(groups: [List<Size>], labels: [Label]) -> List<List<Portion>> {
     runs = group.map(at => numbers[at]).sorted()
     runs.chunks_by(number => number).map(run => Portion { label: run[0], count: run.size })
   })
+}
+
+// Returns homes that bring each label near its `counts`. Those add up to the splits' sizes, so the
+// sizes can be left out here, where they'd hold back a label that needs a move.
+fn draft(today: Tally, counts: [List<Size>]) -> List<Size> {
+  var plan = copy today
+  plan.aim_at(counts)
+  spread_labels(edit plan)
+  if plan.label_cost() == 0 { return plan.homes }
+
+  // Small steps can't exchange a large parcel for hundreds of small ones, so try a fresh start too.
+  var repacked = copy plan
+  repacked.repack()
+  if repacked.label_cost() >= plan.label_cost() { return plan.homes }
+
+  spread_labels(edit repacked)
+  if repacked.cost() < plan.cost() { repacked.homes } else { plan.homes }
 }
 
 // Moves are dear at first, and then ever cheaper, so that those that do the most good come first.
@@ -67,4 +89,12 @@ fn approach_sizes(edit plan: Tally, label_count: Size) {
   }
 
   descent.descend(edit plan, Prices {})
+}
+
+// Each of these steps keeps the rule on sizes. The exchanges have to come last, so that none is
+// left that would lower the cost.
+fn polish(edit plan: Tally) {
+  descent.swap_equals(edit plan)
+  rearrange.rearrange(edit plan)
+  exchange.exchange_equals(edit plan)
 }

@@ -223,3 +223,25 @@ test "with a few groups, no plan that keeps the rule on sizes is cheaper" {
     }
   }
 }
+
+test "a group that's too large for its label's share changes places with many single examples" {
+  var examples = labeled_singles([[5000, 0], [5000, 5000]])
+  for frame in 0..1000 {
+    (split, at) = (if frame < 400 { 0 } else { 1 }, examples.size)
+    examples.push(Example { ..example(split, at, at, "video"), label: "0" })
+  }
+
+  expect Outcome.of(examples, 2).cost() == 600 + 600
+}
+
+test "the plan keeps the rule on sizes, and costs no more than the one that ignores labels" {
+  var rng = random.new(4)
+  for _ in 0..60 {
+    split_count = 2 + rng.below(4)
+    examples = draw(edit rng, 15 + rng.below(40), 2 + rng.below(60), split_count)
+    outcome = Outcome.of(examples, split_count)
+    plain = propose(examples, groups.find_leaders(examples), split_count, none).destinations
+    expect outcome.keeps_rule_on_sizes()
+    expect outcome.cost() <= Outcome { ..outcome, homes: plain }.cost()
+  }
+}

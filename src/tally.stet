@@ -15,6 +15,8 @@ fn Cell.cost_with(self, added: Int) -> Int {
 
 fn Cell.cost_of_adding(self, added: Int) -> Int { @cost_with(added) - @cost_with(0) }
 
+fn Cell.room(self) -> Int { @most - @count }
+
 // What a move and the sizes count for, beside the labels. The defaults give the plan's real cost.
 pub data Prices { moves: F64 = 1.0, sizes: F64 = 1.0 }
 
@@ -70,6 +72,28 @@ pub fn Tally.move(edit self, at: Size, to: Size) {
 pub fn Tally.move_all(edit self, homes: [Size]) {
   for at, home in homes {
     if home != @homes[at] { @move(at, home) }
+  }
+}
+
+// Fills the splits from empty, with the largest parcels first. Each goes where most of it is today
+// if there's still room for its labels, and otherwise where they have the most.
+pub fn Tally.repack(edit self) {
+  var largest_first = @positions()
+  largest_first.sort_by_int(at => -@parcels[at].size)
+  for at in 0..@homes.size { @count(at, @homes[at], -1) }
+
+  for at in largest_first {
+    var home = @parcels[at].home
+    if @mixes[at].any(portion => portion.count > @cell(portion.label, home).room()) {
+      rooms = List.filled_by(@excess.size, split => {
+        @mixes[at].sum(portion => portion.count * @cell(portion.label, split).room())
+      })
+
+      home = rooms.find_max_by(room => room) else panic("the parcel is in a split")
+    }
+
+    @homes[at] = home
+    @count(at, home, 1)
   }
 }
 
