@@ -13,16 +13,33 @@ const ways_for_sample = 1000
 pub fn rearrange(edit plan: Tally) {
   (positions, split_count) = (plan.positions(), plan.excess.size)
   if positions.is_empty() or split_count < 2 { return }
-  labels_each = plan.mixes.sum(mix => mix.size) / positions.size
+  portions = plan.mixes.sum(mix => mix.size)
+  labels_each = portions / positions.size
   if positions.size <= parcels_within(budget / labels_each, split_count) {
     return place_afresh(edit plan, positions)
   }
 
   var rng = random.new(0)  // The seed is fixed, so that the same input gives the same plan.
   sample_size = min(parcels_within(ways_for_sample, split_count), positions.size)
-  for _ in 0..budget / (labels_each * ways_for_sample + positions.size) {
-    place_afresh(edit plan, rng.sample(positions, sample_size))
+
+  // A round also scans all the parcels, at about a tenth of a placement for each of their labels.
+  for _ in 0..budget / (labels_each * ways_for_sample + portions / 10) {
+    place_afresh(edit plan, draw_sample(plan, sample_size, edit rng))
   }
+}
+
+// About half of a sample has one label that's off its counts, or a rare label would never be
+// mended.
+fn draw_sample(plan: Tally, size: Size, edit rng: random.Rng) -> List<Size> {
+  positions = plan.positions()
+  var sample = List<Size>()
+  if rng.weighted(plan.label_costs().map(cost => F64(cost))) is some(label) {
+    with_label = positions.filter(at => plan.mixes[at].any(portion => portion.label == label))
+    sample = rng.sample(with_label, size / 2)
+  }
+
+  while sample.size < size { sample.push_unique(rng.below(positions.size)) }
+  sample
 }
 
 // The most parcels that can be placed in no more than this many ways.

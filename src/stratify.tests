@@ -245,3 +245,16 @@ test "the plan keeps the rule on sizes, and costs no more than the one that igno
     expect outcome.cost() <= Outcome { ..outcome, homes: plain }.cost()
   }
 }
+
+// The rare label has 30 in the second split, and needs 34. No one move or swap brings it nearer.
+test "a rare label gets its counts where that takes several groups at once" {
+  var examples = labeled_singles([[500, 500]])
+  for source, (in_first, in_second) in [(0, 30), (13, 4), (17, 0), (60, 0)] {
+    for frame in 0..in_first + in_second {
+      (split, at) = (if frame < in_first { 0 } else { 1 }, examples.size)
+      examples.push(Example { ..example(split, at, at, "{source}"), label: "rare" })
+    }
+  }
+
+  expect Outcome.of(examples, 2).distances() == [0, 0, 0, 0]
+}

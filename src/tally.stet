@@ -107,7 +107,12 @@ pub fn Tally.aim_at(edit self, counts: [List<Size>]) {
   }
 }
 
-pub fn Tally.label_cost(self) -> Int { @cells.sum(cell => cell.cost_with(0)) }
+// Each label's part of the cost.
+pub fn Tally.label_costs(self) -> List<Int> {
+  @cells.chunks(@excess.size).map(row => row.sum(cell => cell.cost_with(0)))
+}
+
+pub fn Tally.label_cost(self) -> Int { @label_costs().sum() }
 
 pub fn Tally.cost(self) -> Int {
   var cost = @label_cost() + @excess.sum(excess => distance_weight * excess * excess)
