@@ -47,20 +47,55 @@ pub fn find_conflicts(examples: [Example]) -> List<List<Size>> {
   labeled.values()
 }
 
+// Whether one of the first `count` examples has this label, and would leave this split.
+spec fn leaves(examples: [Example], destinations: [Size], count: Int, place: (Size, Text)) -> Bool {
+  any at, example in examples {
+    at < count
+      and example.label == place.1
+      and example.split == place.0
+      and destinations.get(at) != place.0
+  }
+}
+
+// Whether one of the first `count` examples has this label, and would end in this split.
+spec fn ends_in(
+  examples: [Example],
+  destinations: [Size],
+  count: Int,
+  place: (Size, Text),
+) -> Bool {
+  any at, example in examples {
+    at < count and example.label == place.1 and destinations.get(at) == place.0
+  }
+}
+
 // Returns each split and label such that the split has examples of the label now, and would have
 // none if each example went to its destination.
 pub fn find_lost(examples: [Example], destinations: [Size]) -> Set<(Size, Text)> {
   require destinations.size == examples.size
+  claim every place: (Size, Text) {
+    spec has_now = any example in examples { example.split == place.0 and example.label == place.1 }
+    result.has(place) == (has_now and not ends_in(examples, destinations, examples.size, place))
+  }
 
   var lost = Set<(Size, Text)>()
   for at, example in examples {
+    invariant every place: (Size, Text) {
+      lost.has(place) == leaves(examples, destinations, at, place)
+    }
+
     if destinations[at] != example.split and example.label is some(label) {
       lost.add((example.split, label))
     }
   }
 
   if lost.is_empty() { return lost }
+  spec left = lost
   for at, example in examples {
+    invariant every place: (Size, Text) {
+      lost.has(place) == (left.has(place) and not ends_in(examples, destinations, at, place))
+    }
+
     if example.label is some(label) { lost.swap_remove((destinations[at], label)) }
   }
 

@@ -66,6 +66,23 @@ pub spec fn Proposal.intends(self, weights: [Int]?, total: Int) -> Bool {
   }
 }
 
+// Whether every example's label is there, with a true quota for each split.
+pub spec fn Proposal.has_right_labels(self, examples: [Example], has_weights: Bool) -> Bool {
+  labels = @labels else return true
+  intended = @sizes.map(sizes => sizes.intended)
+  (every example in examples {
+    any label in labels { label.name == example.label }
+  })
+    and every label in labels {
+      label.quotas.size == @sizes.size
+        and if has_weights {
+          label.is_right(examples, intended)
+        } else {
+          label.is_right(examples, none)
+        }
+    }
+}
+
 // `weights` are the splits' intended proportions. With none, the splits keep their sizes.
 pub fn propose(
   examples: [Example],
@@ -80,6 +97,8 @@ pub fn propose(
   claim result.sizes.size == split_count and result.has_true_and_near_sizes(examples)
   claim result.is_even(examples)
   claim result.intends(weights, examples.size)
+  claim (result.labels is not none) == is_by_label
+  claim result.has_right_labels(examples, weights is not none)
 
   now = tally(examples.map(example => example.split), split_count)
   intended = if weights is some(given) { apportion(examples.size, given) } else { copy now }

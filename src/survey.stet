@@ -8,6 +8,7 @@ import ./labels
 import ./leaks { Contaminated }
 import ./pattern { Pattern }
 import ./proposal { Proposal, propose }
+import ./quotas { Label, count_placed }
 import ./scan { Found, Omission }
 
 // What the user has said about the data.
@@ -53,6 +54,7 @@ pub type Survey {
   claim groups.keeps_groups(@proposal.destinations, @examples)
   claim @proposal.sizes.size == @splits.size and @proposal.has_true_and_near_sizes(@examples)
   claim @proposal.is_even(@examples)
+  claim every label in (@proposal.labels else []) { label.has_its_members(@examples) }
 
 pub table Verdict | exit_code: u8 {
   clean           | 0
@@ -84,23 +86,42 @@ pub data LabelRow is Json {
   proposed: Size,
 }
 
+// Whether the row has the label's quota in that split, and its true count in the proposal.
+spec fn Survey.is_row_of(self, row: LabelRow, label: Label, split: Int) -> Bool {
+  label.quotas.get(split) is some(quota)
+    and row.label == label.name
+    and @splits.get(split) == row.split
+    and (row.now, row.least, row.most) == (quota.now, quota.least, quota.most)
+    and row.proposed
+      == count_placed(@examples, @examples.size, label.name, @proposal.destinations, split)
+}
+
 // Returns none unless the proposal is by label.
 pub fn Survey.label_rows(self) -> List<LabelRow>? {
-  var rows = List<LabelRow>()
-  for label in try @proposal.labels {
-    for split, quota in label.quotas {
-      rows.push(LabelRow {
-        label: label.name,
-        split: @splits[split],
-        now: quota.now,
-        least: quota.least,
-        most: quota.most,
-        proposed: label.members.count(at => @proposal.destinations[at] == split),
-      })
+  claim (result is none) == (@proposal.labels is none)
+  claim every row in (result else []) {
+    any label in (@proposal.labels else []) {
+      any split in 0..label.quotas.size { @is_row_of(row, label, split) }
     }
   }
 
-  rows
+  labels_found = try @proposal.labels
+  labels_found.flat_map(label => List.filled_by(label.quotas.size, split => @row_of(label, split)))
+}
+
+fn Survey.row_of(self, label: Label, split: Size) -> LabelRow {
+  proved require label.has_its_members(@examples)
+  claim @is_row_of(result, label, split)
+
+  quota = label.quotas[split]
+  LabelRow {
+    label: label.name,
+    split: @splits[split],
+    now: quota.now,
+    least: quota.least,
+    most: quota.most,
+    proposed: label.members.count(at => @proposal.destinations[at] == split),
+  }
 }
 
 pub data Move is Json { path: Text, from: Text, to: Text, caution: Caution? }
@@ -184,6 +205,8 @@ pub fn Survey.of(folders: [Path], rules: Rules) -> Survey {
   claim if succeeds {
     result.splits.size == folders.size
       and result.proposal.intends(rules.weights, result.examples.size)
+      and (result.proposal.labels is not none) == rules.is_by_label
+      and result.proposal.has_right_labels(result.examples, rules.weights is not none)
   }
 
   // Every file that was listed is an example, with the path, split and identity that it was found
