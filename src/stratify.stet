@@ -17,16 +17,20 @@ pub fn choose_homes(
 ) -> List<Size> {
   mixes = mixes_of(groups, labels)
   var plan = Tally.new(parcels, mixes, labels, targets)
-  plan.move_all(draft(plan, rounding.round(labels, targets)))
-  approach_sizes(edit plan, labels.size)
-  plan.move_all(homes_of(balance.settle_near(parcels, plan.homes, targets)))
+  counts = rounding.round(labels, targets)
 
-  // The draft gave single examples every intended count, which no saving of moves is to undo.
+  // Single examples reach any counts in one sweep, and the exchanges undo its needless moves. The
+  // steps below would be wasted, and with many splits might give up a count to save moves.
   if parcels.all(parcel => parcel.size == 1) {
+    plan.aim_at(counts)
+    _ = descent.sweep(edit plan, Prices { sizes: 0.0 })
     exchange.exchange_equals(edit plan)
     return plan.homes
   }
 
+  plan.move_all(draft(plan, counts))
+  approach_sizes(edit plan, labels.size)
+  plan.move_all(homes_of(balance.settle_near(parcels, plan.homes, targets)))
   polish(edit plan)
 
   // The search that ignores labels is better at exact sizes, and sometimes that's worth more.

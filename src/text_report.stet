@@ -7,7 +7,7 @@ import ./examples { Example, Reason }
 import ./labels
 import ./leaks { Contaminated }
 import ./scan { Omission }
-import ./survey { LabelRow, Survey }
+import ./survey { LabelRow, Move, Survey }
 
 pub fn write(survey: Survey, max_leaks: Size?, add: fn([u8]) fails io.Error) {
   for at, group in survey.contaminated {
@@ -16,14 +16,15 @@ pub fn write(survey: Survey, max_leaks: Size?, add: fn([u8]) fails io.Error) {
   }
 
   for conflict in survey.conflicts { write_conflict(survey.examples, conflict, add) }
-  write_moves(survey, add)
+  moves = survey.moves()
+  write_moves(moves, add)
   write_paths("No source", survey.no_source, add)
   write_paths("No label", survey.no_label, add)
   write_omissions("Ignored", survey.ignored, add)
   write_omissions("Not read", survey.unread, add)
   add(size_table(survey))
   if survey.label_rows() is some(rows) { add(label_table(rows)) }
-  add(summary(survey))
+  add(summary(survey, moves.size))
 }
 
 // How many of the group's members each split has, as in "2 in train, 1 in test".
@@ -72,8 +73,7 @@ fn write_conflict(examples: [Example], conflict: [Size], add: fn([u8]) fails io.
   add("\n")
 }
 
-fn write_moves(survey: Survey, add: fn([u8]) fails io.Error) {
-  moves = survey.moves()
+fn write_moves(moves: [Move], add: fn([u8]) fails io.Error) {
   if moves.is_empty() { return }
   add("Proposed moves:\n")
   for move in moves {
@@ -156,13 +156,13 @@ fn label_table(rows: [LabelRow]) -> Text {
   unicode.format_table(cells, [:left, :left, :right, :right, :right]) + "\n"
 }
 
-fn summary(survey: Survey) -> Text {
+fn summary(survey: Survey, move_count: Size) -> Text {
   counts = [
     survey.examples.size.with_noun("example", "examples"),
     survey.contaminated.size.with_noun("contaminated group", "contaminated groups"),
     survey.contaminated.sum(group => group.leaks().size).with_noun("leak", "leaks"),
     survey.conflicts.size.with_noun("label conflict", "label conflicts"),
-    survey.moves().size.with_noun("move", "moves"),
+    move_count.with_noun("move", "moves"),
   ]
 
   var lines = counts.join(", ") + ".\n"
