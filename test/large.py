@@ -72,6 +72,25 @@ def check_many_missed():
         assert report[key] == [f"{split}/{name}" for split, name in names if len(name) != digits]
 
 
+def check_many_labels():
+    """check_many_files' 120,000 get 1,000 labels from the last digits of their names."""
+    splits = [f"f{number}" for number in range(5)]
+    rules = ["--label", "*{???}", "--source", "{????}?", "--max-leaks", "0"]
+    report = survey("--by-label", *rules, "--sizes", "6,1,1,1,1", *splits)
+    homes = {f"{split}/{name}": split for split in splits for name in os.listdir(split)}
+    homes.update((move["path"], move["to"]) for move in report["moves"])
+    for group in report["contaminated_groups"]:
+        assert len({homes[member["path"]] for member in group["members"]}) == 1
+
+    labels = {path: path[-3:] if len(Path(path).name) >= 3 else None for path in homes}
+    counts = Counter((labels[path], home) for path, home in homes.items())
+    assert len(report["labels"]) == 1001 * 5
+    for row in report["labels"]:
+        assert row["proposed"] == counts[row.get("label"), row["split"]]
+        assert row["least"] - 2 <= row["proposed"] <= row["most"] + 2
+    assert all(split["proposed"] == split["intended"] for split in report["splits"])
+
+
 def check_large_files():
     """These are sparse files of 256 MiB, of which one differs in its last byte."""
     train, test = begin("large")
@@ -95,5 +114,6 @@ def check_deep_tree():
 check_long_chain()
 check_many_files()
 check_many_missed()
+check_many_labels()
 check_large_files()
 check_deep_tree()
