@@ -1,7 +1,9 @@
 # Notes
 
 ## Open questions
-None.
+- **If no two examples are connected, should every label get its counts even where the cost says no?**
+  It does, as the ticket expects. With more than ten splits, leaving one count off by 1 could in
+  principle save more than the 10 that it costs.
 
 ## Rules that must always hold
 1. The proposal never puts two connected examples in different splits, however many steps join them.

@@ -46,6 +46,7 @@ test     2         2         2
 | `--source PATTERN` | Reads each example's source. If it's repeated, the first pattern that fits is used. |
 | `--label PATTERN` | The same for labels. By default, a label is the first folder below the split. |
 | `--sizes 80,10,10` | Sets the intended proportions, one for each folder. By default, they're today's. |
+| `--by-label` | Keeps each label's share in every split, and reports the labels' counts. |
 | `--max-leaks N` | Shows at most N leaks of each group. Use it if chains are thousands of files long. |
 | `--json` | Prints the report as one JSON object. |
 
@@ -81,12 +82,35 @@ The text report warns if a split has examples of a label now, and would end with
 
 A move's landing path is its new split, followed by the example's path below its own split. If nothing
 has changed since a complete survey, you can make the unmarked moves with `mkdir -p` and `mv`, in any
-order. **Don't make the marked moves with a plain `mv`,** which could destroy a file or break a link.
+order, within the limits below. **Don't make the marked moves with a plain `mv`,** which could destroy a file or break a link.
 
 | Mark | `"caution"` in JSON | When |
 |-|-|-|
 | `(name taken)` | `"name_taken"` | Anything is at the landing path, even a copy or a file that's also to move. Or something other than a folder, or a link to one, stands where the path needs a folder. Or another move has the same landing path, or one of the two needs a folder where the other lands. Or the path can't be looked up. |
 | `(symbolic link)` | `"symbolic_link"` | The name isn't taken, but the example, or another that's the same file, is a symbolic link or lies behind one below its split. Or the landing path goes through one below its split. |
+
+### By label
+With `--by-label`, each label has an intended count in each split. That's today's, or with `--sizes` the
+label's total, times the split's intended size, divided by the number of examples, where 2.4 means 2 or
+3. Examples without a label count as one more label, and the option is refused if none has a label.
+
+The plan's cost gains 10 times the square of each count's distance from what's intended. Groups stay
+whole, and the sizes still come first: each split is off by less than the largest group, and moving any
+one group wouldn't bring the sizes nearer. If no two examples are connected, every distance is 0.
+Otherwise it's a search, but exchanging two groups of the same size, each with just one label, never
+lowers the cost.
+
+```text
+Label  Split  Now  Intended  Proposed
+cat    train    3       2-3         3
+cat    test     1       1-2         1
+```
+
+That table follows the sizes, with `(none)` last. In JSON its rows are `"labels"`, as in
+`{"label":"cat","split":"train","now":3,"least":2,"most":3,"proposed":3}`, with no `"label"` for `(none)`.
+
+On a million files in 1,000 labels and three splits, the search adds 1 to 2 seconds. Each further move
+has to be looked up too, so a run that goes from no moves to 670,000 can take about twice as long.
 
 ### Limits
 - **Changes after the listing** are only noticed in files that are compared. A copy that's still being
@@ -112,6 +136,8 @@ nothing of a run that panics or never ends.
 | **The moves never divide a group.** Once they're carried out, each example is in its proposed split, and connected examples are in the same one. | This supposes that each move changes the split of just the file that it names, and that a path wasn't listed as two different files. That the moves are few is only tested. |
 | **An unmarked move has a free name.** A lookup found nothing at its landing path, no other move has the same split and path below it, and no example that's the same file was reached through a symbolic link. | The folders on the way to the landing path are only tested. So are that no move is marked without a reason, and that each mark is printed with its move. |
 | **The sizes are true and near.** Now and Proposed are the real counts. Intended is today's size, or the split's proportion rounded up or down. Proposed equals Intended, or is off by less than the largest group. Moving any one group to another split wouldn't bring the sizes nearer, as the plan's cost measures that. | Exchanging several groups could still come nearer, and how well the search does that is only tested. So is reading the proportions from `--sizes`. |
+| **The labels' counts are true.** With `--by-label`, each row's Now and Proposed are the real counts of its label in its split. Intended is today's count, or the label's share rounded down and up. The rows above hold with the option too. | That the table has each row once and in order is only tested. So are how near the counts come, and that no exchange of two groups lowers the cost. |
+| **A lost label is found.** A split is taken to lose a label exactly when it has an example of it now, and would have none. | Counting those for the warning is only tested. |
 | **Identical means every byte.** Two files only count as copies once they've passed the final comparison, with each other or with the same third file. That passes exactly when all their bytes are equal, if neither changes meanwhile. | That every copy gets as far as that comparison is only tested. |
 | **Other files and changed files are told apart.** Two identities are equal exactly when both the disk and the inode match. Hashing or comparing a file fails unless, after its last read, it has the identity, size and times that it was listed with. | Looking those up for the right file is only tested. NOTES.md says which changes don't show in them. |
 | **An empty file connects nothing.** No file that was empty when it was listed is an example. | |
@@ -126,10 +152,14 @@ The compiler checks that the program only reads files.
 - **Patterns, shortest chains and the search for a plan** are compared with slow, plain versions.
   The search is also tried on data that's known to have a plan with the exact sizes, and on 3,000
   drawn cases it has to keep the cheaper of its two plans.
+- **The search by label** is held to a cost that the tests work out for themselves. With up to six
+  groups, no plan that keeps the rule on sizes may be cheaper, and with more, no exchange may lower the
+  cost. Single examples have to reach every count in up to 12 splits, and 2,000 patients to come within 2.
+  slow/million.py, which the gate doesn't run, times it on a million files.
 - **Overlapping splits** are tried with every pair of folders, links and spellings in a small tree.
 - **The reports.** On 400 random trees on a real disk, the JSON is checked against a slow reference,
-  and the whole text against the JSON. That includes the lists of what the rules missed. Another test
-  carries out the printed moves and surveys again.
+  and the whole text against the JSON. That includes the lists of what the rules missed, the warning
+  and the labels' table. Another test carries out the printed moves and surveys again.
 - **The marks.** On 600 random trees whose names often clash, they're checked against a slow reference.
   If the survey is complete, the unmarked moves are then made with the real `mv`, and nothing may be lost.
 - **Size and odd input:** 120,000 files in five splits, a chain of 20,000 steps, large files, a deep
