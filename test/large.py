@@ -87,7 +87,11 @@ def check_many_labels():
     assert len(report["labels"]) == 1001 * 5
     for row in report["labels"]:
         assert row["proposed"] == counts[row.get("label"), row["split"]]
+    for row in report["labels"][:-5]:
         assert row["least"] - 2 <= row["proposed"] <= row["most"] + 2
+
+    # The names that are too short for a label are all among the copies, which stay together.
+    assert sorted(row["proposed"] for row in report["labels"][-5:]) == [0, 0, 0, 0, 500]
     assert all(split["proposed"] == split["intended"] for split in report["splits"])
 
 
