@@ -82,7 +82,8 @@ The text report warns if a split has examples of a label now, and would end with
 
 A move's landing path is its new split, followed by the example's path below its own split. If nothing
 has changed since a complete survey, you can make the unmarked moves with `mkdir -p` and `mv`, in any
-order, within the limits below. **Don't make the marked moves with a plain `mv`,** which could destroy a file or break a link.
+order, within the limits below. **Don't make the marked moves with a plain `mv`,** which could
+destroy a file or break a link.
 
 | Mark | `"caution"` in JSON | When |
 |-|-|-|
@@ -98,7 +99,7 @@ The plan's cost gains 10 times the square of each count's distance from what's i
 whole, and the sizes still come first: each split is off by less than the largest group, and moving any
 one group wouldn't bring the sizes nearer. If no two examples are connected, every distance is 0.
 Otherwise it's a search, but exchanging two groups of the same size, each with just one label, never
-lowers the cost.
+lowers the cost. Whole groups can't always come near the counts, so look through the table.
 
 ```text
 Label  Split  Now  Intended  Proposed
@@ -154,8 +155,8 @@ The compiler checks that the program only reads files.
   drawn cases it has to keep the cheaper of its two plans.
 - **The search by label** is held to a cost that the tests work out for themselves. With up to six
   groups, no plan that keeps the rule on sizes may be cheaper, and with more, no exchange may lower the
-  cost. Single examples have to reach every count in up to 12 splits, and 2,000 patients to come within 2.
-  slow/million.py, which the gate doesn't run, times it on a million files.
+  cost. Single examples have to reach every count in up to 12 splits, and 2,000 patients to come
+  within 2. slow/million.py, which the gate doesn't run, times it on a million files.
 - **Overlapping splits** are tried with every pair of folders, links and spellings in a small tree.
 - **The reports.** On 400 random trees on a real disk, the JSON is checked against a slow reference,
   and the whole text against the JSON. That includes the lists of what the rules missed, the warning
