@@ -1,18 +1,19 @@
 # Notes
 
 ## Open questions
-- **If no two examples are connected, should every label get its counts even where the cost says no?**
-  It does, as the ticket expects. With more than ten splits, leaving one count off by 1 could in
-  principle save more than the 10 that it costs.
+- **What should happen if two connected examples are pinned in different splits?** The ticket doesn't
+  say, and any proposal would have to divide their group (rule 1) or move one of them (rule 12). So the
+  run is refused with exit code 2, and names two such examples for each of those groups. It prints no
+  report, so their chains take a run without `--pin`. Would you rather have a report with no proposal?
 
 ## Rules that must always hold
 1. The proposal never puts two connected examples in different splits, however many steps join them.
 2. No leak is missed, and each comes with a chain of files in which every step's reason is true.
 3. Two files are called identical only when every byte has been compared.
 4. An empty file connects nothing.
-5. Each proposed split is near its intended size: never further off than the largest group's size.
-   What a large group takes from the other splits is shared among them, so that moving one more
-   group wouldn't even it out.
+5. Without pins, each proposed split is near its intended size: never further off than the largest
+   group's size. What a large group or the pins take from the other splits is shared among them, so
+   that moving any one group that has no pinned example wouldn't bring the sizes nearer.
 6. A survey that couldn't read something says so, and never passes as clean.
 7. The survey changes none of my files.
 8. If nothing has changed since a complete survey, making all the unmarked moves with `mkdir -p` and
@@ -22,8 +23,12 @@
 9. A move is marked only for a reason that README.md gives. Marks change neither the plan nor the exit
    code.
 10. With `--by-label`, exchanging the proposed splits of two groups of the same size, each with just
-    one label, never lowers the cost. Rules 1, 5, 8 and 9 come before any label's share.
+    one label and no pinned example, never lowers the cost. Rules 1, 5, 8, 9 and 12 come before any
+    label's share.
 11. Without `--by-label`, labels have no say in the plan. Either way, the same input gives the same plan.
+12. No proposal moves a pinned example. Pins come before the sizes and the labels' counts.
+13. Pins have no say in what's a leak or a label conflict, or in the intended sizes and counts, toward
+    which pinned examples count. Without `--pin`, nothing is pinned, and neither report mentions pins.
 
 ## Other rules
 - Every name of a regular file is an example. Pipes, sockets and devices are listed as ignored, and
@@ -61,12 +66,15 @@
 - The proposal can leave a split empty, if its groups are too large, and the text report then says so.
 - With `--by-label`, each label has an intended count in each split: today's, or with `--sizes` its
   share of the split's intended size, rounded either way. Examples without a label count as one more.
-- With `--by-label`, if no two examples are connected, every label gets its intended counts.
+- With `--by-label`, if there are no pins and no two examples are connected, every label gets its
+  intended counts, whatever the cost says.
 - `--by-label` is refused if no example has a label, even if that's because there are no examples or
   `--label` fits none.
 - The text report warns of each split that has examples of a label now and would end with none.
   Examples without a label don't count there.
 - A label that's really named `(none)` is sorted with the others, and is kept apart from the examples
   without a label. Only its place, or the JSON, tells them apart.
+- An example that fits any `--pin` pattern is pinned, and the rest of its group is moved to its split.
+- Each `--pin` pattern is refused if it fits no example, even if that's because there are none.
 - In a name, the text report escapes backslashes, control characters and bytes that aren't UTF-8, as
   in `\xff`. JSON writes such a byte b as the character U+10FE00 + b.
