@@ -1,5 +1,6 @@
 // A rule that reads a source or a label from a file's name, such as `{*}_#.csv`. It's a pattern for
-// the whole name, whose braces mark the part to read. README.md has the syntax.
+// the whole name, whose braces mark the part to read. A pin's pattern has no braces, and only fits
+// or doesn't. README.md has the syntax.
 
 type Token =
   | literal(Char)
@@ -9,16 +10,34 @@ type Token =
   | longest_run    // **
   | whole_folders  // **/
 
-// The braces are around `tokens[open..close]`.
+// The part to read is `tokens[open..close]`, which is all of them if there were no braces.
 pub type Pattern { tokens: List<Token>, open: Size, close: Size, sees_folders: Bool }
   where open < close <= tokens.size
 
 pub table Mistake | message: Str {
   bad_braces      | "needs one pair of braces around the part to read, as in '\{*}_*'"
   lone_backslash  | "ends with a backslash that escapes nothing"
+  unwanted_brace  | "can't have a brace, unless a backslash escapes it"
+  empty           | "is empty"
 }
 
 pub fn Pattern.parse(text: Str) -> Pattern {
+  (tokens, opens, closes) = tokenize(text)
+  [open] = opens else fail Mistake.bad_braces
+  [close] = closes else fail Mistake.bad_braces
+  if open >= close { fail Mistake.bad_braces }
+  Pattern { tokens, open, close, sees_folders: text.contains("/") }
+}
+
+pub fn Pattern.parse_without_braces(text: Str) -> Pattern {
+  (tokens, opens, closes) = tokenize(text)
+  if not (opens.is_empty() and closes.is_empty()) { fail Mistake.unwanted_brace }
+  if tokens.is_empty() { fail Mistake.empty }
+  Pattern { open: 0, close: tokens.size, tokens, sees_folders: text.contains("/") }
+}
+
+// Returns the tokens, and the positions among them of the opening and the closing braces.
+fn tokenize(text: Str) -> (List<Token>, List<Size>, List<Size>) {
   chars = text.char_list()
   var tokens = List<Token>(), opens = List<Size>(), closes = List<Size>(), at = 0
   while at < chars.size {
@@ -32,10 +51,7 @@ pub fn Pattern.parse(text: Str) -> Pattern {
     }
   }
 
-  [open] = opens else fail Mistake.bad_braces
-  [close] = closes else fail Mistake.bad_braces
-  if open >= close { fail Mistake.bad_braces }
-  Pattern { tokens, open, close, sees_folders: text.contains("/") }
+  (tokens, opens, closes)
 }
 
 // Returns the token, and how many characters spell it.
@@ -60,6 +76,8 @@ pub fn read_first(patterns: [Pattern], path: Str) -> Text? {
 
   none
 }
+
+pub fn Pattern.fits(self, path: Str) -> Bool { @read(path) is not none }
 
 // An empty part is none, since it would join files that have nothing in common.
 fn Pattern.read(self, path: Str) -> Text? {

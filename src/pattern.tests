@@ -46,6 +46,20 @@ test "mistakes are refused" {
   expect Pattern.parse(`{*}\`) fails :lone_backslash
 }
 
+fn fits(pattern: Str, path: Str) -> Bool { Pattern.parse_without_braces(pattern).fits(path) }
+
+test "a pattern without braces fits a whole name, or with a slash a whole path" {
+  expect fits(each(`*.checked`, `a_#.*`, `cat/**`, `**/old/*`), "cat/old/a_3.checked")
+  expect not fits(each(`a_3`, `checked`, `cat`, `cat/*`, `old/*`), "cat/old/a_3.checked")
+  expect fits(`\{?\}`, `{a}`)
+}
+
+test "a pattern without braces is refused if it has one, or is malformed" {
+  expect Pattern.parse_without_braces(each(`{*}_1`, `{}`, `a{`, `}`, `\\{`)) fails :unwanted_brace
+  expect Pattern.parse_without_braces(`a\`) fails :lone_backslash
+  expect Pattern.parse_without_braces("") fails :empty
+}
+
 test "many stars don't take exponential time" {
   expect part("*a".repeat(30) + `{b}`, "a".repeat(255)) is none
 }
