@@ -5,13 +5,18 @@ import ./subsets { Item, Subsets }
 // How many of a group's examples are in one split today.
 pub data Share { split: Size, count: Size }
 
-// A group, and the split that it's to be in.
-pub data Parcel { size: Size, shares: List<Share>, home: Size } where size > 0
+// A group, and the split that it's to be in. A pinned one never leaves its home.
+pub data Parcel { size: Size, shares: List<Share>, home: Size, is_pinned: Bool = false }
+  where size > 0
 
 // A parcel starts in the split that has most of it, or the earliest of those.
 pub fn Parcel.new(take shares: List<Share>) -> Parcel {
   largest = shares.min_by(share => (-share.count, share.split)) else panic("a group has members")
   Parcel { size: shares.sum(share => share.count), home: largest.split, shares }
+}
+
+pub fn Parcel.pinned_to(take self, split: Size) -> Parcel {
+  Parcel { ..self, home: split, is_pinned: true }
 }
 
 // How many examples have to move if the parcel's home is `split`.
@@ -33,8 +38,11 @@ type Plan { parcels: List<Parcel>, targets: List<Size>, excess: List<Int> }
 // Returns the parcels in the same order, with new homes.
 pub fn balance(take parcels: List<Parcel>, targets: [Size]) -> List<Parcel> {
   require targets.sum() == parcels.sum(parcel => parcel.size)
-  claim have_same_sizes(result, old parcels)
-  claim every split, target in targets { is_within_a_parcel(load(result, split) - target, result) }
+  claim keep_sizes_and_pins(result, old parcels)
+  claim every split, target in targets {
+    is_near_unless_pinned(load(result, split) - target, result)
+  }
+
   claim is_even(result, targets)
 
   var plan = Plan.new(parcels, targets)
@@ -51,26 +59,37 @@ pub fn balance(take parcels: List<Parcel>, targets: [Size]) -> List<Parcel> {
   repacked.parcels
 }
 
-// Returns the parcels in the homes that are suggested, except that some move on if the sizes would
-// break the rules that `balance` keeps.
+// Returns the parcels in the homes that are suggested, except that the pinned ones stay, and some
+// move on if the sizes would break the rules that `balance` keeps.
 pub fn settle_near(take parcels: List<Parcel>, homes: [Size], targets: [Size]) -> List<Parcel> {
   require targets.sum() == parcels.sum(parcel => parcel.size)
-  claim have_same_sizes(result, old parcels)
-  claim every split, target in targets { is_within_a_parcel(load(result, split) - target, result) }
+  claim keep_sizes_and_pins(result, old parcels)
+  claim every split, target in targets {
+    is_near_unless_pinned(load(result, split) - target, result)
+  }
+
   claim is_even(result, targets)
 
   var plan = Plan.new(parcels, targets)
-  for at, home in homes { plan.move(at, home) }
+  for at, home in homes {
+    if not plan.parcels[at].is_pinned { plan.move(at, home) }
+  }
+
   plan.settle()
   plan.parcels
 }
 
-spec fn have_same_sizes(after: [Parcel], before: [Parcel]) -> Bool {
-  after.size == before.size and every at, parcel in after { parcel.size == before[at].size }
+spec fn keep_sizes_and_pins(after: [Parcel], before: [Parcel]) -> Bool {
+  after.size == before.size and every at, parcel in after {
+    parcel.size == before[at].size
+      and parcel.is_pinned == before[at].is_pinned
+      and (not parcel.is_pinned or parcel.home == before[at].home)
+  }
 }
 
-spec fn is_within_a_parcel(excess: Int, parcels: [Parcel]) -> Bool {
-  excess == 0 or any parcel in parcels { -parcel.size < excess < parcel.size }
+// Pins can hold a split at any distance from its target.
+spec fn is_near_unless_pinned(excess: Int, parcels: [Parcel]) -> Bool {
+  excess == 0 or any parcel in parcels { parcel.is_pinned or -parcel.size < excess < parcel.size }
 }
 
 // Whether no parcel could narrow the gap between its split's excess and another's by moving there.
@@ -78,9 +97,15 @@ pub spec fn is_even(parcels: [Parcel], targets: [Size]) -> Bool {
   every from, from_target in targets {
     every to, to_target in targets {
       spec gap = (load(parcels, from) - from_target) - (load(parcels, to) - to_target)
-      every parcel in parcels { parcel.home != from or gap <= parcel.size }
+      every parcel in parcels {
+        parcel.is_pinned or parcel.home != from or gap <= parcel.size
+      }
     }
   }
+}
+
+spec fn is_movable(parcels: [Parcel], at: Int) -> Bool {
+  0 <= at < parcels.size and not parcels[at].is_pinned
 }
 
 fn Plan.new(take parcels: List<Parcel>, targets: [Size]) -> Plan {
@@ -98,25 +123,26 @@ fn Plan.new(take parcels: List<Parcel>, targets: [Size]) -> Plan {
 }
 
 fn Plan.move(edit self, at: Size, to: Size) {
-  claim @targets == old @targets and have_same_sizes(@parcels, old @parcels)
+  proved require is_movable(@parcels, at)
+  claim @targets == old @targets and keep_sizes_and_pins(@parcels, old @parcels)
 
   @excess[@parcels[at].home] -= @parcels[at].size
   @excess[to] += @parcels[at].size
   @parcels[at].home = to
 }
 
-fn Plan.parcels_in(self, split: Size) -> List<Size> {
+fn Plan.movable_in(self, split: Size) -> List<Size> {
   var found = List<Size>()
   for at, parcel in @parcels {
-    if parcel.home == split { found.push(at) }
+    if parcel.home == split and not parcel.is_pinned { found.push(at) }
   }
 
   found
 }
 
 fn Plan.improve(edit self) {
-  claim @targets == old @targets and have_same_sizes(@parcels, old @parcels)
-  claim every excess in @excess { is_within_a_parcel(excess, @parcels) }
+  claim @targets == old @targets and keep_sizes_and_pins(@parcels, old @parcels)
+  claim every excess in @excess { is_near_unless_pinned(excess, @parcels) }
   claim is_even(@parcels, @targets)
 
   @settle()
@@ -124,17 +150,20 @@ fn Plan.improve(edit self) {
   @settle()  // A trade may have opened a gap that a parcel outside the shortlists fits.
 }
 
-// Fills the splits from empty, with the largest parcels first. Each stays where it is if there's
-// still room for it, and otherwise goes where there's the most.
+// Fills the splits from empty, with the pinned parcels first and then the largest. Each stays where
+// it is if it's pinned or there's still room for it, and otherwise goes where there's the most.
 fn Plan.repack(edit self) {
-  claim @targets == old @targets and have_same_sizes(@parcels, old @parcels)
+  claim @targets == old @targets and keep_sizes_and_pins(@parcels, old @parcels)
 
-  var largest_first: List<Size> = List.filled_by(@parcels.size, at => at)
-  largest_first.sort_by(at => (-@parcels[at].size, @parcels[at].moves_to(@parcels[at].home)))
+  var order: List<Size> = List.filled_by(@parcels.size, at => at)
+  order.sort_by(at => {
+    parcel = @parcels[at]
+    (not parcel.is_pinned, -parcel.size, parcel.moves_to(parcel.home))
+  })
 
   var rooms: List<Int> = @targets.map(target => Int(target))
-  for at in largest_first {
-    if @parcels[at].size > rooms[@parcels[at].home] {
+  for at in order {
+    if not @parcels[at].is_pinned and @parcels[at].size > rooms[@parcels[at].home] {
       @move(at, rooms.find_max_by(room => room) else panic("the parcel is in a split"))
     }
 
@@ -146,8 +175,8 @@ fn Plan.repack(edit self) {
 // with the fullest split that has one. Each move lowers the sum of the squares of `excess`, so it
 // ends.
 fn Plan.settle(edit self) {
-  claim @targets == old @targets and have_same_sizes(@parcels, old @parcels)
-  claim every excess in @excess { is_within_a_parcel(excess, @parcels) }
+  claim @targets == old @targets and keep_sizes_and_pins(@parcels, old @parcels)
+  claim every excess in @excess { is_near_unless_pinned(excess, @parcels) }
   claim is_even(@parcels, @targets)
 
   loop {
@@ -163,12 +192,13 @@ fn Plan.settle(edit self) {
 }
 
 fn Plan.parcels_that_narrow_gap(self, to: Size) -> List<Size> {
-  claim result.is_empty()
-    == every parcel in @parcels { @excess[parcel.home] - @excess[to] <= parcel.size }
+  claim result.is_empty() == every parcel in @parcels {
+    parcel.is_pinned or @excess[parcel.home] - @excess[to] <= parcel.size
+  }
 
   var found = List<Size>()
   for at, parcel in @parcels {
-    if parcel.size < @excess[parcel.home] - @excess[to] { found.push(at) }
+    if not parcel.is_pinned and parcel.size < @excess[parcel.home] - @excess[to] { found.push(at) }
   }
 
   found
@@ -187,9 +217,9 @@ fn Plan.room(self, from: Size, to: Size) -> Int {
 // Fills the room between two splits, first with the parcels that add the fewest moves for their
 // size.
 fn Plan.pour(edit self, from: Size, to: Size) {
-  claim @targets == old @targets and have_same_sizes(@parcels, old @parcels)
+  claim @targets == old @targets and keep_sizes_and_pins(@parcels, old @parcels)
 
-  cheapest_first = @parcels_in(from).sorted_by(at => {
+  cheapest_first = @movable_in(from).sorted_by(at => {
     parcel = @parcels[at]
     (F64(parcel.extra_moves_to(to)) / F64(parcel.size), -parcel.size)
   })
@@ -219,7 +249,7 @@ const shortlist_size = 64
 // Moving one parcel at a time gets stuck when groups are large. So each pair of splits divides some
 // of its parcels afresh, in the cheapest possible way, until no pair gains by that.
 fn Plan.trade(edit self) {
-  claim @targets == old @targets and have_same_sizes(@parcels, old @parcels)
+  claim @targets == old @targets and keep_sizes_and_pins(@parcels, old @parcels)
 
   var offers = List.filled_by(@targets.size, split => @shortlist(split)), has_gained = true
   while replace(edit has_gained, false) {
@@ -243,7 +273,7 @@ fn Plan.trade(edit self) {
 // before a second of any, and prefers those that have the fewest examples there today.
 fn Plan.shortlist(self, split: Size) -> List<Size> {
   var ranked = List<(Int, Size, Size)>()
-  for size, same_size in @parcels_in(split).group_by(at => @parcels[at].size) {
+  for size, same_size in @movable_in(split).group_by(at => @parcels[at].size) {
     loosest_first = same_size.sorted_by(at => -@parcels[at].moves_to(split))
     for rank, at in loosest_first.first_items(shortlist_size) { ranked.push((rank, size, at)) }
   }

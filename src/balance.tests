@@ -188,3 +188,54 @@ test "of the two plans that the search finds, the cheaper is kept" {
 
   expect first_wins >= 20 and second_wins >= 20
 }
+
+// A group's examples in each split, and the split that it's pinned to if it has any there.
+fn pinned_parcel(counts: [Size], pin: Size?) -> Parcel {
+  parcel = parcel_of(counts)
+  if pin is some(split) and counts[split] > 0 { parcel.pinned_to(split) } else { parcel }
+}
+
+test "pinned parcels stay, and moving any other wouldn't bring the sizes nearer" (
+  drawn: List<([Count; 3], Split?, Split)>,
+  weights: (Weight, Weight, Weight),
+) {
+  groups = drawn.filter(group => group.0.sum() > 0)
+  parcels = groups.map(((counts, pin, _)) => pinned_parcel(counts.map(count => Size(count)), pin))
+  targets = targets_for(parcels, [weights.0, weights.1, weights.2])
+  suggested = groups.map(group => Size(group.2))
+  for placed in [balance(parcels, targets), settle_near(parcels, suggested, targets)] {
+    var excess: List<Int> = targets.map(target => -target)
+    for parcel in placed { excess[parcel.home] += parcel.size }
+    for at, parcel in parcels {
+      if parcel.is_pinned {
+        expect placed[at] == parcel
+      } else {
+        expect excess.all(other => excess[placed[at].home] - other <= parcel.size)
+      }
+    }
+  }
+}
+
+test "with two splits, no assignment that keeps the pins is cheaper" (
+  drawn: [(Count, Count, Split); 8],
+  weights: (Weight, Weight),
+) {
+  kept = drawn.filter(((a, b, _)) => a + b > 0)
+  groups = kept.map(((a, b, _)) => (a, b))
+  parcels = kept.map(((a, b, pin)) => pinned_parcel([a, b, 0], pin))
+  targets = targets_for(parcels, [weights.0, weights.1])
+  placed = balance(parcels, targets)
+  cost = cost_of(groups, targets[0], at => placed[at].home == 0)
+  for bits in 0..(1 << groups.size) {
+    expect cost <= cost_of(groups, targets[0], at => {
+      if parcels[at].is_pinned { parcels[at].home == 0 } else { ((bits >> at) & 1) == 1 }
+    })
+  }
+}
+
+test "a large group changes places with the single examples that aren't pinned" {
+  parcels = List.filled_by(5000, at => pinned_parcel([1, 0], if at < 700 { none } else { 0 }))
+  placed = balance(parcels + [parcel_of([400, 600])], [5400, 600])
+  expect placed[..700].count(parcel => parcel.home == 1) == 600
+  expect placed[700..].all(parcel => parcel.home == 0)
+}
