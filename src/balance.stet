@@ -45,7 +45,7 @@ pub fn balance(take parcels: List<Parcel>, targets: [Size]) -> List<Parcel> {
 
   claim is_even(result, targets)
 
-  var plan = Plan.new(parcels, targets)
+  var plan = Plan.new(settle_within_reach(parcels, targets), targets)
   plan.improve()
   if plan.excess.all(excess => excess == 0) { return plan.parcels }
 
@@ -77,6 +77,34 @@ pub fn settle_near(take parcels: List<Parcel>, homes: [Size], targets: [Size]) -
 
   plan.settle()
   plan.parcels
+}
+
+// Aiming at targets that the pins rule out would have a split give up too many examples, and then
+// take others back. So the search starts from this.
+fn settle_within_reach(take parcels: List<Parcel>, targets: [Size]) -> List<Parcel> {
+  claim keep_sizes_and_pins(result, old parcels)
+
+  sizes = sizes_within_reach(parcels, targets)
+  var plan = Plan.new(parcels, sizes)
+  plan.settle()
+  plan.parcels
+}
+
+// The sizes nearest the targets that leave each split room for its pinned parcels.
+fn sizes_within_reach(parcels: [Parcel], targets: [Size]) -> List<Size> {
+  var pinned = List<Size>.filled(targets.size, 0)
+  for parcel in parcels {
+    if parcel.is_pinned { pinned[parcel.home] += parcel.size }
+  }
+
+  splits = List.filled_by(targets.size, split => split)
+  var sizes: List<Size> = splits.map(split => max(targets[split], pinned[split]))
+  for _ in targets.sum()..sizes.sum() {
+    giver = splits.max_by(split => (sizes[split] > pinned[split], sizes[split] - targets[split]))
+    sizes[giver else panic("there are splits")] -= 1
+  }
+
+  sizes
 }
 
 spec fn keep_sizes_and_pins(after: [Parcel], before: [Parcel]) -> Bool {
@@ -161,7 +189,7 @@ fn Plan.repack(edit self) {
     (not parcel.is_pinned, -parcel.size, parcel.moves_to(parcel.home))
   })
 
-  var rooms: List<Int> = @targets.map(target => Int(target))
+  var rooms: List<Int> = sizes_within_reach(@parcels, @targets).map(size => Int(size))
   for at in order {
     if not @parcels[at].is_pinned and @parcels[at].size > rooms[@parcels[at].home] {
       @move(at, rooms.find_max_by(room => room) else panic("the parcel is in a split"))

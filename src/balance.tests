@@ -239,3 +239,28 @@ test "a large group changes places with the single examples that aren't pinned" 
   expect placed[..700].count(parcel => parcel.home == 1) == 600
   expect placed[700..].all(parcel => parcel.home == 0)
 }
+
+test "where pins overfill a split, no other both gives and takes single examples" {
+  var rng = random.new(2)
+  for _ in 0..100 {
+    now = List.filled_by(3 + rng.below(4), _ => Size(rng.below(600)))
+    chances = now.map(_ => F64(rng.below(3)) / 2.0)
+    parcels = singles(now).map(counts => {
+      parcel = parcel_of(counts)
+      if rng.chance(chances[parcel.home]) { parcel.pinned_to(parcel.home) } else { parcel }
+    })
+
+    placed = balance(parcels, targets_for(parcels, now.map(_ => 1 + rng.below(9))))
+    moved = placed.filter(parcel => parcel.home != parcel.shares[0].split)
+    givers = Set.of(moved.map(parcel => parcel.shares[0].split))
+    expect moved.count(parcel => givers.has(parcel.home)) == 0
+  }
+}
+
+test "three splits share what the pins leave them short of, in the fewest moves" {
+  free = singles([0, 1000, 1000, 100]).map(counts => parcel_of(counts))
+  placed = balance(List.filled(1900, pinned_parcel([1], 0)) + free, [1000, 1000, 1000, 1000])
+  expect List.filled_by(4, split => placed.count(each => each.home == split))
+    == [1900, 700, 700, 700]
+  expect placed.sum(parcel => parcel.moves_to(parcel.home)) == 600
+}
