@@ -12,6 +12,7 @@ pub data Example {
   source: Text? = none,
   label: Text? = none,
   is_through_link: Bool = false,  // whether a symbolic link below the split leads to it
+  is_pinned: Bool = false,
 }
 
 // The strongest reason comes first.
