@@ -5,6 +5,7 @@ import decimal
 import ./balance { Parcel, Share }
 import ./examples { Example }
 import ./groups
+import ./pins
 import ./quotas { Label }
 import ./stratify
 
@@ -29,8 +30,8 @@ spec fn is_largest_group(size: Int, examples: [Example]) -> Bool {
     and (size == 0 or any at in 0..examples.size { group_size(examples, at) == size })
 }
 
-// Whether the sizes are true counts, and each split is at its intended size, or off by less than
-// the largest group.
+// Whether the sizes are true counts, and unless there are pins, each split is at its intended size,
+// or off by less than the largest group.
 pub spec fn Proposal.has_true_and_near_sizes(self, examples: [Example]) -> Bool {
   is_largest_group(@largest_group, examples)
     and (every destination in @destinations { destination < @sizes.size })
@@ -38,18 +39,26 @@ pub spec fn Proposal.has_true_and_near_sizes(self, examples: [Example]) -> Bool 
       sizes.now == examples.count(example => example.split == split)
         and sizes.proposed == @destinations.count(destination => destination == split)
         and (sizes.proposed == sizes.intended
-          or -@largest_group < sizes.proposed - sizes.intended < @largest_group)
+          or -@largest_group < sizes.proposed - sizes.intended < @largest_group
+          or any example in examples { example.is_pinned })
     }
 }
 
 spec fn Sizes.excess(self) -> Int { @proposed - @intended }
 
-// Whether no group could even out its split and another by moving there. The bound above is loose
-// when one group is huge, and this holds each of the others to its own size.
+spec fn is_group_pinned(examples: [Example], at: Int) -> Bool {
+  any other, example in examples {
+    example.is_pinned and groups.are_connected(examples, at, other)
+  }
+}
+
+// Whether no group without a pin could even out its split and another by moving there. The bound
+// above is loose when one group is huge, and this holds each of the others to its own size.
 pub spec fn Proposal.is_even(self, examples: [Example]) -> Bool {
   every at, destination in @destinations {
     destination < @sizes.size and every other in @sizes {
       @sizes[destination].excess() - other.excess() <= group_size(examples, at)
+        or is_group_pinned(examples, at)
     }
   }
 }
@@ -91,9 +100,10 @@ pub fn propose(
   weights: [Int]?,
   is_by_label: Bool = false,
 ) -> Proposal {
-  proved require groups.are_leaders(leaders, examples)
+  proved require groups.are_leaders(leaders, examples) and not pins.has_clash(examples)
   require if weights is some(given) { given.size == split_count }
   claim groups.keeps_groups(result.destinations, examples)
+  claim pins.are_kept(result.destinations, examples)
   claim result.sizes.size == split_count and result.has_true_and_near_sizes(examples)
   claim result.is_even(examples)
   claim result.intends(weights, examples.size)
@@ -191,5 +201,7 @@ fn parcel_of(examples: [Example], group: [Size]) -> Parcel {
     counts.increment(examples[at].split)
   }
 
-  Parcel.new(counts.map((split, count) => Share { split, count }))
+  parcel = Parcel.new(counts.map((split, count) => Share { split, count }))
+  pinned = group.first_where(at => examples[at].is_pinned) else return parcel
+  parcel.pinned_to(examples[pinned].split)
 }

@@ -1,4 +1,4 @@
-import ./samples { Sample, distances, example, examples_of }
+import ./samples { Few, Sample, distances, example, examples_of }
 
 type Weight = Int where 1 <= it <= 9
 
@@ -45,4 +45,37 @@ test "once a proposal is carried out, a new survey moves nothing" (samples: List
   destinations = propose(examples, leaders, 3, none).destinations
   for at, destination in destinations { examples[at].split = destination }
   expect propose(examples, leaders, 3, none).destinations == destinations
+}
+
+test "a group goes to its pinned example, however little of it is there" {
+  examples = [
+    example(0, 1, 1, "a"),
+    example(0, 2, 2, "a"),
+    example(0, 3, 3, "a"),
+    Example { ..example(1, 4, 3), is_pinned: true },
+  ]
+  expect propose(examples, groups.find_leaders(examples), 2, none, each(false, true)).destinations
+    == [1, 1, 1, 1]
+}
+
+test "either two pins clash, or groups stay whole and no pinned example moves" (
+  drawn: List<(Sample, Few)>,
+  weights: [Weight; 3],
+) {
+  var examples = examples_of(drawn.map(each => each.0))
+  for at, (_, number) in drawn { examples[at].is_pinned = number == 0 }
+  leaders = groups.find_leaders(examples)
+  pinned = List.filled_by(examples.size, at => at).filter(at => examples[at].is_pinned)
+  has_clash = pinned.any(at => distances(examples, at).any((other, _) => {
+    examples[other].is_pinned and examples[other].split != examples[at].split
+  }))
+
+  expect pins.find_clashes(examples, leaders).is_empty() == not has_clash
+  if has_clash { return }
+
+  destinations = propose(examples, leaders, 3, weights.map(each => Int(each))).destinations
+  expect pinned.all(at => destinations[at] == examples[at].split)
+  for at, destination in destinations {
+    expect distances(examples, at).all((other, _) => destinations[other] == destination)
+  }
 }
