@@ -5,6 +5,7 @@ import ./tally { Prices, Tally }
 pub fn sweep(edit plan: Tally, prices: Prices) -> Bool {
   var costs = List.filled(plan.excess.size, 0.0), has_moved = false
   for at in 0..plan.homes.size {
+    if plan.parcels[at].is_pinned { continue }
     best = plan.cheapest_home(at, prices, edit costs)
     if best == plan.homes[at] { continue }
     plan.move(at, best)
@@ -23,7 +24,7 @@ pub fn descend(edit plan: Tally, prices: Prices) {
     if not sweep(edit plan, prices) { break }
   }
 
-  var alike_together = plan.positions()
+  var alike_together = plan.movable()
   alike_together.sort_by(at => (plan.main_label(at), plan.parcels[at].size))
   swap_neighbors(edit plan, alike_together, prices, partners_for_each(plan))
 }
@@ -31,7 +32,7 @@ pub fn descend(edit plan: Tally, prices: Prices) {
 // Only swaps parcels of the same size, which keeps the rule on sizes.
 pub fn swap_equals(edit plan: Tally) {
   allowance = partners_for_each(plan)
-  for _, same_size in plan.positions().group_by(at => plan.parcels[at].size) {
+  for _, same_size in plan.movable().group_by(at => plan.parcels[at].size) {
     swap_neighbors(edit plan, same_size.sorted_by(at => plan.main_label(at)), Prices {}, allowance)
   }
 }

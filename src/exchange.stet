@@ -1,9 +1,10 @@
-// Exchanges groups that have the same size and just one label each, until no exchange would lower
-// the cost. That leaves each split with as many groups of each size, so it keeps the rule on sizes.
+// Exchanges unpinned groups that have the same size and just one label each, until no exchange
+// would lower the cost. That leaves each split with as many of each size, so it keeps the rule on
+// sizes.
 import ./tally { Tally }
 
 pub fn exchange_equals(edit plan: Tally) {
-  with_one_label = plan.positions().filter(at => plan.mixes[at].size == 1)
+  with_one_label = plan.movable().filter(at => plan.mixes[at].size == 1)
   var classes = with_one_label.group_by(at => plan.parcels[at].size).map((_, same_size) => {
     List.filled_by(plan.excess.size, split => same_size.filter(at => plan.homes[at] == split))
   })

@@ -11,10 +11,10 @@ const ways_for_sample = 1000
 
 // The plan has to keep the rule on sizes, and still does afterward.
 pub fn rearrange(edit plan: Tally) {
-  (positions, split_count) = (plan.positions(), plan.excess.size)
+  (positions, split_count) = (plan.movable(), plan.excess.size)
   if positions.is_empty() or split_count < 2 { return }
   portions = plan.mixes.sum(mix => mix.size)
-  labels_each = portions / positions.size
+  labels_each = positions.sum(at => plan.mixes[at].size) / positions.size
   if positions.size <= parcels_within(budget / labels_each, split_count) {
     return place_afresh(edit plan, positions)
   }
@@ -24,21 +24,20 @@ pub fn rearrange(edit plan: Tally) {
 
   // A round also scans all the parcels, at about a tenth of a placement for each of their labels.
   for _ in 0..budget / (labels_each * ways_for_sample + portions / 10) {
-    place_afresh(edit plan, draw_sample(plan, sample_size, edit rng))
+    place_afresh(edit plan, draw_sample(plan, positions, sample_size, edit rng))
   }
 }
 
 // About half of a sample has one label that's off its counts, or a rare label would never be
 // mended.
-fn draw_sample(plan: Tally, size: Size, edit rng: random.Rng) -> List<Size> {
-  positions = plan.positions()
+fn draw_sample(plan: Tally, positions: [Size], size: Size, edit rng: random.Rng) -> List<Size> {
   var sample = List<Size>()
   if rng.weighted(plan.label_costs().map(cost => F64(cost))) is some(label) {
     with_label = positions.filter(at => plan.mixes[at].any(portion => portion.label == label))
     sample = rng.sample(with_label, size / 2)
   }
 
-  while sample.size < size { sample.push_unique(rng.below(positions.size)) }
+  while sample.size < size { sample.push_unique(positions[rng.below(positions.size)]) }
   sample
 }
 
@@ -53,7 +52,8 @@ fn parcels_within(ways: Int, split_count: Size) -> Size {
 fn place_afresh(edit plan: Tally, chosen: [Size]) {
   var smallest = List.filled(plan.excess.size, Int.max_value())
   for at, home in plan.homes {
-    if not chosen.has(at) { smallest[home] = min(smallest[home], plan.parcels[at].size) }
+    if plan.parcels[at].is_pinned or chosen.has(at) { continue }
+    smallest[home] = min(smallest[home], plan.parcels[at].size)
   }
 
   start = chosen.map(at => plan.homes[at])
@@ -75,7 +75,7 @@ fn place_afresh(edit plan: Tally, chosen: [Size]) {
 }
 
 // Whether moving one parcel couldn't bring the sizes nearer. `smallest` has the size of each
-// split's smallest parcel, apart from the chosen ones.
+// split's smallest parcel, apart from the chosen and the pinned ones.
 fn is_even(plan: Tally, chosen: [Size], smallest: [Int]) -> Bool {
   lowest = plan.excess.min() else panic("there are splits")
   for split, excess in plan.excess {

@@ -20,8 +20,9 @@ pub fn choose_homes(
   counts = rounding.round(labels, targets)
 
   // Single examples reach any counts in one sweep, and the exchanges undo its needless moves. The
-  // steps below would be wasted, and with many splits might give up a count to save moves.
-  if parcels.all(parcel => parcel.size == 1) {
+  // steps below would be wasted, and with many splits might give up a count to save moves. But pins
+  // can put the counts out of reach, and then the sizes need those steps.
+  if parcels.all(parcel => parcel.size == 1 and not parcel.is_pinned) {
     plan.aim_at(counts)
     _ = descent.sweep(edit plan, Prices { sizes: 0.0 })
     exchange.exchange_equals(edit plan)

@@ -62,6 +62,24 @@ fn Outcome.groups(self) -> List<List<Size>> {
   List.filled_by(@examples.size, at => Size(at)).group_by(at => @examples[at].source).values()
 }
 
+fn Outcome.unpinned_groups(self) -> List<List<Size>> {
+  @groups().filter(group => not group.any(at => @examples[at].is_pinned))
+}
+
+// Pins one example in each of some groups. It has its own generator, so that the same groups are
+// drawn with pins as without.
+fn with_pins(take examples: List<Example>, chance: F64) -> List<Example> {
+  var rng = random.new(examples.size)
+  for group in List
+      .filled_by(examples.size, at => at)
+      .group_by(at => examples[at].source)
+      .values() {
+    examples[group[rng.below(group.size)]].is_pinned = rng.chance(chance)
+  }
+
+  examples
+}
+
 // Draws groups of up to `largest` examples. Some are divided today, and some have several labels.
 fn draw(
   edit rng: random.Rng,
@@ -91,8 +109,9 @@ fn draw_outcome(
   group_count: Size,
   largest: Size,
   split_count: Size,
+  chance_of_pin: F64,
 ) -> Outcome {
-  examples = draw(edit rng, group_count, largest, split_count)
+  examples = with_pins(draw(edit rng, group_count, largest, split_count), chance_of_pin)
   weights = List.filled_by(split_count, _ => 1 + rng.below(9))
   Outcome.of(examples, split_count, if rng.chance(0.5) { weights } else { none })
 }
@@ -122,12 +141,15 @@ test "500 videos with every fifth frame in test leave each class its share there
     == [400, 400, 400, 400, 400]
 }
 
-test "exchanging two groups of one size, each with one label, never lowers the cost" {
+test "exchanging two unpinned groups of one size, each with one label, never lowers the cost" {
+  set_time_limit(120s)
+  (chance_of_pin, rounds) = each((0.0, 150), (0.3, 300))
   var rng = random.new(1), tried = 0
-  for _ in 0..150 {
-    outcome = draw_outcome(edit rng, 2 + rng.below(40), 1 + rng.below(5), 2 + rng.below(4))
+  for _ in 0..rounds {
+    outcome =
+      draw_outcome(edit rng, 2 + rng.below(40), 1 + rng.below(5), 2 + rng.below(4), chance_of_pin)
     (examples, homes, cost) = (outcome.examples, outcome.homes, outcome.cost())
-    with_one_label = outcome.groups()
+    with_one_label = outcome.unpinned_groups()
       .filter(group => group.all(at => examples[at].label == examples[group[0]].label))
     for a in with_one_label {
       for b in with_one_label {
@@ -193,25 +215,36 @@ test "many labels share what their large groups leave the splits short of" {
   expect outcome.homes.chunks(30).all(label => label.count(home => home == 0) >= 20)
 }
 
-// The ticket's rule: each split is off by less than the largest group, and moving any one group
-// wouldn't bring the sizes nearer.
+// The tickets' rule: unless there are pins, each split is off by less than the largest group, and
+// moving any one unpinned group wouldn't bring the sizes nearer.
 fn Outcome.keeps_rule_on_sizes(self) -> Bool {
-  (excess, all) = (@excess(), @groups())
+  (excess, all) = (@excess(), @unpinned_groups())
+  is_near = excess.all(each => all.any(group => each.abs() < group.size))
   all.all(group => {
     from = excess[@homes[group[0]]]
     excess.all(to => {
       (from - group.size).pow(2) + (to + group.size).pow(2) >= from.pow(2) + to.pow(2)
     })
-  }) and excess.all(each => all.any(group => each.abs() < group.size))
+  }) and (is_near or @examples.any(each => each.is_pinned))
 }
 
-test "with a few groups, no plan that keeps the rule on sizes is cheaper" {
+fn Outcome.keeps_pins(self) -> Bool {
+  for at, example in @examples {
+    if example.is_pinned and @homes[at] != example.split { return false }
+  }
+
+  true
+}
+
+test "with a few groups, no plan that keeps the pins and the rule on sizes is cheaper" {
+  chance_of_pin = each(0.0, 0.3, 1.0)
   var rng = random.new(3)
   for _ in 0..100 {
-    outcome = draw_outcome(edit rng, 1 + rng.below(6), 1 + rng.below(8), 2 + rng.below(2))
-    expect outcome.keeps_rule_on_sizes()
+    outcome =
+      draw_outcome(edit rng, 1 + rng.below(6), 1 + rng.below(8), 2 + rng.below(2), chance_of_pin)
+    expect outcome.keeps_rule_on_sizes() and outcome.keeps_pins()
 
-    (all, cost) = (outcome.groups(), outcome.cost())
+    (all, cost) = (outcome.unpinned_groups(), outcome.cost())
     var other = copy outcome
     for code in 0..outcome.split_count.pow(all.size) {
       for digit, group in all {
@@ -235,13 +268,15 @@ test "a group that's too large for its label's share changes places with many si
 }
 
 test "the plan keeps the rule on sizes, and costs no more than the one that ignores labels" {
+  chance_of_pin = each(0.0, 0.5)
   var rng = random.new(4)
   for _ in 0..60 {
     split_count = 2 + rng.below(4)
-    examples = draw(edit rng, 15 + rng.below(40), 2 + rng.below(60), split_count)
+    drawn = draw(edit rng, 15 + rng.below(40), 2 + rng.below(60), split_count)
+    examples = with_pins(drawn, chance_of_pin)
     outcome = Outcome.of(examples, split_count)
     plain = propose(examples, groups.find_leaders(examples), split_count, none).destinations
-    expect outcome.keeps_rule_on_sizes()
+    expect outcome.keeps_rule_on_sizes() and outcome.keeps_pins()
     expect outcome.cost() <= Outcome { ..outcome, homes: plain }.cost()
   }
 }
@@ -257,4 +292,35 @@ test "a rare label gets its counts where that takes several groups at once" {
   }
 
   expect Outcome.of(examples, 2).distances() == [0, 0, 0, 0]
+}
+
+test "where pins keep one label of single examples from its counts, the others make up the sizes" {
+  var examples = labeled_singles([[400, 0], [400, 0], [400, 0]])
+  for at in 0..400 { examples[at].is_pinned = true }
+  homes = Outcome.of(examples, 2, [1, 1]).homes
+  expect homes.chunks(400).map(label => label.count(home => home == 1)) == [0, 300, 300]
+}
+
+test "single examples get their counts if the pins only hold those that would stay anyway" {
+  var rng = random.new(5)
+  for _ in 0..20 {
+    split_count = 2 + rng.below(4)
+    weights = List.filled_by(split_count, _ => 1 + rng.below(9))
+    var examples = labeled_singles(List.filled_by(1 + rng.below(20), _ => {
+      weights.map(_ => Size(rng.below(12)))
+    }))
+
+    for at, home in Outcome.of(examples, split_count, weights).homes {
+      examples[at].is_pinned = home == examples[at].split and rng.chance(0.8)
+    }
+
+    expect Outcome.of(examples, split_count, weights).distances().all(distance => distance == 0)
+  }
+}
+
+test "with a tenth of 2,000 patients pinned, no distance exceeds 2" {
+  var rng = random.new(6)
+  examples = with_pins(patients(edit rng, each(0.0, 0.2), 0.1), 0.1)
+  outcome = Outcome.of(examples, 3, [70, 15, 15])
+  expect outcome.keeps_pins() and outcome.distances().all(distance => distance <= 2)
 }

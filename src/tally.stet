@@ -51,7 +51,10 @@ pub fn Tally.new(
 
 fn Tally.cell(self, label: Size, split: Size) -> edit Cell { @cells[label * @excess.size + split] }
 
-pub fn Tally.positions(self) -> List<Size> { List.filled_by(@homes.size, at => at) }
+// The positions of the parcels that aren't pinned. The others only count toward the cost.
+pub fn Tally.movable(self) -> List<Size> {
+  List.filled_by(@homes.size, at => Size(at)).filter(at => not @parcels[at].is_pinned)
+}
 
 // The label that most of a parcel's examples have.
 pub fn Tally.main_label(self, at: Size) -> Size {
@@ -64,6 +67,8 @@ fn Tally.count(edit self, at: Size, split: Size, sign: Int) {
 }
 
 pub fn Tally.move(edit self, at: Size, to: Size) {
+  require not @parcels[at].is_pinned
+
   @count(at, @homes[at], -1)
   @count(at, to, 1)
   @homes[at] = to
@@ -75,12 +80,12 @@ pub fn Tally.move_all(edit self, homes: [Size]) {
   }
 }
 
-// Fills the splits from empty, with the largest parcels first. Each goes where most of it is today
-// if there's still room for its labels, and otherwise where they have the most.
+// Fills the splits afresh around the pinned parcels, with the largest first. Each goes where most
+// of it is today if there's still room for its labels, and otherwise where they have the most.
 pub fn Tally.repack(edit self) {
-  var largest_first = @positions()
+  var largest_first = @movable()
   largest_first.sort_by_int(at => -@parcels[at].size)
-  for at in 0..@homes.size { @count(at, @homes[at], -1) }
+  for at in largest_first { @count(at, @homes[at], -1) }
 
   for at in largest_first {
     var home = @parcels[at].home

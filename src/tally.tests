@@ -31,7 +31,7 @@ test "a move changes the cost by what was foretold, and the cheapest home is the
 
   var plan = Tally.new(parcels, mixes, labels, targets.map(target => Size(target)))
   var costs = List.filled(3, 0.0)
-  for at in plan.positions() {
+  for at in plan.movable() {
     (home, before) = (plan.homes[at], plan.cost())
     cheapest = plan.cheapest_home(at, Prices {}, edit costs)
     changes = List.filled_by(3, to => if to == home { 0.0 } else { plan.cost_of_move(at, to) })
