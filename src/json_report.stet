@@ -18,6 +18,8 @@ pub fn write(survey: Survey, max_leaks: Size?, add: fn([u8]) fails io.Error) {
   if survey.label_rows() is some(rows) { add(member("labels", json.encode(rows))) }
   add(member("largest_group", "{survey.proposal.largest_group}"))
   add(member("without_source", "{survey.count_without_source()}"))
+  pinned = survey.count_pinned()
+  if pinned > 0 { add(member("pinned", "{pinned}")) }
 
   add(member("contaminated_groups", "["))
   for at, group in survey.contaminated {

@@ -4,7 +4,7 @@ import io
 import system
 import ./json_report
 import ./pattern { Pattern }
-import ./survey { Rules, Survey, UnfitRule, Verdict }
+import ./survey { ClashingPins, Rules, Survey, UnfitPin, UnfitRule, Verdict }
 import ./text_report
 
 // Finds examples that are connected across data splits. Name the training folder first.
@@ -14,6 +14,7 @@ data Options {
   labels: List<Text>,       // how to read a label, if it isn't the first folder below the split
   sizes: Text?,             // the intended proportions, such as 80,10,10, if they aren't today's
   by_label: Bool,           // keep each label's share in every split
+  pins: List<Text>,         // keep the examples that fit in their splits, such as '*.checked'
   max_leaks: Size?,         // show at most N leaks of each group
   json: Bool,               // print the report as JSON
 } where folders.size >= 2, "name two split folders or more"
@@ -23,6 +24,7 @@ Options is cli.Cli {
   sources as "-s --source PATTERN"
   labels as "-l --label PATTERN"
   sizes as "--sizes NUMBERS"
+  pins as "--pin PATTERN"
 }
 
 type Refusal { message: Text }
@@ -58,6 +60,12 @@ fn parse_patterns(texts: [Text]) -> List<Pattern> {
   })
 }
 
+fn parse_pins(texts: [Text]) -> List<Pattern> {
+  texts.map(text => Pattern.parse_without_braces(text) catch mistake {
+    fail Refusal { message: "--pin '{text}' {mistake.message}" }
+  })
+}
+
 type Proportion = Decimal(6)
 
 fn parse_weights(text: Str, split_count: Size) -> List<Int> {
@@ -76,6 +84,7 @@ fn run_survey(options: Options) -> Survey {
     labels: parse_patterns(options.labels),
     weights: options.sizes.map(text => parse_weights(text, options.folders.size)),
     is_by_label: options.by_label,
+    pins: parse_pins(options.pins),
   }
 
   folders = options.folders.map(folder => folder.path())
@@ -93,6 +102,14 @@ fn print_report(survey: Survey, options: Options) {
 
 fn complain(exit_code: u8, message: Str) -> u8 {
   io.report(exit_code, "splitleaks: {system.unquoted_line(message)}")
+}
+
+fn refuse_clashes(clashes: ClashingPins) -> u8 {
+  for (first, second) in clashes.paths {
+    _ = complain(2, "--pin holds {first} and {second} in different splits, but they're connected")
+  }
+
+  complain(2, "no proposal can divide a group. Run without --pin to see the leaks")
 }
 
 fn main() -> u8 {
@@ -118,6 +135,8 @@ fn main() -> u8 {
     return complain(2, match e {
       Refusal(refusal) => refusal.message
       UnfitRule(rule) => rule.message
+      UnfitPin(pin) => "--pin '{options.pins[pin.at]}' fits no example"
+      ClashingPins(clashes) => return refuse_clashes(clashes)
       io.Error(error) => error.unquoted()
     })
   }

@@ -7,6 +7,7 @@ import ./groups
 import ./labels
 import ./leaks { Contaminated }
 import ./pattern { Pattern }
+import ./pins
 import ./proposal { Proposal, propose }
 import ./quotas { Label, count_placed }
 import ./scan { Found, Omission }
@@ -17,6 +18,7 @@ pub data Rules {
   labels: List<Pattern>,
   weights: List<Int>?,
   is_by_label: Bool = false,
+  pins: List<Pattern> = [],
 }
 
 // With no rule, the label is the first folder below the split, as in train/cat/1.png.
@@ -32,6 +34,12 @@ pub table UnfitRule | message: Str {
   label             | "--label fits no example's name"
   by_label          | "--by-label needs labels, but no example has one"
 }
+
+// The position of a pin's pattern that fits no example.
+pub data UnfitPin { at: Size }
+
+// Two examples from each group that's pinned in more than one split.
+pub data ClashingPins { paths: List<(Text, Text)> }
 
 pub type Survey {
   pub readonly splits: List<Text>,
@@ -52,6 +60,7 @@ pub type Survey {
   claim @conflicts.is_empty() == not labels.has_conflict(@examples)
   // The proposal never divides a group, however many steps it spans.
   claim groups.keeps_groups(@proposal.destinations, @examples)
+  claim pins.are_kept(@proposal.destinations, @examples)
   claim @proposal.sizes.size == @splits.size and @proposal.has_true_and_near_sizes(@examples)
   claim @proposal.is_even(@examples)
   claim every label in (@proposal.labels else []) { label.has_its_members(@examples) }
@@ -75,6 +84,9 @@ pub fn Survey.verdict(self) -> Verdict {
 }
 
 pub fn Survey.count_without_source(self) -> Size { @examples.count(each => each.source is none) }
+
+// This is 0 only if no pins were given, since a pin that fits no example is refused.
+pub fn Survey.count_pinned(self) -> Size { @examples.count(each => each.is_pinned) }
 
 // How many examples of one label a split has, is intended to have, and would have.
 pub data LabelRow is Json {
@@ -236,6 +248,9 @@ pub fn Survey.of(folders: [Path], rules: Rules) -> Survey {
 
   if fits_no_file(rules.sources, listing.files) { fail UnfitRule.source }
   if fits_no_file(rules.labels, listing.files) { fail UnfitRule.label }
+  for at, pin in rules.pins {
+    if not listing.files.any(file => pin.fits(file.place.below_split)) { fail UnfitPin { at } }
+  }
 
   comparison = contents.compare(listing.files)
   examples = List.filled_by(listing.files.size, at => {
@@ -243,6 +258,7 @@ pub fn Survey.of(folders: [Path], rules: Rules) -> Survey {
   })
 
   leaders = groups.find_leaders(examples)
+  check_pins_agree(examples, leaders)
   proposal = propose(examples, leaders, folders.size, rules.weights, rules.is_by_label)
   uncompared =
     comparison.unread.map(each => listing.files[each.file].place.omitted("{each.reason}"))
@@ -273,6 +289,15 @@ fn fits_no_file(patterns: [Pattern], files: [Found]) -> Bool {
   files.all(file => pattern.read_first(patterns, file.place.below_split) is none)
 }
 
+fn check_pins_agree(examples: [Example], leaders: [Size]) {
+  proved require groups.are_leaders(leaders, examples)
+  claim fails == pins.has_clash(examples)
+
+  clashes = pins.find_clashes(examples, leaders)
+  if clashes.is_empty() { return }
+  fail ClashingPins { paths: clashes.map(((a, b)) => (examples[a].path, examples[b].path)) }
+}
+
 // A rule that wasn't given misses nothing.
 fn missed_by(
   patterns: [Pattern],
@@ -294,5 +319,6 @@ fn example_of(found: Found, original: Size, rules: Rules) -> Example {
     source: pattern.read_first(rules.sources, found.place.below_split),
     label: rules.label(found.place.below_split),
     is_through_link: found.place.is_through_link,
+    is_pinned: rules.pins.any(pin => pin.fits(found.place.below_split)),
   }
 }

@@ -104,6 +104,11 @@ fn write_omissions(title: Str, omissions: [Omission], add: fn([u8]) fails io.Err
 
 fn size_table(survey: Survey) -> Text {
   var rows: List<List<Text>> = [["Split", "Now", "Intended", "Proposed"]], remarks = ""
+  pinned = survey.count_pinned()
+  if pinned > 0 {
+    remarks += "{pinned.with_noun("example is", "examples are")} pinned.\n"
+  }
+
   for split, sizes in survey.proposal.sizes {
     name = printable(survey.splits[split])
     rows.push([
@@ -116,8 +121,8 @@ fn size_table(survey: Survey) -> Text {
   }
 
   if survey.proposal.sizes.any(sizes => sizes.proposed != sizes.intended) {
-    largest = survey.proposal.largest_group.with_commas()
-    remarks += "Groups are kept whole, and the largest has {largest} examples.\n"
+    largest = survey.proposal.largest_group.with_noun("example", "examples")
+    remarks += "Groups are kept whole, and the largest has {largest}.\n"
   }
 
   unicode.format_table(rows, [:left, :right, :right, :right]) + remarks + warnings(survey) + "\n"
