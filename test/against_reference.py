@@ -3,6 +3,7 @@
 import json
 import os
 import random
+import re
 import subprocess
 from collections import Counter
 from fractions import Fraction
@@ -10,6 +11,17 @@ from math import ceil, floor
 from pathlib import Path
 
 SPLITS = ["train", "val", "test"]
+
+# Patterns for --pin, each with a regular expression for the whole paths that it should fit.
+PINS = {
+    "s1_*": r".*/s1_\d+",
+    "*3": r".*3",
+    "?": r".*/\d",
+    "0": r".*/0",
+    "up/#": r"\w+/up/\d+",
+    "down/**": r"\w+/down/.*",
+    "**/*_2": r".*_2",
+}
 
 
 def make_files(rng):
@@ -133,7 +145,9 @@ def check_proposal(report, groups, weights):
     assert all(len({homes[path] for path in group}) == 1 for group in groups)
     for split in report["splits"]:
         assert split["proposed"] == list(homes.values()).count(split["name"])
-        assert abs(split["proposed"] - split["intended"]) < max(map(len, groups), default=1)
+        if "pinned" not in report:
+            assert abs(split["proposed"] - split["intended"]) < max(map(len, groups), default=1)
+    return homes
 
 
 def check_label_rows(report, examples, weights):
@@ -216,11 +230,14 @@ def text_sections(report, examples):
 
     lines = ["Split  Now  Intended  Proposed"]
     lines += ["{name:5}  {now:3}  {intended:8}  {proposed:8}".format(**split) for split in splits]
+    if "pinned" in report:
+        verb = "is" if report["pinned"] == 1 else "are"
+        lines.append(f"{counted(report['pinned'], 'example')} {verb} pinned.")
     emptied = [split["name"] for split in splits if split["proposed"] == 0]
     lines += [f"The proposal leaves {name} with no examples." for name in emptied]
     if any(split["proposed"] != split["intended"] for split in splits):
-        largest = report["largest_group"]
-        lines.append(f"Groups are kept whole, and the largest has {largest} examples.")
+        largest = counted(report["largest_group"], "example")
+        lines.append(f"Groups are kept whole, and the largest has {largest}.")
     lost = lost_labels(report, examples)
     for split in filter(lost.get, SPLITS):
         warning = f"The proposal leaves {split} without {lost[split]} of its labels."
@@ -287,6 +304,47 @@ def check_by_label(command, plain, examples, groups, weights):
     check_text(command, report, examples, run.returncode)
 
 
+def check_clashes(errors, clashing, pinned):
+    """Each group that's pinned in several splits is named once, by two of its pins that clash."""
+    pairs = re.findall(r"--pin holds (\S+) and (\S+) in different splits", errors)
+    assert all({a, b} <= pinned and split_of(a) != split_of(b) for a, b in pairs)
+    assert len(pairs) == len(clashing)
+    assert all(any(a in group and b in group for a, b in pairs) for group in clashing)
+
+
+def check_pins(command, plain, groups, weights, rng):
+    """Only the proposal may differ from the `plain` report, which was made without pins."""
+    examples = [path for group in groups for path in group]
+    patterns = rng.sample([*PINS], rng.choice([1, 1, 2]))
+    fitting = [{path for path in examples if re.fullmatch(PINS[pin], path)} for pin in patterns]
+    pinned = set().union(*fitting)
+    clashing = [group for group in groups if len({*map(split_of, pinned & {*group})}) > 1]
+    by_label = ["--by-label"] if rng.randrange(2) and any(map(label_of, examples)) else []
+    command = [*command, *by_label, *(f"--pin={pin}" for pin in patterns)]
+    run = subprocess.run([*command, "--json"], capture_output=True, text=True)
+    if clashing or not all(fitting):
+        assert (run.returncode, run.stdout) == (2, "") and "--pin" in run.stderr
+        check_clashes(run.stderr, clashing if all(fitting) else [], pinned)
+        pin_outcomes["clash" if all(fitting) else "unfit"] += 1
+        return
+
+    report = json.loads(run.stdout)
+    proposal = {"splits": [], "labels": [], "moves": []}
+    assert {**report, **proposal} == {**plain, **proposal, "pinned": len(pinned)}
+    assert run.returncode == ["clean", "faulty", None, "incomplete"].index(plain["verdict"])
+    assert all(a["intended"] == b["intended"] for a, b in zip(report["splits"], plain["splits"]))
+
+    homes = check_proposal(report, groups, weights)
+    assert not any(move["path"] in pinned for move in report["moves"])
+    excess = {split["name"]: split["proposed"] - split["intended"] for split in report["splits"]}
+    for group in filter(pinned.isdisjoint, groups):
+        assert excess[homes[group[0]]] - min(excess.values()) <= len(group)
+    if by_label:
+        check_label_rows(report, examples, weights)
+    check_text(command, report, examples, run.returncode)
+    pin_outcomes["by label" if by_label else "plain"] += 1
+
+
 def check_case(seed):
     rng = random.Random(seed)
     for split in SPLITS:
@@ -318,11 +376,14 @@ def check_case(seed):
 
     check_missed(examples, rng)
     check_text(command, report, examples, run.returncode)
-    assert "labels" not in report
+    assert "labels" not in report and "pinned" not in report
     check_by_label(command, report, examples, groups, weights)
+    for _ in range(3):
+        check_pins(command, report, groups, weights, rng)
     assert snapshot() == before
 
 
+pin_outcomes = Counter()
 for seed in range(400):
     os.mkdir(str(seed))
     os.chdir(str(seed))
@@ -331,3 +392,4 @@ for seed in range(400):
     except AssertionError as error:
         raise AssertionError(f"with seed {seed}") from error
     os.chdir("..")
+assert len(pin_outcomes) == 4 and min(pin_outcomes.values()) >= 100, pin_outcomes

@@ -95,6 +95,17 @@ def check_many_labels():
     assert all(split["proposed"] == split["intended"] for split in report["splits"])
 
 
+def check_many_pins():
+    """90,000 of check_many_files' 120,000 are pinned in one split, and the others share the rest."""
+    splits = [f"f{number}" for number in range(5)]
+    for options in [[], ["--by-label", "--label", "*{???}"]]:
+        rules = ["--pin", "?????", "--sizes", "1,1,1,1,1", "--max-leaks", "0"]
+        report = survey(*options, *rules, *splits)
+        assert report["pinned"] == 90_000
+        assert not any(len(Path(move["path"]).name) == 5 for move in report["moves"])
+        assert [split["proposed"] for split in report["splits"]] == [90_000, *[7500] * 4]
+
+
 def check_large_files():
     """These are sparse files of 256 MiB, of which one differs in its last byte."""
     train, test = begin("large")
@@ -119,5 +130,6 @@ check_long_chain()
 check_many_files()
 check_many_missed()
 check_many_labels()
+check_many_pins()
 check_large_files()
 check_deep_tree()
