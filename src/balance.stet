@@ -117,10 +117,13 @@ spec fn keep_sizes_and_pins(after: [Parcel], before: [Parcel]) -> Bool {
 
 // Pins can hold a split at any distance from its target.
 spec fn is_near_unless_pinned(excess: Int, parcels: [Parcel]) -> Bool {
-  excess == 0 or any parcel in parcels { parcel.is_pinned or -parcel.size < excess < parcel.size }
+  excess == 0
+    or (any parcel in parcels { parcel.is_pinned })
+    or any parcel in parcels { -parcel.size < excess < parcel.size }
 }
 
-// Whether no parcel could narrow the gap between its split's excess and another's by moving there.
+// Whether no unpinned parcel could narrow the gap between its split's excess and another's by
+// moving there.
 pub spec fn is_even(parcels: [Parcel], targets: [Size]) -> Bool {
   every from, from_target in targets {
     every to, to_target in targets {
@@ -134,6 +137,10 @@ pub spec fn is_even(parcels: [Parcel], targets: [Size]) -> Bool {
 
 spec fn is_movable(parcels: [Parcel], at: Int) -> Bool {
   0 <= at < parcels.size and not parcels[at].is_pinned
+}
+
+spec fn are_movable(parcels: [Parcel], positions: [Size]) -> Bool {
+  every at in positions { is_movable(parcels, at) }
 }
 
 fn Plan.new(take parcels: List<Parcel>, targets: [Size]) -> Plan {
@@ -160,6 +167,8 @@ fn Plan.move(edit self, at: Size, to: Size) {
 }
 
 fn Plan.movable_in(self, split: Size) -> List<Size> {
+  claim are_movable(@parcels, result)
+
   var found = List<Size>()
   for at, parcel in @parcels {
     if parcel.home == split and not parcel.is_pinned { found.push(at) }
@@ -220,13 +229,14 @@ fn Plan.settle(edit self) {
 }
 
 fn Plan.parcels_that_narrow_gap(self, to: Size) -> List<Size> {
+  claim are_movable(@parcels, result)
   claim result.is_empty() == every parcel in @parcels {
-    parcel.is_pinned or @excess[parcel.home] - @excess[to] <= parcel.size
+    @excess[parcel.home] - @excess[to] <= parcel.size or parcel.is_pinned
   }
 
   var found = List<Size>()
   for at, parcel in @parcels {
-    if not parcel.is_pinned and parcel.size < @excess[parcel.home] - @excess[to] { found.push(at) }
+    if parcel.size < @excess[parcel.home] - @excess[to] and not parcel.is_pinned { found.push(at) }
   }
 
   found
@@ -283,6 +293,8 @@ fn Plan.trade(edit self) {
   while replace(edit has_gained, false) {
     for second in 1..offers.size {
       for first in 0..second {
+        invariant every offer in offers { are_movable(old @parcels, offer) }
+
         offered = offers[first] + offers[second]
         goes_first = @cheaper_division(offered, first, second) else continue
         for index, at in offered {
@@ -300,8 +312,13 @@ fn Plan.trade(edit self) {
 // The parcels that a split offers. Different sizes make more totals, so it takes one of each size
 // before a second of any, and prefers those that have the fewest examples there today.
 fn Plan.shortlist(self, split: Size) -> List<Size> {
+  claim are_movable(@parcels, result)
+
   var ranked = List<(Int, Size, Size)>()
   for size, same_size in @movable_in(split).group_by(at => @parcels[at].size) {
+    invariant every each in ranked { is_movable(@parcels, each.2) }
+
+    prove are_movable(@parcels, same_size)
     loosest_first = same_size.sorted_by(at => -@parcels[at].moves_to(split))
     for rank, at in loosest_first.first_items(shortlist_size) { ranked.push((rank, size, at)) }
   }

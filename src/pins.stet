@@ -34,6 +34,18 @@ pub fn find_clashes(examples: [Example], leaders: [Size]) -> List<(Size, Size)> 
 
   var first_pinned = Map<Size, Size>(), clashes = Map<Size, (Size, Size)>()
   for at, example in examples {
+    invariant every leader, first in first_pinned {
+      first < at and leaders[first] == leader and examples[first].is_pinned
+    }
+
+    invariant every _, pair in clashes { clash(examples, pair.0, pair.1) }
+    invariant every done in 0..at {
+      if examples[done].is_pinned and clashes.is_empty() {
+        first_pinned.get(leaders[done]) is some(first)
+          and examples[first].split == examples[done].split
+      }
+    }
+
     if not example.is_pinned { continue }
     first: Size = first_pinned.get_or_insert(leaders[at], at)
     if examples[first].split != example.split and not clashes.has(leaders[at]) {

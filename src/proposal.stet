@@ -131,6 +131,7 @@ pub fn propose(
   largest_group = parcels.map(parcel => parcel.size).max() else 0
   proof largest_parcel_is_largest_group(examples, leaders, gathered, largest_group)
   proof examples_have_parcels(examples, leaders, gathered, parcels, destinations)
+  proof pinned_examples_stay(examples, leaders, gathered, parcels, destinations)
 
   proposed = tally(destinations, split_count)
   Proposal {
@@ -191,8 +192,19 @@ fn apportion(total: Size, weights: [Int]) -> List<Size> {
   shares.map(share => Size(share))
 }
 
+// Whether the parcel is pinned just if one of the group's examples is, and to such a one's split.
+spec fn has_pin_of(parcel: Parcel, group: [Size], examples: [Example]) -> Bool {
+  (every at in group { at < examples.size })
+    and if parcel.is_pinned {
+      any at in group { examples[at].is_pinned and examples[at].split == parcel.home }
+    } else {
+      every at in group { not examples[at].is_pinned }
+    }
+}
+
 fn parcel_of(examples: [Example], group: [Size]) -> Parcel {
   claim result.size == group.size
+  claim has_pin_of(result, group, examples)
 
   var counts = Map<Size, Int>()
   for done, at in group {

@@ -164,7 +164,7 @@ spec fn Survey.is_move_of(self, move: Move, at: Int) -> Bool {
 
 pub fn Survey.moves(self) -> List<Move> {
   claim every move in result {
-    any at in 0..@examples.size { @is_move_of(move, at) }
+    any at in 0..@examples.size { @is_move_of(move, at) and not @examples[at].is_pinned }
   }
 
   claim if @has_one_file_per_path() {
@@ -181,6 +181,13 @@ pub fn Survey.moves(self) -> List<Move> {
           @split_after(result, first) == @split_after(result, second)
         }
       }
+    }
+  }
+
+  // Nor do they take a pinned example from its split.
+  claim if @has_one_file_per_path() {
+    every example in @examples {
+      if example.is_pinned { @split_after(result, example) == @splits.get(example.split) }
     }
   }
 
@@ -219,6 +226,11 @@ pub fn Survey.of(folders: [Path], rules: Rules) -> Survey {
       and result.proposal.intends(rules.weights, result.examples.size)
       and (result.proposal.labels is not none) == rules.is_by_label
       and result.proposal.has_right_labels(result.examples, rules.weights is not none)
+  }
+
+  // The rules on sizes only give way to pins that the user asked for.
+  claim if succeeds and rules.pins.is_empty() {
+    every example in result.examples { not example.is_pinned }
   }
 
   // Every file that was listed is an example, with the path, split and identity that it was found

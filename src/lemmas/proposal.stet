@@ -1,4 +1,4 @@
-// The lemmas that carry balance's bound on parcels over to the proposal's counts of examples.
+// The lemmas that carry balance's claims on parcels over to the proposal's examples.
 part of proposal
 
 proof fn group_size_by_leader(examples: [Example], leaders: [Size], at: Int) {
@@ -41,17 +41,41 @@ proof fn examples_have_parcels(
   require parcels.size == gathered.size, destinations.size == examples.size
   require every index, group in gathered {
     parcels[index].size == group.size
+      and has_pin_of(parcels[index], group, examples)
       and every at in group { destinations[at] == parcels[index].home }
   }
 
   claim every at, destination in destinations {
     any parcel in parcels {
-      parcel.home == destination and parcel.size == group_size(examples, at)
+      parcel.home == destination
+        and parcel.size == group_size(examples, at)
+        and (not parcel.is_pinned or is_group_pinned(examples, at))
     }
   }
 
   prove every at in 0..examples.size {
     group_size(examples, at) == leaders.count(leader => leader == leaders[at])
+  }
+}
+
+proof fn pinned_examples_stay(
+  examples: [Example],
+  leaders: [Size],
+  gathered: [List<Size>],
+  parcels: [Parcel],
+  destinations: [Size],
+) {
+  require groups.are_leaders(leaders, examples), groups.are_all_groups(gathered, leaders)
+  require not pins.has_clash(examples)
+  require parcels.size == gathered.size, destinations.size == examples.size
+  require every index, group in gathered {
+    has_pin_of(parcels[index], group, examples)
+      and every at in group { destinations[at] == parcels[index].home }
+  }
+
+  claim pins.are_kept(destinations, examples)
+  claim every parcel in parcels {
+    not parcel.is_pinned or any example in examples { example.is_pinned }
   }
 }
 
