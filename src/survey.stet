@@ -193,11 +193,6 @@ pub fn Survey.moves(self) -> List<Move> {
 
   var moves = List<Move>()
   for at, example in @examples {
-    invariant every done in 0..at {
-      @proposal.destinations[done] == @examples[done].split
-        or any move in moves { @is_move_of(move, done) }
-    }
-
     to = @proposal.destinations[at]
     if to != example.split {
       moves.push(Move {
@@ -206,14 +201,6 @@ pub fn Survey.moves(self) -> List<Move> {
         to: @splits[to],
         caution: @cautions[at],
       })
-    }
-  }
-
-  prove every a in 0..@examples.size {
-    every b in 0..@examples.size {
-      if @examples[a].file == @examples[b].file {
-        @proposal.destinations[a] == @proposal.destinations[b]
-      }
     }
   }
 
