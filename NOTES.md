@@ -74,7 +74,6 @@
   Examples without a label don't count there.
 - A label that's really named `(none)` is sorted with the others, and is kept apart from the examples
   without a label. Only its place, or the JSON, tells them apart.
-- An example that fits any `--pin` pattern is pinned, and the rest of its group is moved to its split.
 - Each `--pin` pattern is refused if it fits no example, even if that's because there are none.
 - In a name, the text report escapes backslashes, control characters and bytes that aren't UTF-8, as
   in `\xff`. JSON writes such a byte b as the character U+10FE00 + b.

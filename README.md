@@ -47,6 +47,7 @@ test     2         2         2
 | `--label PATTERN` | The same for labels. By default, a label is the first folder below the split. |
 | `--sizes 80,10,10` | Sets the intended proportions, one for each folder. By default, they're today's. |
 | `--by-label` | Keeps each label's share in every split, and reports the labels' counts. |
+| `--pin PATTERN` | Keeps the examples that fit in their splits. It may be repeated. |
 | `--max-leaks N` | Shows at most N leaks of each group. Use it if chains are thousands of files long. |
 | `--json` | Prints the report as one JSON object. |
 
@@ -99,7 +100,8 @@ The plan's cost gains 10 times the square of each count's distance from what's i
 whole, and the sizes still come first: each split is off by less than the largest group, and moving any
 one group wouldn't bring the sizes nearer. If no two examples are connected, every distance is 0.
 Otherwise it's a search, but exchanging two groups of the same size, each with just one label, never
-lowers the cost. Whole groups can't always come near the counts, so look through the table.
+lowers the cost. Whole groups can't always come near the counts, so look through the table. Pins come
+before all of this, as the next section says.
 
 ```text
 Label  Split  Now  Intended  Proposed
@@ -113,6 +115,24 @@ That table follows the sizes, with `(none)` last. In JSON its rows are `"labels"
 On a million files in 1,000 labels and three splits, the search adds 1 to 2 seconds. Each further move
 has to be looked up too, so a run that goes from no moves to 670,000 can take about twice as long.
 
+### Pins
+`--pin '*.checked'` keeps each example that fits in the split that it's in, so the rest of its group
+moves there. The pattern is like the others, but has no braces. It's refused if it's malformed or fits
+no example. The first remark under the size table counts the pinned examples, as `"pinned"` does in
+JSON. Pins have no say in what's a leak or a label conflict.
+
+The intended sizes and counts, and the cost, are the same with pins, and pinned examples count toward
+them. But pins come first, so a split can end further off than the largest group, and the labels' counts
+are a search even if no two examples are connected. The rules on moving one group and on exchanging two
+hold for the groups that have no pinned example.
+
+**If two connected examples are pinned in different splits, the run is refused,** since a proposal would
+have to divide their group or move one of them. It exits with 2 and prints no report, but names two
+such examples from each of those groups. Run without `--pin` to see the leaks, and then move, remove or
+unpin one side.
+
+Each pattern adds about a third of a second on a million files.
+
 ### Limits
 - **Changes after the listing** are only noticed in files that are compared. A copy that's still being
   made into test is listed with another size, so the survey can exit with 0. Let copying finish first.
@@ -124,8 +144,8 @@ has to be looked up too, so a run that goes from no moves to 670,000 can take ab
   on a disk that ignores it, and a folder that's mounted at two places in the splits.
 
 ## How far it's checked
-The proofs start from the files, identities, copies, sources and labels that the survey found, and
-end at the values that the reports are written from. Below, "connected" means by what was found,
+The proofs start from the files, identities, copies, sources, labels and pins that the survey found,
+and end at the values that the reports are written from. Below, "connected" means by what was found,
 through any number of steps, and a group is an example with all that are connected to it. A proof says
 nothing of a run that panics or never ends.
 
@@ -135,8 +155,9 @@ nothing of a run that panics or never ends.
 | **No leak is missed.** Any two connected examples in different splits are members of one contaminated group, and each member outside the group's earliest split is one of its leaks. If there are no such two, there's no contaminated group. | Every file that was listed is an example. Finding the files, their copies and their sources is only tested. |
 | **Each chain is true.** Every step joins two examples that share what its reason says, and the last is in the group's earliest split. | That each leak has a chain is checked as it's printed. That it's a shortest one is only tested. |
 | **The moves never divide a group.** Once they're carried out, each example is in its proposed split, and connected examples are in the same one. | This supposes that each move changes the split of just the file that it names, and that a path wasn't listed as two different files. That the moves are few is only tested. |
+| **No pinned example moves.** Each is proposed for the split that it's in, and every move is that of an example that isn't pinned. Pins are taken to clash exactly when two connected examples are pinned in different splits. | Which examples a pattern fits is only tested. So are the refusals' messages, and the count of pinned examples. |
 | **An unmarked move has a free name.** A lookup found nothing at its landing path, no other move has the same split and path below it, and no example that's the same file was reached through a symbolic link. | The folders on the way to the landing path are only tested. So are that no move is marked without a reason, and that each mark is printed with its move. |
-| **The sizes are true and near.** Now and Proposed are the real counts. Intended is today's size, or the split's proportion rounded up or down. Proposed equals Intended, or is off by less than the largest group. Moving any one group to another split wouldn't bring the sizes nearer, as the plan's cost measures that. | Exchanging several groups could still come nearer, and how well the search does that is only tested. So is reading the proportions from `--sizes`. |
+| **The sizes are true and near.** Now and Proposed are the real counts. Intended is today's size, or the split's proportion rounded up or down. Without `--pin`, Proposed equals Intended, or is off by less than the largest group. Moving any one group that has no pinned example wouldn't bring the sizes nearer, as the plan's cost measures that. | Exchanging several groups could still come nearer, and how well the search does that is only tested. So is reading the proportions from `--sizes`. |
 | **The labels' counts are true.** With `--by-label`, each row's Now and Proposed are the real counts of its label in its split. Intended is today's count, or the label's share rounded down and up. The rows above hold with the option too. | That the table has each row once and in order is only tested. So are how near the counts come, and that no exchange of two groups lowers the cost. |
 | **A lost label is found.** A split is taken to lose a label exactly when it has an example of it now, and would have none. | Counting those for the warning is only tested. |
 | **Identical means every byte.** Two files only count as copies once they've passed the final comparison, with each other or with the same third file. That passes exactly when all their bytes are equal, if neither changes meanwhile. | That every copy gets as far as that comparison is only tested. |
@@ -157,10 +178,12 @@ The compiler checks that the program only reads files.
   groups, no plan that keeps the rule on sizes may be cheaper, and with more, no exchange may lower the
   cost. Single examples have to reach every count in up to 12 splits, and 2,000 patients to come
   within 2. slow/million.py, which the gate doesn't run, times it on a million files.
+- **Both searches with pins** are compared with every plan for a few groups. By label, no exchange of
+  two unpinned groups may lower the cost.
 - **Overlapping splits** are tried with every pair of folders, links and spellings in a small tree.
 - **The reports.** On 400 random trees on a real disk, the JSON is checked against a slow reference,
-  and the whole text against the JSON. That includes the lists of what the rules missed, the warning
-  and the labels' table. Another test carries out the printed moves and surveys again.
+  and the whole text against the JSON. That includes the lists of what the rules missed, the warning,
+  the labels' table and pins. Another test carries out the printed moves and surveys again.
 - **The marks.** On 600 random trees whose names often clash, they're checked against a slow reference.
   If the survey is complete, the unmarked moves are then made with the real `mv`, and nothing may be lost.
 - **Size and odd input:** 120,000 files in five splits, a chain of 20,000 steps, large files, a deep
