@@ -96,7 +96,7 @@ def check_many_labels():
 
 
 def check_many_pins():
-    """90,000 of check_many_files' 120,000 are pinned in one split, and the others share the rest."""
+    """90,000 of check_many_files' 120,000 are pinned in f0, and the others share the rest."""
     splits = [f"f{number}" for number in range(5)]
     for options in [[], ["--by-label", "--label", "*{???}"]]:
         rules = ["--pin", "?????", "--sizes", "1,1,1,1,1", "--max-leaks", "0"]
