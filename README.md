@@ -144,27 +144,35 @@ Each pattern adds about a third of a second on a million files.
   on a disk that ignores it, and a folder that's mounted at two places in the splits.
 
 ## How far it's checked
-The proofs start from the files, identities, copies, sources, labels and pins that the survey found,
-and end at the values that the reports are written from. Below, "connected" means by what was found,
-through any number of steps, and a group is an example with all that are connected to it. A proof says
-nothing of a run that panics or never ends.
+The proofs cover what the survey concludes from the facts that it found. Two jobs are only tested:
+- **Finding the facts:** listing the files, finding every copy, reading sources and labels, and working
+  out which examples `--pin` fits. The rules below go by what was found, so a copy that was overlooked
+  would mean a missed leak or conflict.
+- **Writing the reports** and the messages from the proved answers.
+
+Below, "connected" means through any number of steps, and a group is an example with all that are
+connected to it. A proof says nothing of a run that panics or never ends. A run that's refused, as for
+pins that clash, exits with 2 and reports no leaks, conflicts or unread files, even if there are some.
+That a good command isn't refused is only tested.
 
 ### Proved
 | What's proved | Where it stops |
 |-|-|
-| **No leak is missed.** Any two connected examples in different splits are members of one contaminated group, and each member outside the group's earliest split is one of its leaks. If there are no such two, there's no contaminated group. | Every file that was listed is an example. Finding the files, their copies and their sources is only tested. |
-| **Each chain is true.** Every step joins two examples that share what its reason says, and the last is in the group's earliest split. | That each leak has a chain is checked as it's printed. That it's a shortest one is only tested. |
-| **The moves never divide a group.** Once they're carried out, each example is in its proposed split, and connected examples are in the same one. | This supposes that each move changes the split of just the file that it names, and that a path wasn't listed as two different files. That the moves are few is only tested. |
-| **No pinned example moves.** Each is proposed for the split that it's in, and every move is that of an example that isn't pinned. Pins are taken to clash exactly when two connected examples are pinned in different splits. | Which examples a pattern fits is only tested. So are the refusals' messages, and the count of pinned examples. |
-| **An unmarked move has a free name.** A lookup found nothing at its landing path, no other move has the same split and path below it, and no example that's the same file was reached through a symbolic link. | The folders on the way to the landing path are only tested. So are that no move is marked without a reason, and that each mark is printed with its move. |
-| **The sizes are true and near.** Now and Proposed are the real counts. Intended is today's size, or the split's proportion rounded up or down. Without `--pin`, Proposed equals Intended, or is off by less than the largest group. Moving any one group that has no pinned example wouldn't bring the sizes nearer, as the plan's cost measures that. | Exchanging several groups could still come nearer, and how well the search does that is only tested. So is reading the proportions from `--sizes`. |
-| **The labels' counts are true.** With `--by-label`, each row's Now and Proposed are the real counts of its label in its split. Intended is today's count, or the label's share rounded down and up. The rows above hold with the option too. | That the table has each row once and in order is only tested. So are how near the counts come, and that no exchange of two groups lowers the cost. |
-| **A lost label is found.** A split is taken to lose a label exactly when it has an example of it now, and would have none. | Counting those for the warning is only tested. |
-| **Identical means every byte.** Two files only count as copies once they've passed the final comparison, with each other or with the same third file. That passes exactly when all their bytes are equal, if neither changes meanwhile. | That every copy gets as far as that comparison is only tested. |
-| **Other files and changed files are told apart.** Two identities are equal exactly when both the disk and the inode match. Hashing or comparing a file fails unless, after its last read, it has the identity, size and times that it was listed with. | Looking those up for the right file is only tested. NOTES.md says which changes don't show in them. |
+| **No leak is missed.** Any two connected examples in different splits are in one contaminated group, and each member outside the group's earliest split is a leak. If no two are connected across splits, no group is contaminated. | That a reported group has no other members is only tested. |
+| **Each chain is true.** Every step joins two examples that share what its reason says, and the chain ends in the group's earliest split. | That each leak has a chain is checked as it's printed. That it's a shortest one is only tested. |
+| **The moves never divide a group.** Once they've all been made, each example is in its proposed split, and connected examples are in the same one. | That takes the marked moves too: making only the unmarked ones can create a leak. It supposes that each move affects just the file that it names, and that no path was listed as two different files. That the moves are few is only tested. |
+| **No pinned example moves.** Each is proposed for the split that it's in, and is in none of the moves. Pins clash exactly when two connected examples are pinned in different splits, and then there's no proposal. | |
+| **An unmarked move has a free name.** Nothing was at its landing path when that was looked up, and no other move has the same landing path. No name of its file in the splits is a symbolic link, or lies behind one. | The rest of what makes `mv` safe is only tested: the folders on the way to the landing path, and that each mark reaches the report with its own move. So is that no move is marked without a reason. |
+| **The sizes are true.** Now and Proposed are the real counts. Intended is today's size, or the split's proportion rounded up or down. | Reading the proportions from `--sizes` is only tested. |
+| **The sizes are near,** with or without `--by-label`. Moving any one group that has no pinned example wouldn't bring them nearer, as the plan's cost measures that. Without `--pin`, each split is also at its intended size, or off by less than the largest group. | With pins, a split can be any distance off. Moving several groups at once could still come nearer, and how well the search does that is only tested. |
+| **The labels' counts are true.** In the table that `--by-label` adds, Now and Proposed are the real counts. Intended is today's count, or the label's share rounded down and up. | How near the counts come is only tested, as is that no exchange of two groups lowers the cost. So is that the table has each row once and in order. |
+| **A lost label is found.** A split counts as losing a label exactly when it has an example of it now, and would have none. | The number in the warning is only tested. |
+| **Identical means every byte.** Two files only count as copies once they've been compared with each other, or with the same third file. The comparison passes exactly when all their bytes are equal, if neither changes meanwhile. | |
+| **Different files are told apart.** Two names count as the same file exactly when both the disk and the inode match. | |
+| **A change during the comparison is noticed.** Hashing or comparing a file fails unless, after its last read, it has the identity, size and times that it was listed with. | A file that isn't compared is never checked for changes, and NOTES.md says which writes don't show in the times. That the right file is looked up is only tested. |
 | **An empty file connects nothing.** No file that was empty when it was listed is an example. | |
-| **No label conflict is missed.** Any two identical examples with different labels are in one conflict. If there are no such two, there's no conflict. | Reading the labels is only tested, as is that a conflict has no other examples. |
-| **The verdict and the exit code are right.** If the listing or the comparison reported anything unread, the survey is incomplete and exits with 3, as it does if writing the report returns an error. Otherwise it exits with 1 if there's a leak or a conflict, and with 0 if not. | A closed pipe ends the run before that, with 141. That those two steps report each failure, and that a good command isn't refused, are only tested. |
+| **No label conflict is missed.** Any two identical examples with different labels are in one conflict. If there are no such two, there's no conflict. | That a conflict has no other examples is only tested. |
+| **The verdict and the exit code are right.** A survey exits with 3 if anything was noted as unread, or if writing the report fails. Otherwise it exits with 1 if there's a leak or a conflict, and with 0 if not. | That every failure to read gets noted is only tested. A closed pipe ends the run earlier, with 141. |
 
 The compiler checks that the program only reads files.
 
