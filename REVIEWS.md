@@ -1,5 +1,71 @@
 # Reviews
 
+## 2027-01-09, a second look (commit d87b02a)
+One more bug, in the plan by label. No missed leak in files that held still, lost data or panic was
+found. The code hasn't changed since the review below, so its bug and its questions still stand.
+
+### Bug: `--by-label` proposes moves that are worse than doing nothing, and can do so forever
+**Input:** clean splits, with `--sizes` and `--by-label`. A user meets it by making the proposed moves
+and then running the same command again, to check them.
+
+```sh
+add() {  # a folder, and then each patient's number of scans
+  mkdir -p $1; folder=$1; shift
+  for scans; do p=$((p + 1)); for n in $(seq $scans); do echo $p $n > $folder/p${p}_$n; done; done
+}
+
+mkdir swap; cd swap; p=0
+add train/a 12; add train/b 20; add train/c 14 17 15; add train/d 17 3
+add val/b 2 2; add val/d 7; add test/b 8; add test/c 2; add test/d 2
+splitleaks -s '{*}_*' --sizes 80,10,10 --by-label train val test
+
+mkdir ../worse; cd ../worse; p=0
+add train/a 15 17 18 14 17 1; add train/b 13 10 13 7; add train/c 17 13 14
+add val/a 10; add val/b 6; add val/c 7; add test/a 13; add test/b 2; add test/c 6
+splitleaks -s '{*}_*' --sizes 80,10,10 --by-label train val test
+```
+
+**Right answer:** no moves, or a plan that costs less than leaving the files where they are. Neither
+tree has a leak, and both already keep the rule on sizes. README.md allows the search to miss the best
+plan, but no owner would want files moved out of a clean test set for nothing, or for a worse split.
+
+**What it did:**
+- In `swap`, it moves all of val to test and all of test to val, though both have the same intended
+  size and counts. That's 23 moves, and the cost goes from 1,430 to 1,453. Once they're made, it
+  proposes moving all 23 back, and the third report is the same as the first.
+- In `worse`, it proposes 28 moves that take the cost from 310 to 538. Test has every label now, and
+  would have none of `b`.
+
+**How often:** on 786 drawn trees of 40 to 150 patients, with up to 300 scans each and 3 to 20 labels,
+I made the moves and ran it again. In 95 the second plan had moves that brought the sizes and counts
+no nearer, as the cost measures that, and 41 went round in a circle within eight runs. With 13 to 30
+small groups, 45 of 16,257 had such a second plan. Without `--by-label`, the second run never had a
+move in 4,600 trees without pins, and never cost more than staying put in 30,000 with them.
+
+### For the owner to decide
+1. **A change while the splits are being listed can give a false reason, or hide a leak.** NOTES.md
+   says that a change is only noticed in a file that's compared, but rule 2 says that every reason is
+   true. I slowed the listing of test, deleted `train/old` and wrote an unrelated `test/new` of another
+   size, which ext4 gave the freed inode. The report called them the "same file", with no warning.
+   Moving a leaked copy from test to train at that moment leaves it out of the survey, which exits with 0.
+2. **A mistyped `--source` isn't refused if another one fits,** though a mistyped `--pin` is. With
+   `-s '{*}_*.png' -s '{*}-*.jpeg'` and one such PNG, `train/cat/p2-a.jpg` and `test/cat/p2-b.jpg` are
+   listed under `No source:`, and the survey exits with 0.
+
+### What was tried
+- **Making the moves and surveying again,** on about 60,000 drawn trees, as above.
+- **Permissions,** as root without its power to override them: files, folders and splits that can't be
+  read or searched, and closed folders above the splits. Whatever could hide a leak gave 2 or 3.
+- **1,400 failed system calls,** one to a run, and a limit of as few as 10 open files. None passed as
+  clean or hung. If a thread can't be started, it exits with 102, which README.md doesn't list.
+- **2,255 drawn `--source` patterns** on 150 paths, against regular expressions. All agreed.
+- **The system:** signals, a pause of a minute, a leased file, a slow reader of a nonblocking pipe, a
+  deleted working folder, splits on two disks, dates in 1902 and 2440, 5 GB files that differ in one
+  byte, and names that hold the characters that JSON uses for stray bytes.
+- **Size:** 500 splits, 80,000 labels, and 900,000 frames of 600 videos in 10 splits, each in under
+  20 s. One group that spans 60,000 labels takes 19 s with `--by-label`, and under 1 s without it.
+- **Not tried:** a disk that ignores case, and a folder mounted twice. Both need a mount.
+
 ## 2027-01-09, after `--pin` (commit 2f54778)
 One bug, of speed. No wrong answer, lost data or panic was found.
 
