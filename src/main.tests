@@ -653,6 +653,163 @@ test "the sizes come before the labels, and the warning then gives no advice" wi
   })
 }
 
+// Writes each patient's number of scans, numbered from `first`.
+fn write_patients(patients: [(Str, Int)], first: Int) {
+  for (patient, count) in patients {
+    for scan in first..first + count {
+      scenarios.write_file("{patient}_{scan}", "{patient} {scan}")
+    }
+  }
+}
+
+test "--by-label doesn't swap two clean splits that are intended to be alike" with scenarios {
+  with_files([], () => {
+    write_patients(
+      [
+        ("train/a/p1", 12),
+        ("train/b/p2", 20),
+        ("train/c/p3", 14),
+        ("train/c/p4", 17),
+        ("train/c/p5", 15),
+        ("train/d/p6", 17),
+        ("train/d/p7", 3),
+        ("val/b/p8", 2),
+        ("val/b/p9", 2),
+        ("val/d/p10", 7),
+        ("test/b/p11", 8),
+        ("test/c/p12", 2),
+        ("test/d/p13", 2),
+      ],
+      first: 1,
+    )
+    run = run_command(`-s {*}_* --sizes 80,10,10 --by-label train val test`)
+    expect run.exit_code == 0
+    expect run.stdout == """
+      Split  Now  Intended  Proposed
+      train   98        97        98
+      val     11        12        11
+      test    12        12        12
+      Groups are kept whole, and the largest has 20 examples.
+
+      Label  Split  Now  Intended  Proposed
+      a      train   12      9-10        12
+      a      val      0       1-2         0
+      a      test     0       1-2         0
+      b      train   20     25-26        20
+      b      val      4       3-4         4
+      b      test     8       3-4         8
+      c      train   46     38-39        46
+      c      val      0       4-5         0
+      c      test     2       4-5         2
+      d      train   20     23-24        20
+      d      val      7       2-3         7
+      d      test     2       2-3         2
+
+      121 examples, 0 contaminated groups, 0 leaks, 0 label conflicts, 0 moves.
+
+      """
+  })
+}
+
+test "--by-label doesn't take a label from a clean split for a dearer plan" with scenarios {
+  with_files([], () => {
+    write_patients(
+      [
+        ("train/a/p1", 15),
+        ("train/a/p2", 17),
+        ("train/a/p3", 18),
+        ("train/a/p4", 14),
+        ("train/a/p5", 17),
+        ("train/a/p6", 1),
+        ("train/b/p7", 13),
+        ("train/b/p8", 10),
+        ("train/b/p9", 13),
+        ("train/b/p10", 7),
+        ("train/c/p11", 17),
+        ("train/c/p12", 13),
+        ("train/c/p13", 14),
+        ("val/a/p14", 10),
+        ("val/b/p15", 6),
+        ("val/c/p16", 7),
+        ("test/a/p17", 13),
+        ("test/b/p18", 2),
+        ("test/c/p19", 6),
+      ],
+      first: 1,
+    )
+    run = run_command(`-s {*}_* --sizes 80,10,10 --by-label train val test`)
+    expect run.exit_code == 0
+    expect run.stdout == """
+      Split  Now  Intended  Proposed
+      train  169       171       169
+      val     23        21        23
+      test    21        21        21
+      Groups are kept whole, and the largest has 18 examples.
+
+      Label  Split  Now  Intended  Proposed
+      a      train   82     84-85        82
+      a      val     10     10-11        10
+      a      test    13     10-11        13
+      b      train   43     40-41        43
+      b      val      6       5-6         6
+      b      test     2       5-6         2
+      c      train   44     45-46        44
+      c      val      7       5-6         7
+      c      test     6       5-6         6
+
+      213 examples, 0 contaminated groups, 0 leaks, 0 label conflicts, 0 moves.
+
+      """
+  })
+}
+
+test "--by-label leaves clean splits of the exact sizes alone if it finds nothing cheaper"
+    with scenarios {
+  with_files([], () => {
+    write_patients(
+      [
+        ("val/b/p0", 3),
+        ("train/c/p1", 3),
+        ("val/c/p2", 7),
+        ("train/b/p3", 1),
+        ("train/c/p4", 8),
+        ("test/c/p5", 4),
+        ("val/a/p6", 5),
+        ("train/c/p7", 3),
+        ("train/c/p8", 6),
+        ("train/b/p9", 8),
+        ("test/a/p10", 7),
+        ("test/b/p11", 4),
+        ("train/b/p12", 6),
+        ("train/a/p13", 9),
+      ],
+      first: 0,
+    )
+    run = run_command(`-s {*}_* --sizes 60,20,20 --by-label train val test`)
+    expect run.exit_code == 0
+    expect run.stdout == """
+      Split  Now  Intended  Proposed
+      train   44        44        44
+      val     15        15        15
+      test    15        15        15
+
+      Label  Split  Now  Intended  Proposed
+      a      train    9     12-13         9
+      a      val      5       4-5         5
+      a      test     7       4-5         7
+      b      train   15     13-14        15
+      b      val      3       4-5         3
+      b      test     4       4-5         4
+      c      train   20     18-19        20
+      c      val      7       6-7         7
+      c      test     4       6-7         4
+
+      74 examples, 0 contaminated groups, 0 leaks, 0 label conflicts, 0 moves.
+
+      """
+  })
+}
+
 test "labels are sorted before they're escaped, and one can be named (none)" with scenarios {
   files = [("a\t/z/1", "1"), ("a\t/(none)/2", "2"), ("a\t/3", "3"), ("b/\n/4", "4")]
   with_files(files, () => {
