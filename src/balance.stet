@@ -45,6 +45,12 @@ pub fn balance(take parcels: List<Parcel>, targets: [Size]) -> List<Parcel> {
 
   claim is_even(result, targets)
 
+  // Splits that needn't change are only changed for a lower cost.
+  claim if are_whole(old parcels) and is_even(old parcels, targets) {
+    result == old parcels
+      or Plan.new(result, targets).cost() < Plan.new(old parcels, targets).cost()
+  }
+
   var plan = Plan.new(settle_within_reach(parcels, targets), targets)
   plan.improve()
   if plan.excess.all(excess => excess == 0) { return plan.parcels }
@@ -133,6 +139,11 @@ pub spec fn is_even(parcels: [Parcel], targets: [Size]) -> Bool {
       }
     }
   }
+}
+
+// Whether each parcel is all in one split today.
+spec fn are_whole(parcels: [Parcel]) -> Bool {
+  every parcel in parcels { parcel.shares.size == 1 }
 }
 
 spec fn is_movable(parcels: [Parcel], at: Int) -> Bool {

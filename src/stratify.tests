@@ -5,13 +5,24 @@ import ./groups
 import ./proposal { propose }
 import ./samples { Few, example, labeled_singles }
 
-// Examples, the splits' intended sizes if the user chose them, and the proposal by label.
-data Outcome { examples: List<Example>, split_count: Size, sizes: List<Size>?, homes: List<Size> }
+// Examples, the splits' intended sizes if the user chose them, and the proposal.
+data Outcome {
+  examples: List<Example>,
+  split_count: Size,
+  sizes: List<Size>?,
+  is_by_label: Bool,
+  homes: List<Size>,
+}
 
-fn Outcome.of(take examples: List<Example>, split_count: Size, weights: [Int]? = none) -> Outcome {
-  proposed = propose(examples, groups.find_leaders(examples), split_count, weights, true)
+fn Outcome.of(
+  take examples: List<Example>,
+  split_count: Size,
+  weights: [Int]? = none,
+  is_by_label: Bool = true,
+) -> Outcome {
+  proposed = propose(examples, groups.find_leaders(examples), split_count, weights, is_by_label)
   sizes = weights.map(_ => proposed.sizes.map(each => each.intended))
-  Outcome { examples, split_count, sizes, homes: proposed.destinations }
+  Outcome { examples, split_count, sizes, is_by_label, homes: proposed.destinations }
 }
 
 // How far each label's count in each split lies outside what's intended.
@@ -41,7 +52,8 @@ fn Outcome.distances(self) -> List<Int> {
 
 // The cost that the ticket gives.
 fn Outcome.cost(self) -> Int {
-  var cost = 10 * (@distances() + @excess()).sum(distance => distance * distance)
+  distances = if @is_by_label { @distances() + @excess() } else { @excess() }
+  var cost = 10 * distances.sum(distance => distance * distance)
   for at, example in @examples {
     if @homes[at] != example.split { cost += 1 }
   }
@@ -141,6 +153,24 @@ test "500 videos with every fifth frame in test leave each class its share there
     == [400, 400, 400, 400, 400]
 }
 
+// The plans that exchange two unpinned groups of one size, each with one label.
+fn Outcome.exchanges(self) -> List<Outcome> {
+  with_one_label = @unpinned_groups()
+    .filter(group => group.all(at => @examples[at].label == @examples[group[0]].label))
+  var found = List<Outcome>()
+  for a in with_one_label {
+    for b in with_one_label {
+      if a.size != b.size or @homes[a[0]] >= @homes[b[0]] { continue }
+      var exchanged = copy self
+      for at in a { exchanged.homes[at] = @homes[b[0]] }
+      for at in b { exchanged.homes[at] = @homes[a[0]] }
+      found.push(exchanged)
+    }
+  }
+
+  found
+}
+
 test "exchanging two unpinned groups of one size, each with one label, never lowers the cost" {
   set_time_limit(120s)
   (chance_of_pin, rounds) = each((0.0, 150), (0.3, 300))
@@ -148,19 +178,9 @@ test "exchanging two unpinned groups of one size, each with one label, never low
   for _ in 0..rounds {
     outcome =
       draw_outcome(edit rng, 2 + rng.below(40), 1 + rng.below(5), 2 + rng.below(4), chance_of_pin)
-    (examples, homes, cost) = (outcome.examples, outcome.homes, outcome.cost())
-    with_one_label = outcome.unpinned_groups()
-      .filter(group => group.all(at => examples[at].label == examples[group[0]].label))
-    for a in with_one_label {
-      for b in with_one_label {
-        if a.size != b.size or homes[a[0]] >= homes[b[0]] { continue }
-        var exchanged = copy outcome
-        for at in a { exchanged.homes[at] = homes[b[0]] }
-        for at in b { exchanged.homes[at] = homes[a[0]] }
-        expect exchanged.cost() >= cost
-        tried += 1
-      }
-    }
+    (cost, exchanges) = (outcome.cost(), outcome.exchanges())
+    expect exchanges.all(exchanged => exchanged.cost() >= cost)
+    tried += exchanges.size
   }
 
   expect tried > 5000
@@ -323,4 +343,76 @@ test "with a tenth of 2,000 patients pinned, no distance exceeds 2" {
   examples = with_pins(patients(edit rng, each(0.0, 0.2), 0.1), 0.1)
   outcome = Outcome.of(examples, 3, [70, 15, 15])
   expect outcome.keeps_pins() and outcome.distances().all(distance => distance <= 2)
+}
+
+// The splits as they are today, to set beside the proposal.
+fn Outcome.staying(self) -> Outcome { Outcome { ..self, homes: @examples.map(each => each.split) } }
+
+// Whether the proposal has no moves, or costs less than having none.
+fn Outcome.is_worth_its_moves(self) -> Bool {
+  @homes == @staying().homes or @cost() < @staying().cost()
+}
+
+// What the same command proposes once its moves have been made.
+fn second_outcome(take examples: List<Example>, weights: [Int], is_by_label: Bool) -> Outcome {
+  for at, home in Outcome.of(examples, weights.size, weights, is_by_label).homes {
+    examples[at].split = home
+  }
+
+  Outcome.of(examples, weights.size, weights, is_by_label)
+}
+
+test "once the moves are made, any further moves cost less than staying" {
+  set_time_limit(120s)
+  (is_by_label, chance_of_pin) = (each(true, false), each(0.0, 0.2))
+  var rng = random.new(7)
+  for _ in 0..if is_by_label { 150 } else { 1500 } {
+    weights = List.filled_by(4 + rng.below(4), _ => 1 + rng.below(9))
+    drawn = draw(edit rng, 8 + rng.below(30), 2 + rng.below(12), weights.size)
+    outcome = second_outcome(with_pins(drawn, chance_of_pin), weights, is_by_label)
+    expect outcome.staying().keeps_rule_on_sizes() and outcome.is_worth_its_moves()
+    expect outcome.keeps_rule_on_sizes() and outcome.keeps_pins()
+    cost = outcome.cost()
+    expect not is_by_label or outcome.exchanges().all(exchanged => exchanged.cost() >= cost)
+  }
+}
+
+// Each group is given by its split, its size and whether it's pinned.
+fn whole_groups(given: [(Size, Size, Bool)]) -> List<Example> {
+  var examples = List<Example>()
+  for source, (split, size, is_pinned) in given {
+    for _ in 0..size {
+      at = examples.size
+      examples.push(Example { ..example(split, at, at, "{source}"), is_pinned })
+    }
+  }
+
+  examples
+}
+
+test "without labels, clean splits that pins overfill aren't moved for a tie or a dearer plan" {
+  tie = whole_groups([
+    (1, 1, true),
+    (2, 3, false),
+    (2, 7, false),
+    (0, 1, false),
+    (0, 8, false),
+    (0, 1, false),
+    (1, 1, true),
+  ])
+  dearer = whole_groups([
+    (4, 4, true),
+    (0, 4, false),
+    (1, 3, false),
+    (1, 3, false),
+    (0, 2, false),
+    (0, 9, false),
+    (1, 4, false),
+    (5, 2, false),
+    (2, 2, false),
+  ])
+  (examples, weights) =
+    each<(List<Example>, List<Int>)>((tie, [10, 1, 9, 1, 1]), (dearer, [15, 10, 2, 1, 1, 4]))
+  outcome = Outcome.of(examples, weights.size, weights, is_by_label: false)
+  expect outcome.staying().keeps_rule_on_sizes() and outcome.is_worth_its_moves()
 }
