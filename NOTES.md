@@ -29,6 +29,9 @@
 12. No proposal moves a pinned example. Pins come before the sizes and the labels' counts.
 13. Pins have no say in what's a leak or a label conflict, or in the intended sizes and counts, toward
     which pinned examples count. Without `--pin`, nothing is pinned, and neither report mentions pins.
+14. If today's splits divide no group and keep rule 5, a proposal with moves costs less than leaving
+    everything where it is. The one exception is by label, with no pins and no two examples connected,
+    where every label gets its intended counts, whatever the cost says.
 
 ## Other rules
 - Every name of a regular file is an example. Pipes, sockets and devices are listed as ignored, and
@@ -66,8 +69,6 @@
 - The proposal can leave a split empty, if its groups are too large, and the text report then says so.
 - With `--by-label`, each label has an intended count in each split: today's, or with `--sizes` its
   share of the split's intended size, rounded either way. Examples without a label count as one more.
-- With `--by-label`, if there are no pins and no two examples are connected, every label gets its
-  intended counts, whatever the cost says.
 - `--by-label` is refused if no example has a label, even if that's because there are no examples or
   `--label` fits none.
 - The text report warns of each split that has examples of a label now and would end with none.

@@ -79,6 +79,10 @@ It looks for a plan with a low cost, which is 1 for each example that moves, plu
 of each split's distance from its intended size. That's a search, and may not find the very best plan.
 Of two plans that it finds, it keeps the cheaper.
 
+If today's splits divide no group, and moving any one unpinned group wouldn't bring the sizes nearer, it
+only proposes moves that cost less than leaving everything where it is. A tie means no moves. That holds
+with any options, except that by label, with no pins and no two examples connected, the counts come first.
+
 The text report warns if a split has examples of a label now, and would end with none.
 
 A move's landing path is its new split, followed by the example's path below its own split. If nothing

@@ -51,6 +51,24 @@ pub fn balance(take parcels: List<Parcel>, targets: [Size]) -> List<Parcel> {
       or Plan.new(result, targets).cost() < Plan.new(old parcels, targets).cost()
   }
 
+  found = Plan.new(search(parcels, targets), targets)
+  today = Plan.new(parcels, targets)
+  if today.may_stay() and today.cost() <= found.cost() { today.parcels } else { found.parcels }
+}
+
+// Whether having no moves would divide no group, and keep the rules on sizes.
+pub fn may_stay(parcels: [Parcel], targets: [Size]) -> Bool {
+  Plan.new(parcels, targets).may_stay()
+}
+
+fn search(take parcels: List<Parcel>, targets: [Size]) -> List<Parcel> {
+  claim keep_sizes_and_pins(result, old parcels)
+  claim every split, target in targets {
+    is_near_unless_pinned(load(result, split) - target, result)
+  }
+
+  claim is_even(result, targets)
+
   var plan = Plan.new(settle_within_reach(parcels, targets), targets)
   plan.improve()
   if plan.excess.all(excess => excess == 0) { return plan.parcels }
@@ -166,6 +184,17 @@ fn Plan.new(take parcels: List<Parcel>, targets: [Size]) -> Plan {
   }
 
   Plan { parcels, targets, excess }
+}
+
+fn Plan.may_stay(self) -> Bool {
+  claim result == (are_whole(@parcels) and is_even(@parcels, @targets))
+  claim if result {
+    every excess in @excess { is_near_unless_pinned(excess, @parcels) }
+  }
+
+  if @parcels.any(parcel => parcel.shares.size != 1) { return false }
+  emptiest = @excess.find_min_by(excess => excess) else return true
+  @parcels_that_narrow_gap(emptiest).is_empty()
 }
 
 fn Plan.move(edit self, at: Size, to: Size) {

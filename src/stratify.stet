@@ -29,18 +29,28 @@ pub fn choose_homes(
     return plan.homes
   }
 
+  found = search(plan, counts, targets)
+  if found.cost() < plan.cost() or not balance.may_stay(parcels, targets) { return found.homes }
+
+  // The search did no better than staying. An exchange still might, and none may be left that
+  // would.
+  exchange.exchange_equals(edit plan)
+  plan.homes
+}
+
+fn search(take plan: Tally, counts: [List<Size>], targets: [Size]) -> Tally {
   plan.move_all(draft(plan, counts))
-  approach_sizes(edit plan, labels.size)
-  plan.move_all(homes_of(balance.settle_near(parcels, plan.homes, targets)))
+  approach_sizes(edit plan, counts.size)
+  plan.move_all(homes_of(balance.settle_near(plan.parcels, plan.homes, targets)))
   polish(edit plan)
 
   // The search that ignores labels is better at exact sizes, and sometimes that's worth more.
   var plain = copy plan
-  plain.move_all(homes_of(balance.balance(parcels, targets)))
-  if plain.cost() >= plan.cost() { return plan.homes }
+  plain.move_all(homes_of(balance.balance(plan.parcels, targets)))
+  if plain.cost() >= plan.cost() { return plan }
 
   polish(edit plain)
-  plain.homes
+  plain
 }
 
 fn homes_of(parcels: [Parcel]) -> List<Size> { parcels.map(parcel => parcel.home) }

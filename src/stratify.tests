@@ -416,3 +416,27 @@ test "without labels, clean splits that pins overfill aren't moved for a tie or 
   outcome = Outcome.of(examples, weights.size, weights, is_by_label: false)
   expect outcome.staying().keeps_rule_on_sizes() and outcome.is_worth_its_moves()
 }
+
+// The search finds nothing cheaper than staying here, but one exchange is.
+test "clean splits aren't left alone if an exchange would lower the cost" {
+  // Each group is given by its split, and a letter for each example's label.
+  given: List<(Size, Str)> = [
+    (0, "cc"),
+    (3, "ccccccccc"),
+    (2, "cc"),
+    (1, "dncccn"),
+    (5, "n"),
+    (0, "nnnc"),
+    (3, "c"),
+    (0, "cc"),
+    (4, "ddddddd"),
+    (5, "ddcn"),
+    (4, "cccccc"),
+  ]
+  var examples = whole_groups(given.map(((split, letters)) => (split, letters.size, false)))
+  for at, letter in given.flat_map(group => group.1.char_list()) { examples[at].label = "{letter}" }
+
+  outcome = Outcome.of(examples, 6, [5, 4, 1, 6, 7, 3])
+  expect outcome.staying().keeps_rule_on_sizes() and outcome.cost() < outcome.staying().cost()
+  expect outcome.exchanges().all(exchanged => exchanged.cost() >= outcome.cost())
+}
