@@ -238,7 +238,7 @@ test "an empty file is in a move's way, and a missing folder isn't" with scenari
            -> train/oslo_1 (same source: oslo)
 
       Proposed moves:
-        test/new/oslo_3 -> train
+        test/new/oslo_3 -> train (rest of group)
         test/old/oslo_4 -> train (name taken)
         test/oslo_2 -> train (name taken)
       Don't make the marked moves with a plain mv.
@@ -255,6 +255,81 @@ test "an empty file is in a move's way, and a missing folder isn't" with scenari
       5 examples, 1 contaminated group, 3 leaks, 0 label conflicts, 3 moves.
 
       """
+  })
+}
+
+test "a marked move marks the rest of its group, even a clean one" with scenarios {
+  files = [
+    ("train/a_1", "1"),
+    ("train/a_2", "2"),
+    ("train/a_3", "3"),
+    ("train/b_1", "4"),
+    ("train/b_2", "5"),
+    ("test/a_5", "6"),
+    ("test/a_6", "7"),
+    ("test/b_1", ""),
+  ]
+  with_files(files, () => {
+    run = run_command(`-s {*}_* train test`)
+    expect run.exit_code == 1
+    expect run.stdout == """
+      Contaminated group 1: 3 in train, 2 in test
+          train/a_1
+          train/a_2
+          train/a_3
+          test/a_5
+          test/a_6
+        Leak: test/a_5
+           -> train/a_1 (same source: a)
+        Leak: test/a_6
+           -> train/a_1 (same source: a)
+
+      Proposed moves:
+        train/b_1 -> test (name taken)
+        train/b_2 -> test (rest of group)
+        test/a_5 -> train
+        test/a_6 -> train
+      Don't make the marked moves with a plain mv.
+
+      Ignored:
+        test/b_1 (empty)
+
+      Split  Now  Intended  Proposed
+      train    5         5         5
+      test     2         2         2
+
+      7 examples, 1 contaminated group, 2 leaks, 0 label conflicts, 4 moves.
+
+      """
+  })
+}
+
+test "JSON marks the rest of a group that's joined through a copy" with scenarios {
+  files = [
+    ("train/a_1", "1"),
+    ("train/a_2", "2"),
+    ("train/d_1", "3"),
+    ("val/b_1", "2"),
+    ("val/c_1", "4"),
+    ("test/a_1", "5"),
+  ]
+  with_files(files, () => {
+    run = run_command(`-s {*}_* --sizes 4,1,1 --json train val test`)
+    expect run.exit_code == 1
+    expect run.stdout
+      == `{"verdict":"faulty","splits":[{"name":"train","now":3,"intended":4,"proposed":4},`
+        + `{"name":"val","now":2,"intended":1,"proposed":1},{"name":"test","now":1,"intended":1,`
+        + `"proposed":1}],"largest_group":4,"without_source":0,`
+        + `"contaminated_groups":[{"members":[{"path":"train/a_1","split":"train"},`
+        + `{"path":"train/a_2","split":"train"},{"path":"val/b_1","split":"val"},`
+        + `{"path":"test/a_1","split":"test"}],"leak_count":2,"leaks":[{"path":"val/b_1",`
+        + `"chain":[{"path":"train/a_2","reason":"same_contents"}]},{"path":"test/a_1",`
+        + `"chain":[{"path":"train/a_1","reason":"same_source","source":"a"}]}]}],`
+        + `"label_conflicts":[],"moves":[{"path":"train/d_1","from":"train","to":"test"},`
+        + `{"path":"val/b_1","from":"val","to":"train","caution":"rest_of_group"},`
+        + `{"path":"test/a_1","from":"test","to":"train","caution":"name_taken"}],"ignored":[],`
+        + `"unread":[],"no_source":[],"no_label":[]}`
+        + "\n"
   })
 }
 
