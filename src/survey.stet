@@ -61,6 +61,16 @@ pub type Survey {
   // The proposal never divides a group, however many steps it spans.
   claim groups.keeps_groups(@proposal.destinations, @examples)
   claim pins.are_kept(@proposal.destinations, @examples)
+  // A group's moves are all marked or all unmarked.
+  claim @cautions.size == @examples.size and every a, first in @examples {
+    every b, second in @examples {
+      if groups.are_connected(@examples, a, b)
+          and first.split != @proposal.destinations[a]
+          and second.split != @proposal.destinations[b] {
+        (@cautions[a] is none) == (@cautions[b] is none)
+      }
+    }
+  }
   claim @proposal.sizes.size == @splits.size and @proposal.has_true_and_near_sizes(@examples)
   claim @proposal.is_even(@examples)
   claim every label in (@proposal.labels else []) { label.has_its_members(@examples) }
@@ -144,6 +154,15 @@ spec fn Survey.split_after(self, moves: [Move], example: Example) -> Text? {
   @splits.get(example.split)
 }
 
+// The same, if the user leaves out the marked moves.
+spec fn Survey.split_after_unmarked(self, moves: [Move], example: Example) -> Text? {
+  if moves.first_where(move => move.path == example.path) is some(move) and move.caution is none {
+    return move.to
+  }
+
+  @splits.get(example.split)
+}
+
 // Moves name examples by their paths, so they'd be ambiguous without this.
 spec fn Survey.has_one_file_per_path(self) -> Bool {
   every a in @examples {
@@ -184,7 +203,18 @@ pub fn Survey.moves(self) -> List<Move> {
     }
   }
 
-  // Nor do they take a pinned example from its split.
+  // Making just the unmarked ones parts no connected examples that share a split today.
+  claim if @has_one_file_per_path() {
+    every a, first in @examples {
+      every b, second in @examples {
+        if groups.are_connected(@examples, a, b) and first.split == second.split {
+          @split_after_unmarked(result, first) == @split_after_unmarked(result, second)
+        }
+      }
+    }
+  }
+
+  // No move takes a pinned example from its split.
   claim if @has_one_file_per_path() {
     every example in @examples {
       if example.is_pinned { @split_after(result, example) == @splits.get(example.split) }

@@ -143,6 +143,9 @@ def check_proposal(report, groups, weights):
         assert homes[move["path"]] == move["from"] != move["to"]
         homes[move["path"]] = move["to"]
     assert all(len({homes[path] for path in group}) == 1 for group in groups)
+    for group in groups:
+        marks = {move.get("caution") for move in report["moves"] if move["path"] in group}
+        assert marks == {None} or None not in marks and marks != {"rest_of_group"}
     for split in report["splits"]:
         assert split["proposed"] == list(homes.values()).count(split["name"])
         if "pinned" not in report:
@@ -178,6 +181,7 @@ def describe(start, link):
 
 def move_lines(moves):
     marks = {None: "", "name_taken": " (name taken)", "symbolic_link": " (symbolic link)"}
+    marks["rest_of_group"] = " (rest of group)"
     lines = [f"  {move['path']} -> {move['to']}{marks[move.get('caution')]}" for move in moves]
     if any("caution" in move for move in moves):
         lines.append("Don't make the marked moves with a plain mv.")

@@ -90,6 +90,19 @@ def reason_to_mark(move, moves, examples):
     return next((reason for reason, applies in reasons.items() if applies), (None, "unmarked"))
 
 
+def group_of(path, examples):
+    """No source is read here, so a group is the examples that have the same contents."""
+    return {other for other in examples if other.read_bytes() == path.read_bytes()}
+
+
+def reasons_to_mark(moves, examples):
+    """A move that has no reason of its own is marked if another of its group has one."""
+    own = {path_of(move): reason_to_mark(move, moves, examples) for move in moves}
+    marked = {path for path, (mark, _) in own.items() if mark}
+    rest = {other for path in marked for other in group_of(path, examples)} - marked
+    return [("rest_of_group", "group") if path in rest else own[path] for path in own]
+
+
 def entries():
     """Everything on the disk, without following links."""
     stats = {path: path.lstat() for path in Path().rglob("*")}
@@ -119,6 +132,12 @@ def check_harmless(moves, examples, rng):
     for path, expected in contents.items():
         assert landings.get(path, path).read_bytes() == expected
 
+    homes = {}
+    for path in examples:
+        home = landings.get(path, path).parts[0]
+        together = (contents[path], path.parts[0])
+        assert homes.setdefault(together, home) == home, "the moves made a new leak"
+
 
 def check_drawn_tree(rng):
     """Returns the reasons that came up."""
@@ -129,7 +148,7 @@ def check_drawn_tree(rng):
     listed = [path for split in SPLITS for path in walk(Path(split))]
     examples = [path for path in listed if path.stat().st_size and not {*path.parents} & {*unread}]
 
-    reasons = [reason_to_mark(move, moves, examples) for move in moves]
+    reasons = reasons_to_mark(moves, examples)
     if not unread:
         check_harmless(moves, examples, rng)
     assert [move.get("caution") for move in moves] == [mark for mark, _ in reasons]
@@ -161,7 +180,7 @@ for seed in range(600):
         seen.update(check_drawn_tree(random.Random(seed)))
     except Exception as error:
         raise AssertionError(f"with seed {seed}") from error
-assert len(seen) == 9, f"some reason never came up, apart from {seen}"
+assert len(seen) == 10, f"some reason never came up, apart from {seen}"
 
 enter("numbered")
 check_numbered_splits()
