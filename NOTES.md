@@ -1,10 +1,10 @@
 # Notes
 
 ## Open questions
-- **What should happen if two connected examples are pinned in different splits?** The ticket doesn't
-  say, and any proposal would have to divide their group (rule 1) or move one of them (rule 12). So the
-  run is refused with exit code 2, and names two such examples for each of those groups. It prints no
-  report, so their chains take a run without `--pin`. Would you rather have a report with no proposal?
+- **Should a move be marked if it lands in a folder that another split has a link to?** With
+  `train/link -> ../test/a`, the move `train/a/x -> test` gives the file a second name, `train/link/x`,
+  and so makes a leak, against rule 15. None of the given reasons for a mark applies, and rule 9 allows no
+  others, so it's unmarked. README.md gives it as a limit, and the next survey reports the leak.
 
 ## Rules that must always hold
 1. The proposal never puts two connected examples in different splits, however many steps join them.
@@ -32,6 +32,9 @@
 14. If today's splits divide no group and keep rule 5, a proposal with moves costs less than leaving
     everything where it is. The one exception is by label, with no pins and no two examples connected,
     where every label gets its intended counts, whatever the cost says.
+15. A group's moves are all marked or all unmarked, so making all the unmarked ones never creates a leak.
+    This supposes that no split has a link to a folder in another (see the open question).
+16. If two connected examples are pinned in different splits, the run is refused with no report.
 
 ## Other rules
 - Every name of a regular file is an example. Pipes, sockets and devices are listed as ignored, and

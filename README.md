@@ -87,13 +87,15 @@ The text report warns if a split has examples of a label now, and would end with
 
 A move's landing path is its new split, followed by the example's path below its own split. If nothing
 has changed since a complete survey, you can make the unmarked moves with `mkdir -p` and `mv`, in any
-order, within the limits below. **Don't make the marked moves with a plain `mv`,** which could
-destroy a file or break a link.
+order, within the limits below. A group's moves are all marked or all unmarked, so making all the
+unmarked ones creates no leak. **Don't make the marked moves with a plain `mv`,** which could destroy a
+file, break a link or divide a group.
 
 | Mark | `"caution"` in JSON | When |
 |-|-|-|
 | `(name taken)` | `"name_taken"` | Anything is at the landing path, even a copy or a file that's also to move. Or something other than a folder, or a link to one, stands where the path needs a folder. Or another move has the same landing path, or one of the two needs a folder where the other lands. Or the path can't be looked up. |
 | `(symbolic link)` | `"symbolic_link"` | The name isn't taken, but the example, or another that's the same file, is a symbolic link or lies behind one below its split. Or the landing path goes through one below its split. |
+| `(rest of group)` | `"rest_of_group"` | Neither of those applies, but one of them does to another move of the same group, contaminated or not. Make this move together with its group's others, since by itself it could create a leak. |
 
 ### By label
 With `--by-label`, each label has an intended count in each split. That's today's, or with `--sizes` the
@@ -146,6 +148,8 @@ Each pattern adds about a third of a second on a million files.
 - **Hidden files are examples,** so the same `.gitignore` in two splits is a leak.
 - **The marks go by paths and symbolic links.** They miss two landing paths that differ only in case,
   on a disk that ignores it, and a folder that's mounted at two places in the splits.
+- **A link to a folder in another split** shows whatever lands in that folder in both splits, so even an
+  unmarked move can make a leak there. Survey again after the moves.
 
 ## How far it's checked
 The proofs cover what the survey concludes from the facts that it found. Two jobs are only tested:
@@ -164,7 +168,8 @@ That a good command isn't refused is only tested.
 |-|-|
 | **No leak is missed.** Any two connected examples in different splits are in one contaminated group, and each member outside the group's earliest split is a leak. If no two are connected across splits, no group is contaminated. | That a reported group has no other members is only tested. |
 | **Each chain is true.** Every step joins two examples that share what its reason says, and the chain ends in the group's earliest split. | That each leak has a chain is checked as it's printed. That it's a shortest one is only tested. |
-| **The moves never divide a group.** Once they've all been made, each example is in its proposed split, and connected examples are in the same one. | That takes the marked moves too: making only the unmarked ones can create a leak. It supposes that each move affects just the file that it names, and that no path was listed as two different files. That the moves are few is only tested. |
+| **The moves never divide a group.** Once they've all been made, each example is in its proposed split, and connected examples are in the same one. | That takes the marked moves too. It supposes that each move affects just the file that it names, and that no path was listed as two different files. That the moves are few is only tested. |
+| **The unmarked moves divide no group further.** A group's moves are all marked or all unmarked. Once just the unmarked ones have all been made, connected examples that shared a split still do. | It supposes the same as the row above, and that no link gives a moved file a second name. |
 | **No pinned example moves.** Each is proposed for the split that it's in, and is in none of the moves. Pins clash exactly when two connected examples are pinned in different splits, and then there's no proposal. | |
 | **An unmarked move has a free name.** Nothing was at its landing path when that was looked up, and no other move has the same landing path. No name of its file in the splits is a symbolic link, or lies behind one. | The rest of what makes `mv` safe is only tested: the folders on the way to the landing path, and that each mark reaches the report with its own move. So is that no move is marked without a reason. |
 | **The sizes are true.** Now and Proposed are the real counts. Intended is today's size, or the split's proportion rounded up or down. | Reading the proportions from `--sizes` is only tested. |
@@ -197,6 +202,7 @@ The compiler checks that the program only reads files.
   and the whole text against the JSON. That includes the lists of what the rules missed, the warning,
   the labels' table and pins. Another test carries out the printed moves and surveys again.
 - **The marks.** On 600 random trees whose names often clash, they're checked against a slow reference.
-  If the survey is complete, the unmarked moves are then made with the real `mv`, and nothing may be lost.
+  If the survey is complete, the unmarked moves are then made with the real `mv`, and nothing may be lost,
+  nor any copies parted.
 - **Size and odd input:** 120,000 files in five splits, a chain of 20,000 steps, large files, a deep
   tree, pipes, and names with control characters or bytes that aren't UTF-8.

@@ -1,11 +1,13 @@
 // Finds the moves that a plain `mv` can't be trusted with.
 import file_details
-import ./examples { FileId }
+import ./examples { Example, FileId }
+import ./groups
 import ./scan { Found }
 
 pub table Caution | words: Str {
   name_taken      | "name taken"
   symbolic_link   | "symbolic link"
+  rest_of_group   | "rest of group"
 }
 
 // A path below a split. It needn't exist.
@@ -59,7 +61,7 @@ fn find_linked(files: [Found]) -> Set<FileId> {
   linked
 }
 
-// Returns the caution for each file's move to its destination, or none if it needs none.
+// Returns the caution that each file's move to its destination needs by itself, if any.
 pub fn find(splits: [Path], files: [Found], destinations: [Size]) -> List<Caution?> {
   require destinations.size == files.size and every to in destinations { to < splits.size }
   claim result.size == files.size
@@ -148,4 +150,61 @@ fn check_folder(path: Path) -> Caution? {
 // A path that can't be looked up isn't known to be free.
 fn is_free(path: Path) -> Bool {
   (file_details.metadata(path, follow: false) is none) catch _ { false }
+}
+
+// Whether each group's moves are all marked or all unmarked.
+pub spec fn mark_whole_groups(
+  cautions: [Caution?],
+  examples: [Example],
+  destinations: [Size],
+) -> Bool {
+  opaque
+
+  cautions.size == examples.size
+    and destinations.size == examples.size
+    and every a, first in examples {
+      every b, second in examples {
+        if groups.are_connected(examples, a, b)
+            and first.split != destinations[a]
+            and second.split != destinations[b] {
+          (cautions[a] is none) == (cautions[b] is none)
+        }
+      }
+    }
+}
+
+// Making only some of a group's moves could divide it, so a caution for one holds them all back.
+pub fn with_rest_of_groups(
+  own: [Caution?],
+  examples: [Example],
+  leaders: [Size],
+  destinations: [Size],
+) -> List<Caution?> {
+  require examples.size == own.size, destinations.size == own.size
+  proved require groups.are_leaders(leaders, examples)
+  claim result.size == own.size and mark_whole_groups(result, examples, destinations)
+  claim every at, caution in own { caution is none or result[at] == caution }
+  claim every at, example in examples {
+    if own[at] is none and destinations[at] != example.split {
+      spec is_held_back = any other, caution in own {
+        caution is not none and leaders[other] == leaders[at]
+      }
+
+      if is_held_back { result[at] == :rest_of_group } else { result[at] is none }
+    }
+  }
+
+  var marked = Set<Size>()
+  for at, caution in own {
+    invariant every leader: Size {
+      marked.has(leader) == any done in 0..at { own[done] is not none and leaders[done] == leader }
+    }
+
+    if caution is not none { _ = marked.add(leaders[at]) }
+  }
+
+  List.filled_by(own.size, at => {
+    is_moved = destinations[at] != examples[at].split
+    own[at] else if is_moved and marked.has(leaders[at]) { :rest_of_group } else { none }
+  })
 }

@@ -1,5 +1,6 @@
 import io
 import system { FakeDisk }
+import ./samples { example }
 
 with Fs, Disk, FileInfo, FileControl = FakeDisk.new()
 
@@ -59,4 +60,15 @@ test "whichever lookup fails, no move loses its mark" {
   [none, none, some(:name_taken), some(:name_taken), some(_)] = cautions_of(files) else {
     panic("a mark was lost")
   }
+}
+
+test "a mark spreads to its group's other moves, but not to an example that stays or has its own" {
+  own: List<Caution?> = [none, none, :name_taken, none, :symbolic_link, none]
+  (sources, expected) = each<(Str, List<Caution?>)>(
+    ("aaabbc", [none, :rest_of_group, :name_taken, :rest_of_group, :symbolic_link, none]),
+    ("ababab", own),
+  )
+
+  examples = List.filled_by(own.size, at => example(min(at, 1), at, at, sources[at..at + 1]))
+  expect with_rest_of_groups(own, examples, groups.find_leaders(examples), [0; 6]) == expected
 }

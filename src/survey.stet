@@ -61,16 +61,8 @@ pub type Survey {
   // The proposal never divides a group, however many steps it spans.
   claim groups.keeps_groups(@proposal.destinations, @examples)
   claim pins.are_kept(@proposal.destinations, @examples)
-  // A group's moves are all marked or all unmarked.
-  claim @cautions.size == @examples.size and every a, first in @examples {
-    every b, second in @examples {
-      if groups.are_connected(@examples, a, b)
-          and first.split != @proposal.destinations[a]
-          and second.split != @proposal.destinations[b] {
-        (@cautions[a] is none) == (@cautions[b] is none)
-      }
-    }
-  }
+  claim @cautions.size == @examples.size
+    and cautions.mark_whole_groups(@cautions, @examples, @proposal.destinations)
   claim @proposal.sizes.size == @splits.size and @proposal.has_true_and_near_sizes(@examples)
   claim @proposal.is_even(@examples)
   claim every label in (@proposal.labels else []) { label.has_its_members(@examples) }
@@ -179,6 +171,31 @@ spec fn Survey.is_move_of(self, move: Move, at: Int) -> Bool {
     and @splits.get(@examples[at].split) == move.from
     and @splits.get(@proposal.destinations[at]) == move.to
     and @proposal.destinations[at] != @examples[at].split
+    and @cautions.get(at) is some(caution)
+    and move.caution == caution
+}
+
+proof fn Survey.unmarked_moves_place(self, moves: [Move], at: Int) {
+  require 0 <= at < @examples.size
+  require every move in moves {
+    any other in 0..@examples.size { @is_move_of(move, other) }
+  }
+
+  require @proposal.destinations[at] == @examples[at].split
+    or any move in moves { move.path == @examples[at].path }
+  claim if @has_one_file_per_path() {
+    spec split = if @cautions[at] is none {
+      @proposal.destinations[at]
+    } else {
+      @examples[at].split
+    }
+
+    @split_after_unmarked(moves, @examples[at]) == @splits.get(split)
+  }
+
+  prove every other, example in @examples {
+    if example.file == @examples[at].file { groups.are_connected(@examples, at, other) }
+  }
 }
 
 pub fn Survey.moves(self) -> List<Move> {
@@ -223,6 +240,15 @@ pub fn Survey.moves(self) -> List<Move> {
 
   var moves = List<Move>()
   for at, example in @examples {
+    invariant every move in moves {
+      any done in 0..at { @is_move_of(move, done) and not @examples[done].is_pinned }
+    }
+
+    invariant every done in 0..at {
+      @proposal.destinations[done] == @examples[done].split
+        or any move in moves { move.path == @examples[done].path }
+    }
+
     to = @proposal.destinations[at]
     if to != example.split {
       moves.push(Move {
@@ -232,6 +258,15 @@ pub fn Survey.moves(self) -> List<Move> {
         caution: @cautions[at],
       })
     }
+  }
+
+  prove every at, example in @examples {
+    if @has_one_file_per_path() {
+      spec split = if @cautions[at] is none { @proposal.destinations[at] } else { example.split }
+      @split_after_unmarked(moves, example) == @splits.get(split)
+    }
+  } by {
+    @unmarked_moves_place(moves, at)
   }
 
   moves
@@ -289,13 +324,14 @@ pub fn Survey.of(folders: [Path], rules: Rules) -> Survey {
   leaders = groups.find_leaders(examples)
   check_pins_agree(examples, leaders)
   proposal = propose(examples, leaders, folders.size, rules.weights, rules.is_by_label)
+  own_cautions = cautions.find(folders, listing.files, proposal.destinations)
   uncompared =
     comparison.unread.map(each => listing.files[each.file].place.omitted("{each.reason}"))
   Survey {
     splits: folders.map(folder => split_name(folder)),
     contaminated: leaks.find_contaminated(examples, leaders),
     conflicts: labels.find_conflicts(examples),
-    cautions: cautions.find(folders, listing.files, proposal.destinations),
+    cautions: cautions.with_rest_of_groups(own_cautions, examples, leaders, proposal.destinations),
     proposal,
     no_source: missed_by(rules.sources, examples, example => example.source is none),
     no_label: missed_by(rules.labels, examples, example => example.label is none),
