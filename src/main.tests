@@ -1017,6 +1017,43 @@ test "a pin fits a name or a path, and an example counts once" with scenarios {
   })
 }
 
+test "an exact pin fits just that name or that whole path, beside patterns and repeats"
+    with scenarios {
+  files = [
+    ("train/cat/1", "0"),
+    ("train/dog/1", "1"),
+    ("train/cat/2", "2"),
+    ("train/dog/a*b", "3"),
+    ("train/dog/x.gold", "4"),
+    ("train/cat/11", "5"),
+    ("train/dog/2", "6"),
+    ("train/dog/cat/2", "7"),
+    ("train/dog/axb", "8"),
+    ("test/cat/9", "9"),
+  ]
+  with_files(files, () => {
+    pins = `--pin 1 --pin dog/1 --pin cat/2 --pin 'a\*b' --pin *.gold --pin 1`
+    run = run_command("--sizes 1,1 {pins} train test")
+    expect run.exit_code == 0
+    expect run.stdout == """
+      Proposed moves:
+        train/cat/11 -> test
+        train/dog/2 -> test
+        train/dog/axb -> test
+        train/dog/cat/2 -> test
+
+      Split  Now  Intended  Proposed
+      train    9         5         5
+      test     1         5         5
+      5 examples are pinned.
+
+      10 examples, 0 contaminated groups, 0 leaks, 0 label conflicts, 4 moves.
+      No source was read for 10 examples.
+
+      """
+  })
+}
+
 test "pins come before the sizes" with scenarios {
   files = [
     ("train/1.csv", "1"),
@@ -1407,6 +1444,13 @@ test "each pin has to fit an example" with scenarios {
       expect run_command(`--pin * x y`) == refusal("--pin '*' fits no example")
     },
   )
+}
+
+test "an exact path is below the split, and is refused if it names the split too" with scenarios {
+  with_files([("train/cat/1", "1"), ("train/cat/2", "2"), ("test/cat/3", "3")], () => {
+    expect run_command(`--pin cat/1 --pin 2 --pin test/cat/3 train test`)
+      == refusal("--pin 'test/cat/3' fits no example")
+  })
 }
 
 test "a malformed pin is refused" with scenarios {

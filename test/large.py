@@ -106,6 +106,19 @@ def check_many_pins():
         assert [split["proposed"] for split in report["splits"]] == [90_000, *[7500] * 4]
 
 
+def check_pinned_list():
+    """5,000 of 100,000 scans are pinned, each by its name."""
+    train, test = begin("scans")
+    for number in range(100_000):
+        folder = test if number % 5 == 0 else train
+        (folder / f"patient{number // 4:05}_scan{number % 4}.png").write_text(str(number))
+
+    pins = [f"--pin=patient{patient:05}_scan0.png" for patient in range(0, 25_000, 5)]
+    command = [os.environ["PROGRAM"], "--json", "--source", "{*}_*", *pins, train, test]
+    run = subprocess.run(command, stdout=subprocess.PIPE, timeout=30)
+    assert json.loads(run.stdout)["pinned"] == 5000
+
+
 def check_large_files():
     """These are sparse files of 256 MiB, of which one differs in its last byte."""
     train, test = begin("large")
@@ -131,5 +144,6 @@ check_many_files()
 check_many_missed()
 check_many_labels()
 check_many_pins()
+check_pinned_list()
 check_large_files()
 check_deep_tree()
