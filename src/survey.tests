@@ -30,3 +30,37 @@ test "with rules, a label is what the first that fits reads, and never the folde
   expect examples_named(names, labels: [`*.{*}`, `{*}-*`]).map(example => example.label)
     == ["cat", none, "dog"]
 }
+
+// Some of these are exact, by name or by path, and some only look it.
+const some_pins: List<Text> = [
+  "a",
+  "b",
+  "1",
+  "é",
+  "d",
+  "d/a",
+  `d\/a`,
+  "e/a",
+  "d/e/a",
+  "/a",
+  "d/",
+  "#",
+  `\#`,
+  "d/?",
+  `d/\?`,
+  "*",
+  `\a`,
+]
+
+test "two pins hold what either fits by itself, and the first that fits nothing is refused" {
+  names = ["#", "1", "a", "d/?", "d/a", "d/e/a", "d/é"]
+  for at, name in names { Fs.files["train/{name}"] = List.filled(at + 1, u8(1)) }
+  patterns = [each(some_pins), each(some_pins)].map(text => Pattern.parse_without_braces(text))
+  rules = Rules { sources: [], labels: [], weights: none, pins: patterns }
+  if patterns.find_where(pin => not names.any(name => pin.fits(name))) is some(at) {
+    expect Survey.of(["train"], rules) fails UnfitPin { at }
+  } else {
+    expect Survey.of(["train"], rules).examples.map(example => example.is_pinned)
+      == names.map(name => patterns.any(pin => pin.fits(name)))
+  }
+}

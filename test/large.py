@@ -106,17 +106,42 @@ def check_many_pins():
         assert [split["proposed"] for split in report["splits"]] == [90_000, *[7500] * 4]
 
 
-def check_pinned_list():
-    """5,000 of 100,000 scans are pinned, each by its name."""
-    train, test = begin("scans")
-    for number in range(100_000):
-        folder = test if number % 5 == 0 else train
-        (folder / f"patient{number // 4:05}_scan{number % 4}.png").write_text(str(number))
+def timed(*arguments):
+    """Returns the run and its seconds of computing, which other work on the machine hardly changes."""
+    start = os.times().children_user
+    run = subprocess.run([os.environ["PROGRAM"], *arguments], capture_output=True, timeout=30)
+    return run, os.times().children_user - start
 
-    pins = [f"--pin=patient{patient:05}_scan0.png" for patient in range(0, 25_000, 5)]
-    command = [os.environ["PROGRAM"], "--json", "--source", "{*}_*", *pins, train, test]
-    run = subprocess.run(command, stdout=subprocess.PIPE, timeout=30)
-    assert json.loads(run.stdout)["pinned"] == 5000
+
+def check_pinned_lists():
+    """However a list spells 5,000 of 100,000 scans, it adds little time, even if it's refused."""
+    train, test = begin("scans")
+    paths = [f"ward#1/patient{number // 4:05}_scan#{number % 4}.png" for number in range(100_000)]
+    paths[::2] = [path.replace("#", "") for path in paths[::2]]
+    for number, path in enumerate(paths):
+        file = (test if number % 5 == 0 else train) / path
+        file.parent.mkdir(exist_ok=True)
+        file.write_text(str(number))
+
+    arguments = ["--json", "--source", "{*}_*", train, test]
+    _, plain = timed(*arguments)
+    exact_paths = [path.replace("#", r"\#") for path in paths]
+    names = [Path(path).name for path in exact_paths]
+    for pins, count in [
+        (names[::20], 5000),
+        (exact_paths[::20], 5000),
+        (names[1::20], 5000),
+        (exact_paths[1::20], 5000),
+        (names[-1:] * 5000, 1),
+        (["patient24999_*3.png", *names[::40], *exact_paths[20::40]], 5001),
+        ([*names[::20], "mistyped.png"], None),
+    ]:
+        run, seconds = timed(*(f"--pin={pin}" for pin in pins), *arguments)
+        assert seconds < 2 * plain + 2, f"{seconds} s with {pins[:2]}, and {plain} s without"
+        if count is None:
+            assert run.stderr == b"splitleaks: --pin 'mistyped.png' fits no example\n"
+        else:
+            assert json.loads(run.stdout)["pinned"] == count
 
 
 def check_large_files():
@@ -144,6 +169,6 @@ check_many_files()
 check_many_missed()
 check_many_labels()
 check_many_pins()
-check_pinned_list()
+check_pinned_lists()
 check_large_files()
 check_deep_tree()
