@@ -137,7 +137,9 @@ have to divide their group or move one of them. It exits with 2 and prints no re
 such examples from each of those groups. Run without `--pin` to see the leaks, and then move, remove or
 unpin one side.
 
-Each pattern adds about a third of a second on a million files.
+To pin a list of files, give each one's exact name, or its exact path below the split, with a backslash
+before any `*`, `?`, `#`, brace or backslash in it. Thousands of those add under a second. Each pattern with a
+wildcard adds about a third of a second on a million files.
 
 ### Limits
 - **Changes after the listing** are only noticed in files that are compared. A copy that's still being
@@ -204,5 +206,5 @@ The compiler checks that the program only reads files.
 - **The marks.** On 600 random trees whose names often clash, they're checked against a slow reference.
   If the survey is complete, the unmarked moves are then made with the real `mv`, and nothing may be lost,
   nor any copies parted.
-- **Size and odd input:** 120,000 files in five splits, a chain of 20,000 steps, large files, a deep
-  tree, pipes, and names with control characters or bytes that aren't UTF-8.
+- **Size and odd input:** 120,000 files in five splits, lists of 5,000 pins, a chain of 20,000 steps,
+  large files, a deep tree, pipes, and names with control characters or bytes that aren't UTF-8.

@@ -79,9 +79,56 @@ pub fn read_first(patterns: [Pattern], path: Str) -> Text? {
 
 pub fn Pattern.fits(self, path: Str) -> Bool { @read(path) is not none }
 
+// The one name or path that a pattern fits, if it has no wildcard.
+fn Pattern.exact_text(self) -> Text? {
+  var text = ""
+  for token in @tokens {
+    :literal(char) = token else return none
+    text.push_char(char)
+  }
+
+  text
+}
+
+// Patterns of which any may fit. A list of files can have thousands of exact ones, so those are
+// looked up, and not tried in turn. An exact path has a slash, so it's never taken for a name.
+pub type PatternSet { exact: Set<Text>, with_wildcards: List<Pattern> }
+
+pub fn PatternSet.of(patterns: [Pattern]) -> PatternSet {
+  PatternSet {
+    exact: Set.of(patterns.filter_map(pattern => pattern.exact_text())),
+    with_wildcards: patterns.filter(pattern => pattern.exact_text() is none),
+  }
+}
+
+pub fn PatternSet.fits(self, path: Str) -> Bool {
+  @exact.has(path)
+    or @exact.has(name_of(path))
+    or @with_wildcards.any(pattern => pattern.fits(path))
+}
+
+// Returns the position of the first pattern that fits none of the paths.
+pub fn find_unfit(patterns: [Pattern], paths: [Str]) -> Size? {
+  var unseen = PatternSet.of(patterns).exact
+  for path in paths {
+    if unseen.is_empty() { break }
+    _ = unseen.swap_remove(path)
+    _ = unseen.swap_remove(name_of(path))
+  }
+
+  patterns.find_where(pattern => {
+    if pattern.exact_text() is some(text) { return unseen.has(text) }
+    not paths.any(path => pattern.fits(path))
+  })
+}
+
+fn name_of(path: Str) -> Str {
+  if path.cut_last('/') is (_, some(name)) { name } else { path }
+}
+
 // An empty part is none, since it would join files that have nothing in common.
 fn Pattern.read(self, path: Str) -> Text? {
-  subject = if not @sees_folders and path.cut_last('/') is (_, some(name)) { name } else { path }
+  subject = if @sees_folders { path } else { name_of(path) }
   chars = subject.char_list()
   starts = try @align(chars)
 

@@ -6,7 +6,7 @@ import ./examples { Example }
 import ./groups
 import ./labels
 import ./leaks { Contaminated }
-import ./pattern { Pattern }
+import ./pattern { Pattern, PatternSet }
 import ./pins
 import ./proposal { Proposal, propose }
 import ./quotas { Label, count_placed }
@@ -312,13 +312,15 @@ pub fn Survey.of(folders: [Path], rules: Rules) -> Survey {
 
   if fits_no_file(rules.sources, listing.files) { fail UnfitRule.source }
   if fits_no_file(rules.labels, listing.files) { fail UnfitRule.label }
-  for at, pin in rules.pins {
-    if not listing.files.any(file => pin.fits(file.place.below_split)) { fail UnfitPin { at } }
+  if pattern.find_unfit(rules.pins, listing.files.map(file => file.place.below_split[..]))
+      is some(at) {
+    fail UnfitPin { at }
   }
 
   comparison = contents.compare(listing.files)
+  pinned = PatternSet.of(rules.pins)
   examples = List.filled_by(listing.files.size, at => {
-    example_of(listing.files[at], comparison.originals[at], rules)
+    example_of(listing.files[at], comparison.originals[at], rules, pinned)
   })
 
   leaders = groups.find_leaders(examples)
@@ -375,7 +377,7 @@ fn missed_by(
 
 fn split_name(folder: Path) -> Text { folder.display().trim_suffix("/") }
 
-fn example_of(found: Found, original: Size, rules: Rules) -> Example {
+fn example_of(found: Found, original: Size, rules: Rules, pinned: PatternSet) -> Example {
   Example {
     path: found.place.path.display(),
     split: found.place.split,
@@ -384,6 +386,6 @@ fn example_of(found: Found, original: Size, rules: Rules) -> Example {
     source: pattern.read_first(rules.sources, found.place.below_split),
     label: rules.label(found.place.below_split),
     is_through_link: found.place.is_through_link,
-    is_pinned: rules.pins.any(pin => pin.fits(found.place.below_split)),
+    is_pinned: pinned.fits(found.place.below_split),
   }
 }
