@@ -1485,3 +1485,20 @@ test "pins that would divide a group are refused, however many steps join them" 
     }
   })
 }
+
+fn make_broken_link(path: Path) {
+  main_host().edit_disk(disk => with Fs, Disk, FileInfo, FileControl = edit disk {
+    file_details.make_symlink("/unmounted/c", path) catch e { panic("{e}") }
+  })
+}
+
+test "a pin that only fits a broken link is refused, and the link is named" with scenarios {
+  with_files([("train/a", "1"), ("test/b", "2")], () => {
+    make_broken_link("test/c.checked")
+    expect run_command(`--pin *.checked train test`) == CommandResult {
+      exit_code: 2,
+      stderr: "splitleaks: --pin '*.checked' fits no example\n"
+        + "splitleaks: not read: test/c.checked (a link that leads to nothing)\n",
+    }
+  })
+}
