@@ -1502,3 +1502,36 @@ test "a pin that only fits a broken link is refused, and the link is named" with
     }
   })
 }
+
+test "every refusal after the listing adds what the report has as unread by then" with scenarios {
+  // Only pins that clash are refused after the files have been compared.
+  (options, is_compared) = each(
+    (`--source {*}-*`, false),
+    (`--label {*}-*`, false),
+    ("--by-label", false),
+    ("--pin a_1 --pin gone", false),
+    (`--source {*}_* --pin a_*`, true),
+  )
+
+  arguments = "{options} {each("", "--json")} train test"
+  with_files([("train/a_1", "1"), ("test/a_2", "22"), ("test/b", "3")], () => {
+    var expected = run_command(arguments)
+    expect expected.exit_code == 2 and expected.stdout.is_empty()
+
+    if each(false, true) { make_broken_link("train/broken") }
+    if each(false, true) {
+      scenarios.write_file("test/secret/c", "4")
+      main_host().edit_disk(disk => { disk.denied = ["test/secret"] })
+    }
+
+    if is_compared and each(false, true) { forbid_reading("test/b") }
+
+    if run_command("train test").stdout.cut_text("Not read:\n") is (_, some(rest)) {
+      for line in rest.cut_text("\n\n").0.lines() {
+        expected.stderr += "splitleaks: not read: {line.trim()}\n"
+      }
+    }
+
+    expect run_command(arguments) == expected
+  })
+}

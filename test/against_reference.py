@@ -290,12 +290,20 @@ def check_missed(examples, rng):
     check_text(command, report, examples, run.returncode)
 
 
+def check_refusal(run, unread):
+    """A refused run prints no report, and ends by naming each broken link. Returns the rest."""
+    lines = [f"splitleaks: not read: {path} (a link that leads to nothing)\n" for path in unread]
+    assert (run.returncode, run.stdout) == (2, "")
+    assert run.stderr.endswith("".join(lines)) and run.stderr.count("not read") == len(unread)
+    return run.stderr.removesuffix("".join(lines))
+
+
 def check_by_label(command, plain, examples, groups, weights):
     """Only the proposal may differ from the `plain` report, which was made without the option."""
     command = [*command, "--by-label"]
-    run = subprocess.run([*command, "--json"], capture_output=True)
+    run = subprocess.run([*command, "--json"], capture_output=True, text=True)
     if not any(map(label_of, examples)):
-        assert (run.returncode, run.stdout) == (2, b"") and b"--by-label" in run.stderr
+        assert "--by-label" in check_refusal(run, [each["path"] for each in plain["unread"]])
         return
 
     report = json.loads(run.stdout)
@@ -327,7 +335,7 @@ def check_pins(command, plain, groups, weights, rng):
     command = [*command, *by_label, *(f"--pin={pin}" for pin in patterns)]
     run = subprocess.run([*command, "--json"], capture_output=True, text=True)
     if clashing or not all(fitting):
-        assert (run.returncode, run.stdout) == (2, "") and "--pin" in run.stderr
+        assert "--pin" in check_refusal(run, [each["path"] for each in plain["unread"]])
         check_clashes(run.stderr, clashing if all(fitting) else [], pinned)
         pin_outcomes["clash" if all(fitting) else "unfit"] += 1
         return
@@ -361,9 +369,9 @@ def check_case(seed):
 
     sizes = ["--sizes", ",".join(map(str, weights))] if weights else []
     command = [os.environ["PROGRAM"], "--source", "{*}_*", *sizes, *SPLITS]
-    run = subprocess.run([*command, "--json"], capture_output=True)
+    run = subprocess.run([*command, "--json"], capture_output=True, text=True)
     if examples and not any(map(source_of, examples)):
-        assert (run.returncode, run.stderr) == (2, b"splitleaks: --source fits no example's name\n")
+        assert check_refusal(run, broken) == "splitleaks: --source fits no example's name\n"
         return
 
     report = json.loads(run.stdout)
