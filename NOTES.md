@@ -14,7 +14,8 @@
 5. Without pins, each proposed split is near its intended size: never further off than the largest
    group's size. What a large group or the pins take from the other splits is shared among them, so
    that moving any one group that has no pinned example wouldn't bring the sizes nearer.
-6. A survey that couldn't read something says so, and never passes as clean.
+6. A run that listed the splits and couldn't read something says so, even if it's refused, and never
+   passes as clean.
 7. The survey changes none of my files.
 8. If nothing has changed since a complete survey, making all the unmarked moves with `mkdir -p` and
    `mv`, in any order, overwrites nothing, and leaves every example's contents readable at its old path

@@ -55,6 +55,10 @@ It exits with 0 if the splits are clean, 1 if there's a leak or a label conflict
 start, and 3 if something couldn't be read or the report couldn't be written, whatever else it found.
 If the report's reader stops early, as `| head` does, it ends quietly with 141, as other commands do.
 
+A run that's refused after the splits were listed, for its `--source`, `--label`, `--by-label` or pins,
+exits with 2 and prints no report. On standard error it also names each path that it has found unread
+so far, as in `splitleaks: not read: test/c.checked (a link that leads to nothing)`.
+
 A million small files take about 12 seconds and 800 MB on four cores, once they're in the disk cache.
 
 ### Patterns
@@ -162,7 +166,7 @@ The proofs cover what the survey concludes from the facts that it found. Two job
 
 Below, "connected" means through any number of steps, and a group is an example with all that are
 connected to it. A proof says nothing of a run that panics or never ends. A run that's refused, as for
-pins that clash, exits with 2 and reports no leaks, conflicts or unread files, even if there are some.
+pins that clash, exits with 2 and reports no leaks or conflicts, even if there are some.
 That a good command isn't refused is only tested.
 
 ### Proved
@@ -183,6 +187,7 @@ That a good command isn't refused is only tested.
 | **A change during the comparison is noticed.** Hashing or comparing a file fails unless, after its last read, it has the identity, size and times that it was listed with. | A file that isn't compared is never checked for changes, and NOTES.md says which writes don't show in the times. That the right file is looked up is only tested. |
 | **An empty file connects nothing.** No file that was empty when it was listed is an example. | |
 | **No label conflict is missed.** Any two identical examples with different labels are in one conflict. If there are no such two, there's no conflict. | That a conflict has no other examples is only tested. |
+| **A refusal doesn't hide what was unread.** If a run lists the splits and then prints no report, it names each path that the listing noted as unread. | The wording is only tested. So is that pins which clash name the right files among those that couldn't be compared. |
 | **The verdict and the exit code are right.** A survey exits with 3 if anything was noted as unread, or if writing the report fails. Otherwise it exits with 1 if there's a leak or a conflict, and with 0 if not. | That every failure to read gets noted is only tested. A closed pipe ends the run earlier, with 141. |
 
 The compiler checks that the program only reads files.

@@ -4,7 +4,8 @@ import io
 import system
 import ./json_report
 import ./pattern { Pattern }
-import ./survey { ClashingPins, Rules, Survey, UnfitPin, UnfitRule, Verdict }
+import ./scan { Omission }
+import ./survey { LateRefusal, Objection, Rules, Survey, Verdict }
 import ./text_report
 
 // Finds examples that are connected across data splits. Name the training folder first.
@@ -104,12 +105,26 @@ fn complain(exit_code: u8, message: Str) -> u8 {
   io.report(exit_code, "splitleaks: {system.unquoted_line(message)}")
 }
 
-fn refuse_clashes(clashes: ClashingPins) -> u8 {
-  for (first, second) in clashes.paths {
-    _ = complain(2, "--pin holds {first} and {second} in different splits, but they're connected")
+fn describe(objection: Objection, options: Options) -> List<Text> {
+  match objection {
+    :unfit_rule(rule) => [rule.message]
+    :unfit_pin(at) => ["--pin '{options.pins[at]}' fits no example"]
+    :clashing_pins(paths) => paths.map(((first, second)) => {
+      "--pin holds {first} and {second} in different splits, but they're connected"
+    }) + ["no proposal can divide a group. Run without --pin to see the leaks"]
   }
+}
 
-  complain(2, "no proposal can divide a group. Run without --pin to see the leaks")
+fn name_unread(omission: Omission) {
+  _ = complain(2, "not read: {omission.path} ({omission.why})")
+}
+
+fn refuse_late(refusal: LateRefusal, options: Options) -> u8 {
+  claim result == 2 and every omission in refusal.unread { name_unread(omission) called }
+
+  for message in describe(refusal.objection, options) { _ = complain(2, message) }
+  for omission in refusal.unread { name_unread(omission) }
+  2
 }
 
 fn main() -> u8 {
@@ -123,6 +138,11 @@ fn main() -> u8 {
 
   claim if run_survey failed _ { result == 2 }
 
+  // A run that's refused still names what its listing couldn't read.
+  claim after scan.list_splits(_) returned listing {
+    print_report called or every omission in listing.unread { name_unread(omission) called }
+  }
+
   // There's no other way to exit with 0, apart from --help.
   claim result != 0
     or cli.report called
@@ -132,13 +152,11 @@ fn main() -> u8 {
 
   options = cli.read<Options>("splitleaks", reject_repeats: true) catch e { return cli.report(e) }
   survey = run_survey(options) catch e {
-    return complain(2, match e {
-      Refusal(refusal) => refusal.message
-      UnfitRule(rule) => rule.message
-      UnfitPin(pin) => "--pin '{options.pins[pin.at]}' fits no example"
-      ClashingPins(clashes) => return refuse_clashes(clashes)
-      io.Error(error) => error.unquoted()
-    })
+    return match e {
+      Refusal(refusal) => complain(2, refusal.message)
+      LateRefusal(refusal) => refuse_late(refusal, options)
+      io.Error(error) => complain(2, error.unquoted())
+    }
   }
 
   print_report(survey, options) catch e {

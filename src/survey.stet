@@ -35,11 +35,15 @@ pub table UnfitRule | message: Str {
   by_label          | "--by-label needs labels, but no example has one"
 }
 
-// The position of a pin's pattern that fits no example.
-pub data UnfitPin { at: Size }
+// Why the rules don't suit the files.
+pub type Objection =
+  | unfit_rule(UnfitRule)
+  | unfit_pin(Size)  // the position of a pattern that fits no example
+  // two examples from each group that's pinned in several splits
+  | clashing_pins(List<(Text, Text)>)
 
-// Two examples from each group that's pinned in more than one split.
-pub data ClashingPins { paths: List<(Text, Text)> }
+// A refusal after the splits were listed. What couldn't be read may be its real cause.
+pub data LateRefusal { objection: Objection, unread: List<Omission> }
 
 pub type Survey {
   pub readonly splits: List<Text>,
@@ -295,7 +299,7 @@ pub fn Survey.of(folders: [Path], rules: Rules) -> Survey {
     }
   }
 
-  // Nothing that either step couldn't read is forgotten.
+  // Nothing that either step couldn't read is forgotten, even if the run is refused.
   claim if succeeds {
     any scan.list_splits(_) returned listing {
       any contents.compare(_) returned comparison {
@@ -305,30 +309,35 @@ pub fn Survey.of(folders: [Path], rules: Rules) -> Survey {
     }
   }
 
-  listing = scan.list_splits(folders)
-  if rules.is_by_label and listing.files.all(file => rules.label(file.place.below_split) is none) {
-    fail UnfitRule.by_label
+  claim if fails LateRefusal(refusal) {
+    every scan.list_splits(_) returned listing {
+      listing.unread.is_prefix_of(refusal.unread)
+        and every contents.compare(_) returned comparison {
+          refusal.unread.size == listing.unread.size + comparison.unread.size
+        }
+    }
   }
 
-  if fits_no_file(rules.sources, listing.files) { fail UnfitRule.source }
-  if fits_no_file(rules.labels, listing.files) { fail UnfitRule.label }
-  if pattern.find_unfit(rules.pins, listing.files.map(file => file.place.below_split[..]))
-      is some(at) {
-    fail UnfitPin { at }
+  listing = scan.list_splits(folders)
+  if rules.objection_to(listing.files) is some(objection) {
+    fail LateRefusal { objection, unread: listing.unread }
   }
 
   comparison = contents.compare(listing.files)
+  unread = listing.unread
+    + comparison.unread.map(each => listing.files[each.file].place.omitted("{each.reason}"))
   pinned = PatternSet.of(rules.pins)
   examples = List.filled_by(listing.files.size, at => {
     example_of(listing.files[at], comparison.originals[at], rules, pinned)
   })
 
   leaders = groups.find_leaders(examples)
-  check_pins_agree(examples, leaders)
+  if objection_to_pins(examples, leaders) is some(objection) {
+    fail LateRefusal { objection, unread }
+  }
+
   proposal = propose(examples, leaders, folders.size, rules.weights, rules.is_by_label)
   own_cautions = cautions.find(folders, listing.files, proposal.destinations)
-  uncompared =
-    comparison.unread.map(each => listing.files[each.file].place.omitted("{each.reason}"))
   Survey {
     splits: folders.map(folder => split_name(folder)),
     contaminated: leaks.find_contaminated(examples, leaders),
@@ -339,7 +348,7 @@ pub fn Survey.of(folders: [Path], rules: Rules) -> Survey {
     no_label: missed_by(rules.labels, examples, example => example.label is none),
     examples,
     ignored: listing.ignored,
-    unread: listing.unread + uncompared,
+    unread,
   }
 }
 
@@ -351,18 +360,28 @@ spec fn are_examples_of(examples: [Example], files: [Found], originals: [Size]) 
   }
 }
 
+fn Rules.objection_to(self, files: [Found]) -> Objection? {
+  if @is_by_label and files.all(file => @label(file.place.below_split) is none) {
+    return :unfit_rule(:by_label)
+  }
+
+  if fits_no_file(@sources, files) { return :unfit_rule(:source) }
+  if fits_no_file(@labels, files) { return :unfit_rule(:label) }
+  :unfit_pin(try pattern.find_unfit(@pins, files.map(file => file.place.below_split[..])))
+}
+
 fn fits_no_file(patterns: [Pattern], files: [Found]) -> Bool {
   if patterns.is_empty() or files.is_empty() { return false }
   files.all(file => pattern.read_first(patterns, file.place.below_split) is none)
 }
 
-fn check_pins_agree(examples: [Example], leaders: [Size]) {
+fn objection_to_pins(examples: [Example], leaders: [Size]) -> Objection? {
   proved require groups.are_leaders(leaders, examples)
-  claim fails == pins.has_clash(examples)
+  claim (result is not none) == pins.has_clash(examples)
 
   clashes = pins.find_clashes(examples, leaders)
-  if clashes.is_empty() { return }
-  fail ClashingPins { paths: clashes.map(((a, b)) => (examples[a].path, examples[b].path)) }
+  if clashes.is_empty() { return none }
+  :clashing_pins(clashes.map(((a, b)) => (examples[a].path, examples[b].path)))
 }
 
 // A rule that wasn't given misses nothing.

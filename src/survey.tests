@@ -58,7 +58,7 @@ test "two pins hold what either fits by itself, and the first that fits nothing 
   patterns = [each(some_pins), each(some_pins)].map(text => Pattern.parse_without_braces(text))
   rules = Rules { sources: [], labels: [], weights: none, pins: patterns }
   if patterns.find_where(pin => not names.any(name => pin.fits(name))) is some(at) {
-    expect Survey.of(["train"], rules) fails UnfitPin { at }
+    expect Survey.of(["train"], rules) fails LateRefusal { objection: :unfit_pin(at), unread: [] }
   } else {
     expect Survey.of(["train"], rules).examples.map(example => example.is_pinned)
       == names.map(name => patterns.any(pin => pin.fits(name)))
