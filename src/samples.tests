@@ -1,4 +1,6 @@
-// Generated examples, and a slow model of their connections that's written from SPEC.md.
+// Generated examples, a slow model of their connections that's written from SPEC.md, and a fake.
+import system
+import unix { Metadata }
 import ./examples { Example, FileId }
 
 pub type Split = Int where 0 <= it <= 2
@@ -56,4 +58,20 @@ pub fn distances(examples: [Example], start: Int) -> Map<Int, Int> {
   }
 
   steps
+}
+
+// The fake disk never repeats an inode, as real disks do. This gives the same one to every file.
+pub data OneInode {}
+
+pub OneInode is FileInfo {
+  fn stat(self, at: system.At, follow: Bool) -> FileInfo.stat {
+    match FileInfo.stat(at, follow) {
+      :ok(metadata) => :ok(Metadata { ..metadata, inode: 2 })
+      :failed(reason) => :failed(reason)
+    }
+  }
+
+  forward stat_of, id_of, open_parent, read_folder, read_names, read_link_in, disk_space
+  forward get_attribute, read_attributes, check_access, has_writer_in, real_path_of, take_cause
+  forward forget_causes, are_new_files_private
 }

@@ -1,4 +1,5 @@
 import system { FakeDisk }
+import ./samples { OneInode }
 
 with Fs, Disk, FileInfo, FileControl = FakeDisk.new()
 
@@ -47,22 +48,6 @@ test "a split has to be a folder" {
   Fs.files["file"] = [1]
   expect list_splits(["file"]) fails io.Error { reason: :not_folder, .. }
   expect list_splits(["gone"]) fails io.Error { reason: :missing, .. }
-}
-
-// The fake disk never repeats an inode, as real disks do. This gives the same one to every file.
-type OneInode {}
-
-OneInode is FileInfo {
-  fn stat(self, at: system.At, follow: Bool) -> FileInfo.stat {
-    match FileInfo.stat(at, follow) {
-      :ok(metadata) => :ok(Metadata { ..metadata, inode: 2 })
-      :failed(reason) => :failed(reason)
-    }
-  }
-
-  forward stat_of, id_of, open_parent, read_folder, read_names, read_link_in, disk_space
-  forward get_attribute, read_attributes, check_access, has_writer_in, real_path_of, take_cause
-  forward forget_causes, are_new_files_private
 }
 
 test "the same inode on another disk is another file, and isn't a loop" {

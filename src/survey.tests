@@ -1,4 +1,5 @@
 import system { FakeDisk }
+import ./samples { OneInode }
 
 with Fs, Disk, FileInfo, FileControl = FakeDisk.new()
 
@@ -63,4 +64,15 @@ test "two pins hold what either fits by itself, and the first that fits nothing 
     expect Survey.of(["train"], rules).examples.map(example => example.is_pinned)
       == names.map(name => patterns.any(pin => pin.fits(name)))
   }
+}
+
+test "a new file that gets a deleted one's inode isn't the same file, and neither is an example" {
+  Fs.files["train/old"] = [1]
+  Fs.files["test/new"] = [2, 2]
+  rules = Rules { sources: [], labels: [], weights: none }
+  survey = with FileInfo = OneInode {} { Survey.of(["train", "test"], rules) }
+  expect survey.contaminated.is_empty() and survey.examples.is_empty()
+  expect survey.verdict().exit_code == 3
+  expect survey.unread.map(each => each.path) == ["train/old", "test/new"]
+  expect survey.unread.all(each => each.why == "it has changed since it was read")
 }
