@@ -59,6 +59,10 @@ pub type Listing {
 }
   // An empty file never gets as far as being an example, so it connects nothing.
   claim every file in @files { file.stamp.size > 0 }
+  // Names that count as one file agree on its size and times.
+  claim every a in @files {
+    every b in @files { a.stamp.file != b.stamp.file or a.stamp == b.stamp }
+  }
 
 // Where the walk of one split has been. A link is known by its folder and its name.
 type Trail { ancestors: List<FileId> = [], folder_links: Set<(FileId, Text)> = Set() }

@@ -106,3 +106,60 @@ test "whichever call fails, each file is listed or lies at or below an unread pa
     expect listing.paths().has(path) != listing.unread.any(unread => path.starts_with(unread.path))
   }
 }
+
+type Bit = Int where 0 <= it <= 1
+type Three = Int where 0 <= it <= 2
+
+// What a name's file is at the moment that it's listed. The ranges are small, so that names often
+// share a file.
+data Sighting { device: Bit, inode: Three, size: Three, is_modified: Bool, is_changed: Bool }
+
+// A disk that's changing, where the file named n is as the nth sighting says.
+type Changing { sightings: List<Sighting> }
+
+Changing is FileInfo {
+  fn stat(self, at: system.At, follow: Bool) -> FileInfo.stat {
+    :ok(metadata) = FileInfo.stat(at, follow) else panic("the test made it")
+    :path(path) = at else panic("the scan goes by paths")
+    number = path.display().cut_last('/').1?.to_int() else return :ok(metadata)
+    seen = @sightings[number]
+    :ok(Metadata {
+      ..metadata,
+      device: seen.device,
+      inode: seen.inode,
+      size: seen.size,
+      modified: FileTime.from_nanos(if seen.is_modified { 1 } else { 0 }),
+      changed: FileTime.from_nanos(if seen.is_changed { 1 } else { 0 }),
+      accessed: FileTime.from_nanos(number),
+    })
+  }
+
+  forward stat_of, id_of, open_parent, read_folder, read_names, read_link_in, disk_space
+  forward get_attribute, read_attributes, check_access, has_writer_in, real_path_of, take_cause
+  forward forget_causes, are_new_files_private
+}
+
+test "a name is unread just if another seems to be its file, with another size or time" (
+  drawn: [Sighting; 3],
+  repeated: [Three; 2],
+) {
+  sightings = drawn[..] + repeated.map(at => drawn[at])
+  paths: List<Text> = ["train/0", "train/1", "train/2", "test/3", "test/4"]
+  var files = List<Text>(), ignored = List<Omission>(), unread = List<Omission>()
+  for at, seen in sightings {
+    path = paths[at]
+    Fs.files[path] = [1]
+    if sightings.any(
+      other => (other.device, other.inode) == (seen.device, seen.inode) and other != seen
+    ) {
+      unread.push(Omission { path, why: "it has changed since it was read" })
+    } else if seen.size == 0 {
+      ignored.push(Omission { path, why: "empty" })
+    } else {
+      files.push(path)
+    }
+  }
+
+  listing = with FileInfo = Changing { sightings } { list_splits(["train", "test"]) }
+  expect (listing.paths(), listing.ignored, listing.unread) == (files, ignored, unread)
+}
