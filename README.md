@@ -146,6 +146,10 @@ before any `*`, `?`, `#`, brace or backslash in it. Thousands of those add under
 wildcard adds about a third of a second on a million files.
 
 ### Limits
+- **No listing can notice every change that's made while it runs.** A leaked copy that's moved from test
+  to train at that moment can be seen in neither, so the survey can exit with 0. What it does notice is
+  names that seem to be one file, but were listed with different sizes or times. They're all under
+  `Not read:` as having changed, and aren't examples, so the survey exits with 3.
 - **Changes after the listing** are only noticed in files that are compared. A copy that's still being
   made into test is listed with another size, so the survey can exit with 0. Let copying finish first.
 - **A second route to a linked folder** isn't followed, so that a maze of links can't take forever. It
@@ -183,7 +187,7 @@ That a good command isn't refused is only tested.
 | **The labels' counts are true.** In the table that `--by-label` adds, Now and Proposed are the real counts. Intended is today's count, or the label's share rounded down and up. | How near the counts come is only tested, as is that no exchange of two groups lowers the cost. So is that the table has each row once and in order. |
 | **A lost label is found.** A split counts as losing a label exactly when it has an example of it now, and would have none. | The number in the warning is only tested. |
 | **Identical means every byte.** Two files only count as copies once they've been compared with each other, or with the same third file. The comparison passes exactly when all their bytes are equal, if neither changes meanwhile. | |
-| **Different files are told apart.** Two names count as the same file exactly when both the disk and the inode match. | |
+| **Different files are told apart.** Two examples count as the same file exactly when both the disk and the inode match, and any two that do were listed with the same size and times. | That names which disagree are all noted as unread, and no others are for that, is only tested. A new file that gets a deleted one's inode, size and times would pass for it. |
 | **A change during the comparison is noticed.** Hashing or comparing a file fails unless, after its last read, it has the identity, size and times that it was listed with. | A file that isn't compared is never checked for changes, and NOTES.md says which writes don't show in the times. That the right file is looked up is only tested. |
 | **An empty file connects nothing.** No file that was empty when it was listed is an example. | |
 | **No label conflict is missed.** Any two identical examples with different labels are in one conflict. If there are no such two, there's no conflict. | That a conflict has no other examples is only tested. |
@@ -194,7 +198,7 @@ The compiler checks that the program only reads files.
 
 ### Only tested
 - **Listing and comparing** run on a simulated disk, with links, a second disk, a failure at each
-  call in turn, and files that are written before and during their comparison.
+  call in turn, reused inodes, and files that are written before and during their comparison.
 - **Patterns, shortest chains and the search for a plan** are compared with slow, plain versions.
   The search is also tried on data that's known to have a plan with the exact sizes, and on 3,000
   drawn cases it has to keep the cheaper of its two plans.

@@ -3,7 +3,7 @@
 import file_details
 import io
 import json { Json }
-import system { FileTime }
+import system { FileTime, FsError }
 import unix { Metadata }
 import ./examples { FileId }
 
@@ -53,9 +53,9 @@ pub fn Place.omitted(self, why: Str) -> Omission { Omission { path: @path.displa
 
 // What's `ignored` can't hide a leak, and what's `unread` can.
 pub type Listing {
-  pub readonly files: List<Found> = [],
-  pub readonly ignored: List<Omission> = [],
-  pub readonly unread: List<Omission> = [],
+  pub readonly files: List<Found>,
+  pub readonly ignored: List<Omission>,
+  pub readonly unread: List<Omission>,
 }
   // An empty file never gets as far as being an example, so it connects nothing.
   claim every file in @files { file.stamp.size > 0 }
@@ -64,57 +64,113 @@ pub type Listing {
     every b in @files { a.stamp.file != b.stamp.file or a.stamp == b.stamp }
   }
 
+// What a name turned out to be. A file may be empty.
+type Entry = file(Found) | ignored(Omission) | unread(Omission)
+
+fn Listing.of(take entries: List<Entry>) -> Listing {
+  changed = find_changed(entries)
+  var files = List<Found>(), ignored = List<Omission>(), unread = List<Omission>()
+  for entry in take entries {
+    match take entry {
+      :file(file) => if changed.has(file.stamp.file) {
+        unread.push(file.place.omitted("{FsError.changed}"))
+      } else if file.stamp.size > 0 {
+        files.push(file)
+      } else {
+        ignored.push(file.place.omitted("empty"))
+      }
+      :ignored(omission) => ignored.push(omission)
+      :unread(omission) => unread.push(omission)
+    }
+  }
+
+  Listing { files, ignored, unread }
+}
+
+// The identities that were listed with different sizes or times. Either the file was written
+// meanwhile, or it was deleted and another got its inode, so its names may not be one file at all.
+fn find_changed(entries: [Entry]) -> Set<FileId> {
+  claim every a in entries {
+    every b in entries {
+      if a is :file(first) and b is :file(second) and first.stamp.file == second.stamp.file {
+        first.stamp == second.stamp or result.has(first.stamp.file)
+      }
+    }
+  }
+
+  var first_stamps = Map<FileId, Stamp>(), changed = Set<FileId>()
+  for at, entry in entries {
+    invariant every done in entries[..at] {
+      if done is :file(file) {
+        changed.has(file.stamp.file) or first_stamps.get(file.stamp.file) == file.stamp
+      }
+    }
+
+    :file(file) = entry else continue
+    if first_stamps.get_or_insert(file.stamp.file, file.stamp) != file.stamp {
+      _ = changed.add(file.stamp.file)
+    }
+  }
+
+  changed
+}
+
+// The names that have been looked up so far, in all the splits.
+type Walk { entries: List<Entry> = [] }
+
+fn Walk.ignore(edit self, place: Place, why: Str) { @entries.push(:ignored(place.omitted(why))) }
+fn Walk.give_up(edit self, place: Place, why: Str) { @entries.push(:unread(place.omitted(why))) }
+
 // Where the walk of one split has been. A link is known by its folder and its name.
 type Trail { ancestors: List<FileId> = [], folder_links: Set<(FileId, Text)> = Set() }
 
 // Fails only if one of the split folders themselves can't be listed.
 pub fn list_splits(folders: [Path]) -> Listing {
-  var listing = Listing {}
+  var walk = Walk {}
   for split, path in folders {
     var trail = Trail {}
-    listing.add_folder(Place { path, split }, identity(look_up(path, follow: true)), edit trail)
+    walk.add_folder(Place { path, split }, identity(look_up(path, follow: true)), edit trail)
   }
 
-  listing
+  Listing.of(walk.entries)
 }
 
 fn look_up(path: Path, follow: Bool) -> Metadata {
   file_details.metadata(path, follow) else fail io.error(path, :missing)
 }
 
-fn Listing.add_folder(edit self, place: Place, folder: FileId, edit trail: Trail) fails io.Error {
+fn Walk.add_folder(edit self, place: Place, folder: FileId, edit trail: Trail) fails io.Error {
   names = io.list_names(place.path)
   trail.ancestors.push(folder)
   for name in names {
     @add_entry(place.child(name), (folder, name), edit trail) catch e {
-      @unread.push(place.child(name).omitted("{e.reason}"))
+      @give_up(place.child(name), "{e.reason}")
     }
   }
 
   _ = trail.ancestors.pop()
 }
 
-fn Listing.add_entry(edit self, take place: Place, take entry: (FileId, Text), edit trail: Trail)
+fn Walk.add_entry(edit self, take place: Place, take entry: (FileId, Text), edit trail: Trail)
     fails io.Error {
   var metadata = look_up(place.path, follow: false)
   is_link = metadata.kind is :link
   if is_link {
     place.is_through_link = true
     metadata = file_details.metadata(place.path, follow: true)
-      else return @unread.push(place.omitted("a link that leads to nothing"))
+      else return @give_up(place, "a link that leads to nothing")
   }
 
   match metadata.kind {
-    :file if metadata.size > 0 => @files.push(Found { place, stamp: Stamp.of(metadata) })
-    :file => @ignored.push(place.omitted("empty"))
+    :file => @entries.push(:file(Found { place, stamp: Stamp.of(metadata) }))
     :folder => if trail.ancestors.has(identity(metadata)) {
-      @ignored.push(place.omitted("a loop back to a folder above it"))
+      @ignore(place, "a loop back to a folder above it")
     } else if is_link and not trail.folder_links.add(entry) {
       // Folders that link to one another would otherwise have exponentially many names.
-      @unread.push(place.omitted("a link that was already followed by another route"))
+      @give_up(place, "a link that was already followed by another route")
     } else {
       @add_folder(place, identity(metadata), edit trail)
     }
-    else => @ignored.push(place.omitted("not a regular file"))
+    else => @ignore(place, "not a regular file")
   }
 }
