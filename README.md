@@ -184,6 +184,7 @@ That a good command isn't refused is only tested.
 | **An unmarked move has a free name.** Nothing was at its landing path when that was looked up, and no other move has the same landing path. No name of its file in the splits is a symbolic link, or lies behind one. | The rest of what makes `mv` safe is only tested: the folders on the way to the landing path, and that each mark reaches the report with its own move. So is that no move is marked without a reason. |
 | **The sizes are true.** Now and Proposed are the real counts. Intended is today's size, or the split's proportion rounded up or down. | Reading the proportions from `--sizes` is only tested. |
 | **The sizes are near,** with or without `--by-label`. Moving any one group that has no pinned example wouldn't bring them nearer, as the plan's cost measures that. Without `--pin`, each split is also at its intended size, or off by less than the largest group. | With pins, a split can be any distance off. Moving several groups at once could still come nearer, and how well the search does that is only tested. |
+| **Without `--by-label`, clean splits only change for a lower cost.** If no group is divided and moving any one unpinned group wouldn't bring the sizes nearer, the search leaves every group where it is, or its plan costs less than that. | The search compares the two costs on every run. That it works them out as above, and is told truly where each group is today, is only tested. By label, the whole rule is only tested. |
 | **The labels' counts are true.** In the table that `--by-label` adds, Now and Proposed are the real counts. Intended is today's count, or the label's share rounded down and up. | How near the counts come is only tested, as is that no exchange of two groups lowers the cost. So is that the table has each row once and in order. |
 | **A lost label is found.** A split counts as losing a label exactly when it has an example of it now, and would have none. | The number in the warning is only tested. |
 | **Identical means every byte.** Two files only count as copies once they've been compared with each other, or with the same third file. The comparison passes exactly when all their bytes are equal, if neither changes meanwhile. | |
@@ -208,6 +209,8 @@ The compiler checks that the program only reads files.
   within 2. slow/million.py, which the gate doesn't run, times it on a million files.
 - **Both searches with pins** are compared with every plan for a few groups. By label, no exchange of
   two unpinned groups may lower the cost.
+- **Needless moves.** On drawn cases, with and without labels and pins, the moves are made and the search
+  runs again. Any second plan has to cost less than staying, by a cost that the tests work out.
 - **Overlapping splits** are tried with every pair of folders, links and spellings in a small tree.
 - **The reports.** On 400 random trees on a real disk, the JSON is checked against a slow reference,
   and the whole text against the JSON. That includes the lists of what the rules missed, the warning,

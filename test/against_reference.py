@@ -131,7 +131,25 @@ def check_conflicts(report, examples):
         assert all(each["label"] == label_of(each["path"]) for each in conflict)
 
 
-def check_proposal(report, groups, weights):
+def check_worth_moving(report, groups, pinned):
+    """If today's splits would do, any moves cost less than staying, unless the counts come first."""
+    excess = {split["name"]: split["now"] - split["intended"] for split in report["splits"]}
+    gaps = [excess[SPLITS[split_of(group[0])]] - min(excess.values()) for group in groups]
+    is_even = all(gap <= len(group) or pinned & {*group} for gap, group in zip(gaps, groups))
+    is_exception = "labels" in report and not pinned and report["largest_group"] == 1
+    if report["contaminated_groups"] or not is_even or is_exception or not report["moves"]:
+        return
+
+    def cost(column):
+        distances = [split[column] - split["intended"] for split in report["splits"]]
+        for row in report.get("labels", []):
+            distances.append(max(row["least"] - row[column], row[column] - row["most"], 0))
+        return 10 * sum(distance**2 for distance in distances)
+
+    assert len(report["moves"]) + cost("proposed") < cost("now")
+
+
+def check_proposal(report, groups, weights, pinned=frozenset()):
     homes = {path: SPLITS[split_of(path)] for group in groups for path in group}
     now = [list(homes.values()).count(split) for split in SPLITS]
     assert [(split["name"], split["now"]) for split in report["splits"]] == list(zip(SPLITS, now))
@@ -150,6 +168,7 @@ def check_proposal(report, groups, weights):
         assert split["proposed"] == list(homes.values()).count(split["name"])
         if "pinned" not in report:
             assert abs(split["proposed"] - split["intended"]) < max(map(len, groups), default=1)
+    check_worth_moving(report, groups, pinned)
     return homes
 
 
@@ -346,7 +365,7 @@ def check_pins(command, plain, groups, weights, rng):
     assert run.returncode == ["clean", "faulty", None, "incomplete"].index(plain["verdict"])
     assert all(a["intended"] == b["intended"] for a, b in zip(report["splits"], plain["splits"]))
 
-    homes = check_proposal(report, groups, weights)
+    homes = check_proposal(report, groups, weights, pinned)
     assert not any(move["path"] in pinned for move in report["moves"])
     excess = {split["name"]: split["proposed"] - split["intended"] for split in report["splits"]}
     for group in filter(pinned.isdisjoint, groups):
