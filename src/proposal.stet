@@ -134,7 +134,7 @@ pub fn propose(
   proof pinned_examples_stay(examples, leaders, gathered, parcels, destinations)
 
   proposed = tally(destinations, split_count)
-  Proposal {
+  proposal = Proposal {
     destinations,
     sizes: List.filled_by(split_count, split => {
       Sizes { now: now[split], intended: intended[split], proposed: proposed[split] }
@@ -142,6 +142,10 @@ pub fn propose(
     largest_group,
     labels,
   }
+
+  // Without this, the proof only just passes.
+  proof even_parcels_make_even_proposal(proposal, examples, parcels, intended)
+  proposal
 }
 
 // Sends each example to the home of its group's parcel.

@@ -58,6 +58,28 @@ proof fn examples_have_parcels(
   }
 }
 
+proof fn even_parcels_make_even_proposal(
+  proposal: Proposal,
+  examples: [Example],
+  parcels: [Parcel],
+  intended: [Size],
+) {
+  require balance.is_even(parcels, intended), proposal.sizes.size == intended.size
+  require every split, sizes in proposal.sizes {
+    sizes.excess() == balance.load(parcels, split) - intended[split]
+  }
+
+  require every at, destination in proposal.destinations {
+    destination < intended.size and any parcel in parcels {
+      parcel.home == destination
+        and parcel.size == group_size(examples, at)
+        and (not parcel.is_pinned or is_group_pinned(examples, at))
+    }
+  }
+
+  claim proposal.is_even(examples)
+}
+
 proof fn pinned_examples_stay(
   examples: [Example],
   leaders: [Size],
