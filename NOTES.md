@@ -49,8 +49,8 @@
   in that split.
 - Hidden files are examples like any others.
 - The splits are listed once. A later change is only noticed in a file that's compared.
-- A name that was empty when it was listed is unread, and not ignored, if another name seems to be the
-  same file with another size or time.
+- Names that seem to be one file, but were listed with different sizes or times, are all unread and
+  aren't examples. That includes one that was empty, which is then not listed as ignored.
 - Symbolic links to files and folders are followed, even out of the splits. A loop is ignored.
 - Each link to a folder is followed once for each split. A second route to it counts as unread.
 - A broken link, a path that's too long for Linux and a file that changes before it has been compared

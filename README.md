@@ -142,12 +142,12 @@ such examples from each of those groups. Run without `--pin` to see the leaks, a
 unpin one side.
 
 To pin a list of files, give each one's exact name, or its exact path below the split, with a backslash
-before any `*`, `?`, `#`, brace or backslash in it. Thousands of those add under a second. Each pattern with a
-wildcard adds about a third of a second on a million files.
+before any `*`, `?`, `#`, brace or backslash in it. Thousands of those add under a second. Each pattern
+with a wildcard adds about a third of a second on a million files.
 
 ### Limits
 - **No listing can notice every change that's made while it runs.** A leaked copy that's moved from test
-  to train at that moment can be seen in neither, so the survey can exit with 0. What it does notice is
+  to train at that moment can be missed in both, so the survey can exit with 0. What it does notice is
   names that seem to be one file, but were listed with different sizes or times. They're all under
   `Not read:` as having changed, and aren't examples, so the survey exits with 3.
 - **Changes after the listing** are only noticed in files that are compared. A copy that's still being
@@ -188,11 +188,11 @@ That a good command isn't refused is only tested.
 | **The labels' counts are true.** In the table that `--by-label` adds, Now and Proposed are the real counts. Intended is today's count, or the label's share rounded down and up. | How near the counts come is only tested, as is that no exchange of two groups lowers the cost. So is that the table has each row once and in order. |
 | **A lost label is found.** A split counts as losing a label exactly when it has an example of it now, and would have none. | The number in the warning is only tested. |
 | **Identical means every byte.** Two files only count as copies once they've been compared with each other, or with the same third file. The comparison passes exactly when all their bytes are equal, if neither changes meanwhile. | |
-| **Different files are told apart.** Two examples count as the same file exactly when both the disk and the inode match, and any two that do were listed with the same size and times. | That names which disagree are all noted as unread, and no others are for that, is only tested. A new file that gets a deleted one's inode, size and times would pass for it. |
+| **Different files are told apart.** Two examples count as the same file exactly when both the disk and the inode match, and any two that do were listed with the same size and times. | That just the names which disagree are left out, and noted as unread, is only tested. A new file that gets a deleted one's inode, size and times would pass for it. |
 | **A change during the comparison is noticed.** Hashing or comparing a file fails unless, after its last read, it has the identity, size and times that it was listed with. | A file that isn't compared is never checked for changes, and NOTES.md says which writes don't show in the times. That the right file is looked up is only tested. |
 | **An empty file connects nothing.** No file that was empty when it was listed is an example. | |
 | **No label conflict is missed.** Any two identical examples with different labels are in one conflict. If there are no such two, there's no conflict. | That a conflict has no other examples is only tested. |
-| **A refusal doesn't hide what was unread.** If a run lists the splits and then prints no report, it names each path that the listing noted as unread. | The wording is only tested. So is that pins which clash name the right files among those that couldn't be compared. |
+| **A refusal doesn't hide what was unread.** If a run lists the splits and then prints no report, it names each path that the listing noted as unread. | Writing those lines is only tested. So is that a refusal for pins that clash also names the files that couldn't be compared. |
 | **The verdict and the exit code are right.** A survey exits with 3 if anything was noted as unread, or if writing the report fails. Otherwise it exits with 1 if there's a leak or a conflict, and with 0 if not. | That every failure to read gets noted is only tested. A closed pipe ends the run earlier, with 141. |
 
 The compiler checks that the program only reads files.

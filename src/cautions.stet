@@ -153,7 +153,7 @@ fn is_free(path: Path) -> Bool {
 }
 
 // Whether each group's moves are all marked or all unmarked.
-pub spec fn mark_whole_groups(
+pub spec fn are_marked_by_group(
   cautions: [Caution?],
   examples: [Example],
   destinations: [Size],
@@ -182,7 +182,7 @@ pub fn with_rest_of_groups(
 ) -> List<Caution?> {
   require examples.size == own.size, destinations.size == own.size
   proved require groups.are_leaders(leaders, examples)
-  claim result.size == own.size and mark_whole_groups(result, examples, destinations)
+  claim result.size == own.size and are_marked_by_group(result, examples, destinations)
   claim every at, caution in own { caution is none or result[at] == caution }
   claim every at, example in examples {
     if own[at] is none and destinations[at] != example.split {

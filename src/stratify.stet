@@ -32,8 +32,7 @@ pub fn choose_homes(
   found = search(plan, counts, targets)
   if found.cost() < plan.cost() or not balance.may_stay(parcels, targets) { return found.homes }
 
-  // The search did no better than staying. An exchange still might, and none may be left that
-  // would.
+  // The search did no better than staying, but no plan may leave an exchange that lowers the cost.
   exchange.exchange_equals(edit plan)
   plan.homes
 }

@@ -1,4 +1,6 @@
 // Runs the steps of a survey, and holds all that a report needs.
+part lemmas/survey
+
 import json { Json }
 import ./cautions { Caution }
 import ./contents
@@ -38,9 +40,8 @@ pub table UnfitRule | message: Str {
 // Why the rules don't suit the files.
 pub type Objection =
   | unfit_rule(UnfitRule)
-  | unfit_pin(Size)  // the position of a pattern that fits no example
-  // two examples from each group that's pinned in several splits
-  | clashing_pins(List<(Text, Text)>)
+  | unfit_pin(Size)                    // the position of a pattern that fits no example
+  | clashing_pins(List<(Text, Text)>)  // two examples from each group that's pinned apart
 
 // A refusal after the splits were listed. What couldn't be read may be its real cause.
 pub data LateRefusal { objection: Objection, unread: List<Omission> }
@@ -66,7 +67,7 @@ pub type Survey {
   claim groups.keeps_groups(@proposal.destinations, @examples)
   claim pins.are_kept(@proposal.destinations, @examples)
   claim @cautions.size == @examples.size
-    and cautions.mark_whole_groups(@cautions, @examples, @proposal.destinations)
+    and cautions.are_marked_by_group(@cautions, @examples, @proposal.destinations)
   claim @proposal.sizes.size == @splits.size and @proposal.has_true_and_near_sizes(@examples)
   claim @proposal.is_even(@examples)
   claim every label in (@proposal.labels else []) { label.has_its_members(@examples) }
@@ -177,29 +178,6 @@ spec fn Survey.is_move_of(self, move: Move, at: Int) -> Bool {
     and @proposal.destinations[at] != @examples[at].split
     and @cautions.get(at) is some(caution)
     and move.caution == caution
-}
-
-proof fn Survey.unmarked_moves_place(self, moves: [Move], at: Int) {
-  require 0 <= at < @examples.size
-  require every move in moves {
-    any other in 0..@examples.size { @is_move_of(move, other) }
-  }
-
-  require @proposal.destinations[at] == @examples[at].split
-    or any move in moves { move.path == @examples[at].path }
-  claim if @has_one_file_per_path() {
-    spec split = if @cautions[at] is none {
-      @proposal.destinations[at]
-    } else {
-      @examples[at].split
-    }
-
-    @split_after_unmarked(moves, @examples[at]) == @splits.get(split)
-  }
-
-  prove every other, example in @examples {
-    if example.file == @examples[at].file { groups.are_connected(@examples, at, other) }
-  }
 }
 
 pub fn Survey.moves(self) -> List<Move> {
