@@ -81,7 +81,7 @@ They don't change the exit code, so look through them: with `{*}_*`, `oslo-2` is
 ### The proposal
 It looks for a plan with a low cost, which is 1 for each example that moves, plus 10 times the square
 of each split's distance from its intended size. That's a search, and may not find the very best plan.
-Of two plans that it finds, it keeps the cheaper.
+Of two plans that it finds, it keeps the cheaper. Labels have no say in it without `--by-label`.
 
 If today's splits divide no group, and moving any one unpinned group wouldn't bring the sizes nearer, it
 only proposes moves that cost less than leaving everything where it is. A tie means no moves. That holds
@@ -93,7 +93,7 @@ A move's landing path is its new split, followed by the example's path below its
 has changed since a complete survey, you can make the unmarked moves with `mkdir -p` and `mv`, in any
 order, within the limits below. A group's moves are all marked or all unmarked, so making all the
 unmarked ones creates no leak. **Don't make the marked moves with a plain `mv`,** which could destroy a
-file, break a link or divide a group.
+file, break a link or divide a group. Marks change neither the plan nor the exit code.
 
 | Mark | `"caution"` in JSON | When |
 |-|-|-|
