@@ -371,29 +371,38 @@ test "the printed moves, once carried out, leave no leak and the promised sizes"
   })
 }
 
-// Writes as many examples of each source to each split as its counts say, numbered from 01.
-fn write_sources(sources: [(Str, [Int; 3])]) {
-  for (source, counts) in sources {
-    var number = 0
-    for split, count in counts {
-      for _ in 0..count {
-        number += 1
-        path = "{split_names[split]}/{source}_{number.zero_pad(2)}"
-        scenarios.write_file(path, "{source} {number}")
-      }
+// Writes as many scans of each patient as are given, with contents of their own. A patient's scans
+// are numbered from 1 across all the splits, so ("train/p", 2) and then ("test/p", 1) make
+// train/p_1, train/p_2 and test/p_3.
+fn write_scans(patients: [(Str, Int)], digits: Size = 1) {
+  var written = Map<Text, Int>()
+  for (stem, count) in patients {
+    (_, some(patient)) = stem.cut_last('/') else panic("a patient is in a split")
+    edit number = written.get_or_insert(patient, 0)
+    for _ in 0..count {
+      number += 1
+      scenarios.write_file("{stem}_{number.zero_pad(digits)}", "{patient} {number}")
     }
   }
 }
 
 test "the search's second plan is kept if it saves moves" with scenarios {
   with_files([], () => {
-    write_sources([
-      ("a", [0, 1, 0]),
-      ("b", [2, 7, 1]),
-      ("c", [1, 2, 0]),
-      ("d", [6, 1, 0]),
-      ("e", [11, 0, 1]),
-    ])
+    write_scans(
+      [
+        ("val/a", 1),
+        ("train/b", 2),
+        ("val/b", 7),
+        ("test/b", 1),
+        ("train/c", 1),
+        ("val/c", 2),
+        ("train/d", 6),
+        ("val/d", 1),
+        ("train/e", 11),
+        ("test/e", 1),
+      ],
+      digits: 2,
+    )
     run = run_command(`-s {*}_* --max-leaks 0 train val test`)
     expect run.exit_code == 1
     expect run.stdout.ends_with("""
@@ -421,7 +430,18 @@ test "the search's second plan is kept if it saves moves" with scenarios {
 
 test "the search's first plan is kept if the second is dearer" with scenarios {
   with_files([], () => {
-    write_sources([("a", [1, 2, 1]), ("b", [2, 0, 2]), ("c", [0, 2, 2])])
+    write_scans(
+      [
+        ("train/a", 1),
+        ("val/a", 2),
+        ("test/a", 1),
+        ("train/b", 2),
+        ("test/b", 2),
+        ("val/c", 2),
+        ("test/c", 2),
+      ],
+      digits: 2,
+    )
     run = run_command(`-s {*}_* --max-leaks 0 train val test`)
     expect run.exit_code == 1
     expect run.stdout.ends_with("""
@@ -728,35 +748,23 @@ test "the sizes come before the labels, and the warning then gives no advice" wi
   })
 }
 
-// Writes each patient's number of scans, numbered from `first`.
-fn write_patients(patients: [(Str, Int)], first: Int) {
-  for (patient, count) in patients {
-    for scan in first..first + count {
-      scenarios.write_file("{patient}_{scan}", "{patient} {scan}")
-    }
-  }
-}
-
 test "--by-label doesn't swap two clean splits that are intended to be alike" with scenarios {
   with_files([], () => {
-    write_patients(
-      [
-        ("train/a/p1", 12),
-        ("train/b/p2", 20),
-        ("train/c/p3", 14),
-        ("train/c/p4", 17),
-        ("train/c/p5", 15),
-        ("train/d/p6", 17),
-        ("train/d/p7", 3),
-        ("val/b/p8", 2),
-        ("val/b/p9", 2),
-        ("val/d/p10", 7),
-        ("test/b/p11", 8),
-        ("test/c/p12", 2),
-        ("test/d/p13", 2),
-      ],
-      first: 1,
-    )
+    write_scans([
+      ("train/a/p1", 12),
+      ("train/b/p2", 20),
+      ("train/c/p3", 14),
+      ("train/c/p4", 17),
+      ("train/c/p5", 15),
+      ("train/d/p6", 17),
+      ("train/d/p7", 3),
+      ("val/b/p8", 2),
+      ("val/b/p9", 2),
+      ("val/d/p10", 7),
+      ("test/b/p11", 8),
+      ("test/c/p12", 2),
+      ("test/d/p13", 2),
+    ])
     run = run_command(`-s {*}_* --sizes 80,10,10 --by-label train val test`)
     expect run.exit_code == 0
     expect run.stdout == """
@@ -788,30 +796,27 @@ test "--by-label doesn't swap two clean splits that are intended to be alike" wi
 
 test "--by-label doesn't take a label from a clean split for a dearer plan" with scenarios {
   with_files([], () => {
-    write_patients(
-      [
-        ("train/a/p1", 15),
-        ("train/a/p2", 17),
-        ("train/a/p3", 18),
-        ("train/a/p4", 14),
-        ("train/a/p5", 17),
-        ("train/a/p6", 1),
-        ("train/b/p7", 13),
-        ("train/b/p8", 10),
-        ("train/b/p9", 13),
-        ("train/b/p10", 7),
-        ("train/c/p11", 17),
-        ("train/c/p12", 13),
-        ("train/c/p13", 14),
-        ("val/a/p14", 10),
-        ("val/b/p15", 6),
-        ("val/c/p16", 7),
-        ("test/a/p17", 13),
-        ("test/b/p18", 2),
-        ("test/c/p19", 6),
-      ],
-      first: 1,
-    )
+    write_scans([
+      ("train/a/p1", 15),
+      ("train/a/p2", 17),
+      ("train/a/p3", 18),
+      ("train/a/p4", 14),
+      ("train/a/p5", 17),
+      ("train/a/p6", 1),
+      ("train/b/p7", 13),
+      ("train/b/p8", 10),
+      ("train/b/p9", 13),
+      ("train/b/p10", 7),
+      ("train/c/p11", 17),
+      ("train/c/p12", 13),
+      ("train/c/p13", 14),
+      ("val/a/p14", 10),
+      ("val/b/p15", 6),
+      ("val/c/p16", 7),
+      ("test/a/p17", 13),
+      ("test/b/p18", 2),
+      ("test/c/p19", 6),
+    ])
     run = run_command(`-s {*}_* --sizes 80,10,10 --by-label train val test`)
     expect run.exit_code == 0
     expect run.stdout == """
@@ -841,25 +846,22 @@ test "--by-label doesn't take a label from a clean split for a dearer plan" with
 test "--by-label leaves clean splits of the exact sizes alone if it finds nothing cheaper"
     with scenarios {
   with_files([], () => {
-    write_patients(
-      [
-        ("val/b/p0", 3),
-        ("train/c/p1", 3),
-        ("val/c/p2", 7),
-        ("train/b/p3", 1),
-        ("train/c/p4", 8),
-        ("test/c/p5", 4),
-        ("val/a/p6", 5),
-        ("train/c/p7", 3),
-        ("train/c/p8", 6),
-        ("train/b/p9", 8),
-        ("test/a/p10", 7),
-        ("test/b/p11", 4),
-        ("train/b/p12", 6),
-        ("train/a/p13", 9),
-      ],
-      first: 0,
-    )
+    write_scans([
+      ("val/b/p0", 3),
+      ("train/c/p1", 3),
+      ("val/c/p2", 7),
+      ("train/b/p3", 1),
+      ("train/c/p4", 8),
+      ("test/c/p5", 4),
+      ("val/a/p6", 5),
+      ("train/c/p7", 3),
+      ("train/c/p8", 6),
+      ("train/b/p9", 8),
+      ("test/a/p10", 7),
+      ("test/b/p11", 4),
+      ("train/b/p12", 6),
+      ("train/a/p13", 9),
+    ])
     run = run_command(`-s {*}_* --sizes 60,20,20 --by-label train val test`)
     expect run.exit_code == 0
     expect run.stdout == """
