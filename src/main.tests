@@ -887,6 +887,263 @@ test "--by-label leaves clean splits of the exact sizes alone if it finds nothin
   })
 }
 
+test "--by-label polishes the plan that ignores labels, if it starts from that one" with scenarios {
+  with_files([], () => {
+    write_scans([
+      ("test/c0/p0", 4),
+      ("val/c2/p1", 2),
+      ("train/c2/p1", 2),
+      ("test/c2/p1", 1),
+      ("val/c2/p1", 1),
+      ("test/c2/p1", 1),
+      ("train/c2/p1", 1),
+      ("val/c1/p2", 3),
+      ("test/c1/p2", 1),
+      ("val/c0/p3", 7),
+      ("val/c0/p4", 5),
+      ("test/c2/p5", 6),
+      ("val/c1/p6", 7),
+      ("train/c2/p7", 2),
+      ("train/c1/p8", 5),
+      ("val/c0/p9", 6),
+      ("train/c0/p10", 9),
+      ("train/c0/p11", 9),
+      ("test/c0/p12", 2),
+      ("val/c0/p12", 1),
+      ("train/c0/p12", 1),
+      ("val/c0/p12", 1),
+      ("train/c0/p12", 2),
+      ("test/c1/p13", 1),
+      ("train/c1/p13", 1),
+      ("test/c1/p13", 1),
+      ("val/c1/p13", 2),
+    ])
+    run = run_command(`-s {*}_* --by-label --max-leaks 0 --sizes 2,1,1 train val test`)
+    expect run.exit_code == 1
+    expect run.stdout == """
+      Contaminated group 1: 3 in train, 2 in val, 2 in test
+          train/c0/p12_4
+          train/c0/p12_6
+          train/c0/p12_7
+          val/c0/p12_3
+          val/c0/p12_5
+          test/c0/p12_1
+          test/c0/p12_2
+        4 leaks not shown
+
+      Contaminated group 2: 1 in train, 2 in val, 2 in test
+          train/c1/p13_2
+          val/c1/p13_4
+          val/c1/p13_5
+          test/c1/p13_1
+          test/c1/p13_3
+        4 leaks not shown
+
+      Contaminated group 3: 3 in train, 3 in val, 2 in test
+          train/c2/p1_3
+          train/c2/p1_4
+          train/c2/p1_8
+          val/c2/p1_1
+          val/c2/p1_2
+          val/c2/p1_6
+          test/c2/p1_5
+          test/c2/p1_7
+        5 leaks not shown
+
+      Contaminated group 4: 3 in val, 1 in test
+          val/c1/p2_1
+          val/c1/p2_2
+          val/c1/p2_3
+          test/c1/p2_4
+        1 leak not shown
+
+      Proposed moves:
+        train/c0/p12_4 -> test
+        train/c0/p12_6 -> test
+        train/c0/p12_7 -> test
+        train/c2/p7_1 -> val
+        train/c2/p7_2 -> val
+        val/c0/p12_3 -> test
+        val/c0/p12_5 -> test
+        val/c0/p9_1 -> train
+        val/c0/p9_2 -> train
+        val/c0/p9_3 -> train
+        val/c0/p9_4 -> train
+        val/c0/p9_5 -> train
+        val/c0/p9_6 -> train
+        val/c1/p13_4 -> train
+        val/c1/p13_5 -> train
+        val/c1/p2_1 -> test
+        val/c1/p2_2 -> test
+        val/c1/p2_3 -> test
+        val/c2/p1_1 -> train
+        val/c2/p1_2 -> train
+        val/c2/p1_6 -> train
+        test/c1/p13_1 -> train
+        test/c1/p13_3 -> train
+        test/c2/p1_5 -> train
+        test/c2/p1_7 -> train
+
+      Split  Now  Intended  Proposed
+      train   32        42        42
+      val     35        21        21
+      test    17        21        21
+
+      Label  Split  Now  Intended  Proposed
+      c0     train   21     23-24        24
+      c0     val     20     11-12        12
+      c0     test     6     11-12        11
+      c1     train    6     10-11        10
+      c1     val     12       5-6         7
+      c1     test     3       5-6         4
+      c2     train    5         8         8
+      c2     val      3         4         2
+      c2     test     8         4         6
+
+      84 examples, 4 contaminated groups, 14 leaks, 0 label conflicts, 25 moves.
+
+      """
+  })
+}
+
+// Several plans cost 58 here, so this also holds the search to its choice among them.
+test "--by-label ends with the exchanges" with scenarios {
+  with_files([], () => {
+    write_scans([
+      ("val/c9/p0", 1),
+      ("train/c9/p0", 1),
+      ("train/c12/p1", 2),
+      ("val/c15/p2", 1),
+      ("val/c4/p3", 1),
+      ("train/c4/p3", 1),
+      ("val/c15/p4", 1),
+      ("train/c15/p4", 1),
+      ("val/c17/p5", 1),
+      ("val/c4/p6", 1),
+      ("train/c16/p7", 1),
+      ("test/c17/p8", 1),
+      ("train/c6/p9", 1),
+      ("train/c16/p10", 1),
+      ("train/c2/p11", 1),
+      ("train/c4/p12", 2),
+      ("train/c9/p13", 1),
+      ("val/c9/p13", 1),
+      ("train/c10/p14", 1),
+      ("train/c1/p15", 1),
+      ("test/c1/p15", 1),
+      ("train/c6/p16", 1),
+      ("train/c3/p17", 2),
+      ("train/c4/p18", 1),
+      ("val/c9/p19", 1),
+      ("train/c12/p20", 2),
+      ("train/c15/p21", 1),
+      ("val/c15/p21", 1),
+      ("train/c15/p22", 2),
+      ("train/c10/p23", 1),
+      ("train/c10/p24", 1),
+    ])
+    run = run_command(`-s {*}_* --by-label --max-leaks 0 --sizes 2,1,1 train val test`)
+    expect run.exit_code == 1
+    expect run.stdout == """
+      Contaminated group 1: 1 in train, 1 in test
+          train/c1/p15_1
+          test/c1/p15_2
+        1 leak not shown
+
+      Contaminated group 2: 1 in train, 1 in val
+          train/c15/p21_1
+          val/c15/p21_2
+        1 leak not shown
+
+      Contaminated group 3: 1 in train, 1 in val
+          train/c15/p4_2
+          val/c15/p4_1
+        1 leak not shown
+
+      Contaminated group 4: 1 in train, 1 in val
+          train/c4/p3_2
+          val/c4/p3_1
+        1 leak not shown
+
+      Contaminated group 5: 1 in train, 1 in val
+          train/c9/p0_2
+          val/c9/p0_1
+        1 leak not shown
+
+      Contaminated group 6: 1 in train, 1 in val
+          train/c9/p13_1
+          val/c9/p13_2
+        1 leak not shown
+
+      Proposed moves:
+        train/c10/p14_1 -> test
+        train/c10/p23_1 -> val
+        train/c12/p1_1 -> val
+        train/c12/p1_2 -> val
+        train/c15/p21_1 -> val
+        train/c15/p4_2 -> test
+        train/c16/p10_1 -> test
+        train/c2/p11_1 -> test
+        train/c4/p3_2 -> val
+        train/c6/p16_1 -> test
+        train/c9/p0_2 -> val
+        val/c15/p2_1 -> train
+        val/c15/p4_1 -> test
+        val/c17/p5_1 -> train
+        val/c4/p6_1 -> test
+        val/c9/p13_2 -> train
+        val/c9/p19_1 -> test
+        test/c1/p15_2 -> train
+
+      Split  Now  Intended  Proposed
+      train   25        18        18
+      val      9         9         9
+      test     2         9         9
+      The proposal leaves train without 1 of its labels.
+      The proposal leaves val without 1 of its labels.
+      The proposal leaves test without 1 of its labels.
+
+      Label  Split  Now  Intended  Proposed
+      c1     train    1         1         2
+      c1     val      0       0-1         0
+      c1     test     1       0-1         0
+      c10    train    3       1-2         1
+      c10    val      0       0-1         1
+      c10    test     0       0-1         1
+      c12    train    4         2         2
+      c12    val      0         1         2
+      c12    test     0         1         0
+      c15    train    4       3-4         3
+      c15    val      3       1-2         2
+      c15    test     0       1-2         2
+      c16    train    2         1         1
+      c16    val      0       0-1         0
+      c16    test     0       0-1         1
+      c17    train    0         1         1
+      c17    val      1       0-1         0
+      c17    test     1       0-1         1
+      c2     train    1       0-1         0
+      c2     val      0       0-1         0
+      c2     test     0       0-1         1
+      c3     train    2         1         2
+      c3     val      0       0-1         0
+      c3     test     0       0-1         0
+      c4     train    4         3         3
+      c4     val      2       1-2         2
+      c4     test     0       1-2         1
+      c6     train    2         1         1
+      c6     val      0       0-1         0
+      c6     test     0       0-1         1
+      c9     train    2       2-3         2
+      c9     val      3       1-2         2
+      c9     test     0       1-2         1
+
+      36 examples, 6 contaminated groups, 6 leaks, 0 label conflicts, 18 moves.
+
+      """
+  })
+}
+
 test "labels are sorted before they're escaped, and one can be named (none)" with scenarios {
   files = [("a\t/z/1", "1"), ("a\t/(none)/2", "2"), ("a\t/3", "3"), ("b/\n/4", "4")]
   with_files(files, () => {
@@ -1142,6 +1399,40 @@ test "--by-label reaches the counts around a pin" with scenarios {
       dog    test     1         1         1
 
       8 examples, 1 contaminated group, 1 leak, 0 label conflicts, 2 moves.
+
+      """
+  })
+}
+
+test "--by-label may leave a gap in the sizes that only a pinned group could narrow"
+    with scenarios {
+  with_files([], () => {
+    write_scans([("test/cat/a", 1), ("train/cat/b", 1), ("test/cat/b", 1), ("train/dog/c", 1)])
+    run = run_command(`-s {*}_* --by-label --max-leaks 0 --pin a_1 train test`)
+    expect run.exit_code == 1
+    expect run.stdout == """
+      Contaminated group 1: 1 in train, 1 in test
+          train/cat/b_1
+          test/cat/b_2
+        1 leak not shown
+
+      Proposed moves:
+        train/cat/b_1 -> test
+
+      Split  Now  Intended  Proposed
+      train    2         2         1
+      test     2         2         3
+      1 example is pinned.
+      Groups are kept whole, and the largest has 2 examples.
+      The proposal leaves train without 1 of its labels.
+
+      Label  Split  Now  Intended  Proposed
+      cat    train    1         1         0
+      cat    test     2         2         3
+      dog    train    1         1         1
+      dog    test     0         0         0
+
+      4 examples, 1 contaminated group, 1 leak, 0 label conflicts, 1 move.
 
       """
   })

@@ -186,6 +186,50 @@ test "exchanging two unpinned groups of one size, each with one label, never low
   expect tried > 5000
 }
 
+// Drawn cases seldom leave anything for the search's last exchanges to do, but this one does.
+test "no exchange lowers the cost where there are many labels with few examples" {
+  // Each patient is given by a label, and the split of each scan.
+  given: List<(Str, List<Size>)> = [
+    ("c9", [1, 0]),
+    ("c12", [0, 0]),
+    ("c15", [1]),
+    ("c4", [1, 0]),
+    ("c15", [1, 0]),
+    ("c17", [1]),
+    ("c4", [1]),
+    ("c16", [0]),
+    ("c17", [2]),
+    ("c6", [0]),
+    ("c16", [0]),
+    ("c2", [0]),
+    ("c4", [0, 0]),
+    ("c9", [0, 1]),
+    ("c10", [0]),
+    ("c1", [0, 2]),
+    ("c6", [0]),
+    ("c3", [0, 0]),
+    ("c4", [0]),
+    ("c9", [1]),
+    ("c12", [0, 0]),
+    ("c15", [0, 1]),
+    ("c15", [0, 0]),
+    ("c10", [0]),
+    ("c10", [0]),
+  ]
+  var examples = List<Example>()
+  for patient, (label, splits) in given {
+    for split in splits {
+      at = examples.size
+      examples.push(Example { ..example(split, at, at, "p{patient}_"), label })
+    }
+  }
+
+  examples.sort_by(each => (each.split, each.label else "", each.source else ""))  // as if listed
+  outcome = Outcome.of(examples, 3, [2, 1, 1])
+  expect outcome.exchanges().all(exchanged => exchanged.cost() >= outcome.cost())
+  expect outcome.cost() == 58
+}
+
 // The chances are that a scan has another label than its patient's, and is in another split.
 fn patients(
   edit rng: random.Rng,
