@@ -43,6 +43,41 @@ test "a chain follows copies and sources through several files" with scenarios {
   )
 }
 
+test "each source is read by the first pattern that fits, and 042 isn't 42" with scenarios {
+  files = [
+    ("train/new_york_1.csv", "1"),
+    ("train/new_york_2.csv", "2"),
+    ("train/p042-a", "3"),
+    ("train/p7-a_1.csv", "4"),
+    ("test/new_york_3.csv", "5"),
+    ("test/new_1.csv", "6"),
+    ("test/p42-b", "7"),
+    ("test/p7-b", "8"),
+  ]
+  with_files(files, () => {
+    run = run_command(`-s {**}_#.csv -s p{#}-* -s {*}.jpeg --sizes 5,3 train/ test`)
+    expect run.exit_code == 1
+    expect run.stdout == """
+      Contaminated group 1: 2 in train, 1 in test
+          train/new_york_1.csv
+          train/new_york_2.csv
+          test/new_york_3.csv
+        Leak: test/new_york_3.csv
+           -> train/new_york_1.csv (same source: new_york)
+
+      Proposed moves:
+        test/new_york_3.csv -> train
+
+      Split  Now  Intended  Proposed
+      train    4         5         5
+      test     4         3         3
+
+      8 examples, 1 contaminated group, 1 leak, 0 label conflicts, 1 move.
+
+      """
+  })
+}
+
 test "the proposal reunites a group, and follows --sizes" with scenarios {
   files = [("train/a_1", "1"), ("train/a_2", "2"), ("train/b_1", "3"), ("test/a_3", "4")]
   with_files(files, () => {
@@ -1453,6 +1488,35 @@ test "--max-leaks shortens both reports, but not their counts" with scenarios {
   })
 }
 
+test "JSON has a chain of several steps, a conflict, and the moves for fractional sizes"
+    with scenarios {
+  files = [
+    ("train/cat/c_1", "1"),
+    ("train/dog/c_2", "2"),
+    ("val/cat/b_1", "3"),
+    ("test/cat/a_1", "4"),
+    ("test/dog/a_2", "3"),
+    ("test/dog/d_1", "5"),
+  ]
+  with_files(files, () => {
+    run = run_command(`-s {*}_* --sizes 1,1.5,0.5 --max-leaks 1 --json train val test`)
+    expect run.exit_code == 1
+    expect run.stdout
+      == `{"verdict":"faulty","splits":[{"name":"train","now":2,"intended":2,"proposed":2},`
+        + `{"name":"val","now":1,"intended":3,"proposed":3},{"name":"test","now":3,"intended":1,`
+        + `"proposed":1}],"largest_group":3,"without_source":0,`
+        + `"contaminated_groups":[{"members":[{"path":"val/cat/b_1","split":"val"},`
+        + `{"path":"test/cat/a_1","split":"test"},{"path":"test/dog/a_2","split":"test"}],`
+        + `"leak_count":2,"leaks":[{"path":"test/cat/a_1","chain":[{"path":"test/dog/a_2",`
+        + `"reason":"same_source","source":"a"},{"path":"val/cat/b_1",`
+        + `"reason":"same_contents"}]}]}],"label_conflicts":[[{"path":"val/cat/b_1",`
+        + `"label":"cat"},{"path":"test/dog/a_2","label":"dog"}]],`
+        + `"moves":[{"path":"test/cat/a_1","from":"test","to":"val"},{"path":"test/dog/a_2",`
+        + `"from":"test","to":"val"}],"ignored":[],"unread":[],"no_source":[],"no_label":[]}`
+        + "\n"
+  })
+}
+
 test "labels conflict even inside one split, and a rule says where they are" with scenarios {
   with_files([("train/cat/a.x", "one"), ("train/dog/b.x", "one"), ("test/c.y", "two")], () => {
     run = run_command("train test")
@@ -1463,6 +1527,35 @@ test "labels conflict even inside one split, and a rule says where they are" wit
         train/dog/b.x (dog)
       """)
     expect run_command(`--label *.{*} train test`).exit_code == 0
+  })
+}
+
+test "a conflict leaves out a copy that has no label, and copies whose labels agree"
+    with scenarios {
+  files = [
+    ("train/cat/1", "a"),
+    ("train/dog/2", "a"),
+    ("train/3", "a"),
+    ("train/cat/4", "b"),
+    ("train/cat/5", "b"),
+    ("test/cat/6", "c"),
+  ]
+  with_files(files, () => {
+    run = run_command(`train test`)
+    expect run.exit_code == 1
+    expect run.stdout == """
+      Identical examples with conflicting labels:
+        train/cat/1 (cat)
+        train/dog/2 (dog)
+
+      Split  Now  Intended  Proposed
+      train    5         5         5
+      test     1         1         1
+
+      6 examples, 0 contaminated groups, 0 leaks, 1 label conflict, 0 moves.
+      No source was read for 6 examples.
+
+      """
   })
 }
 
@@ -1632,6 +1725,35 @@ test "no name reaches the terminal unescaped, in any part of the text report" wi
   })
 }
 
+test "a tab and a backslash are escaped in a chain and in a move" with scenarios {
+  files = [("train/a\tb", "x"), ("train/c", "x"), ("test/d\\e", "x")]
+  with_files(files, () => {
+    run = run_command(`train test`)
+    expect run.exit_code == 1
+    expect run.stdout == """
+      Contaminated group 1: 2 in train, 1 in test
+          train/a\\tb
+          train/c
+          test/d\\\\e
+        Leak: test/d\\\\e
+           -> train/a\\tb (identical contents)
+
+      Proposed moves:
+        test/d\\\\e -> train
+
+      Split  Now  Intended  Proposed
+      train    2         2         3
+      test     1         1         0
+      The proposal leaves test with no examples.
+      Groups are kept whole, and the largest has 3 examples.
+
+      3 examples, 1 contaminated group, 1 leak, 0 label conflicts, 1 move.
+      No source was read for 3 examples.
+
+      """
+  })
+}
+
 test "what the rules missed is escaped too, and --max-leaks doesn't shorten it" with scenarios {
   with_files([("train/a_1.cat", "1"), ("test/\n", "2"), ("test/b\\", "3")], () => {
     run = run_command(`--source {*}_* --label *.{*} --max-leaks 0 train test`)
@@ -1651,6 +1773,12 @@ test "the splits have to be separate folders" with scenarios {
     expect run_command("train train/sub") == refusal("the splits train and train/sub overlap")
     expect run_command("train/sub train") == refusal("the splits train and train/sub overlap")
     expect run_command("train train") == refusal("the splits train and train overlap")
+  })
+}
+
+test "a split inside another is refused, even if both have examples" with scenarios {
+  with_files([("data/a", "1"), ("data/test/b", "2")], () => {
+    expect run_command("data data/test") == refusal("the splits data and data/test overlap")
   })
 }
 
