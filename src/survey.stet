@@ -10,8 +10,8 @@ import ./labels
 import ./leaks { Contaminated }
 import ./pattern { Pattern, PatternSet }
 import ./pins
-import ./proposal { Proposal, propose }
-import ./quotas { Label, count_placed }
+import ./planner/proposal { Proposal, propose }
+import ./planner/quotas { Label, count_placed }
 import ./scan { Found, Omission }
 
 // What the user has said about the data.
@@ -69,7 +69,7 @@ pub type Survey {
   claim @cautions.size == @examples.size
     and cautions.are_marked_by_group(@cautions, @examples, @proposal.destinations)
   claim @proposal.sizes.size == @splits.size and @proposal.has_true_and_near_sizes(@examples)
-  claim @proposal.is_even(@examples)
+  claim @proposal.has_even_sizes(@examples)
   claim every label in (@proposal.labels else []) { label.has_its_members(@examples) }
 
 pub table Verdict | exit_code: u8 {

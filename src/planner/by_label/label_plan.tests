@@ -1,6 +1,6 @@
-import ./balance { Share }
-import ./quotas { Quota }
-import ./samples { Few, Split }
+import ../by_size { Share }
+import ../quotas { Quota }
+import ../../samples { Few, Split }
 
 // A group's examples, each with its split and label, besides one that keeps it from being empty.
 data Group { first: (Split, Split), others: List<(Split, Split)> }
@@ -29,7 +29,7 @@ test "a move changes the cost by what was foretold, and the cheapest home is the
     quotas: row[..].map(((least, is_wide)) => Quota { now: 0, least, most: least + Int(is_wide) }),
   })
 
-  var plan = Tally.new(parcels, mixes, labels, targets.map(target => Size(target)))
+  var plan = LabelPlan.new(parcels, mixes, labels, targets.map(target => Size(target)))
   var costs = List.filled(3, 0.0)
   for at in plan.movable() {
     (home, before) = (plan.homes[at], plan.cost())

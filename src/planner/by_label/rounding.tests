@@ -1,5 +1,5 @@
 import decimal
-import ./samples { Few, labeled_singles }
+import ../../samples { Few, labeled_singles }
 
 type Weight = Int where 1 <= it <= 9
 

@@ -2,12 +2,12 @@
 part lemmas/proposal
 
 import decimal
-import ./balance { Parcel, Share }
-import ./examples { Example }
-import ./groups
-import ./pins
+import ./by_size { Parcel, Share }
+import ../examples { Example }
+import ../groups
+import ../pins
 import ./quotas { Label }
-import ./stratify
+import ./by_label
 
 // A split's size, in examples.
 pub data Sizes { now: Size, intended: Size, proposed: Size }
@@ -54,7 +54,7 @@ spec fn is_group_pinned(examples: [Example], at: Int) -> Bool {
 
 // Whether no group without a pin could even out its split and another by moving there. The bound
 // above is loose when one group is huge, and this holds each of the others to its own size.
-pub spec fn Proposal.is_even(self, examples: [Example]) -> Bool {
+pub spec fn Proposal.has_even_sizes(self, examples: [Example]) -> Bool {
   every at, destination in @destinations {
     destination < @sizes.size and every other in @sizes {
       @sizes[destination].excess() - other.excess() <= group_size(examples, at)
@@ -105,12 +105,12 @@ pub fn propose(
   claim groups.keeps_groups(result.destinations, examples)
   claim pins.are_kept(result.destinations, examples)
   claim result.sizes.size == split_count and result.has_true_and_near_sizes(examples)
-  claim result.is_even(examples)
+  claim result.has_even_sizes(examples)
   claim result.intends(weights, examples.size)
   claim (result.labels is not none) == is_by_label
   claim result.has_right_labels(examples, weights is not none)
 
-  now = tally(examples.map(example => example.split), split_count)
+  now = count_by_split(examples.map(example => example.split), split_count)
   intended = if weights is some(given) { apportion(examples.size, given) } else { copy now }
   labels = if is_by_label {
     quotas.find(examples, split_count, if weights is none { none } else { intended })
@@ -121,10 +121,10 @@ pub fn propose(
   gathered = groups.gather(leaders)
   today = gathered.map(group => parcel_of(examples, group))
   parcels = if labels is some(given) {
-    homes = stratify.choose_homes(today, gathered, given, intended)
-    balance.settle_near(today, homes, intended)
+    homes = by_label.choose_homes(today, gathered, given, intended)
+    by_size.settle_near(today, homes, intended)
   } else {
-    balance.balance(today, intended)
+    by_size.choose_homes(today, intended)
   }
 
   destinations = destinations_of(leaders, gathered, parcels)
@@ -133,7 +133,7 @@ pub fn propose(
   proof examples_have_parcels(examples, leaders, gathered, parcels, destinations)
   proof pinned_examples_stay(examples, leaders, gathered, parcels, destinations)
 
-  proposed = tally(destinations, split_count)
+  proposed = count_by_split(destinations, split_count)
   proposal = Proposal {
     destinations,
     sizes: List.filled_by(split_count, split => {
@@ -159,7 +159,7 @@ fn destinations_of(leaders: [Size], gathered: [List<Size>], parcels: [Parcel]) -
   }
 
   claim every split: Size {
-    result.count(each => each == split) == balance.load(parcels, split)
+    result.count(each => each == split) == by_size.load(parcels, split)
   }
 
   claim every a in 0..leaders.size {
@@ -173,7 +173,7 @@ fn destinations_of(leaders: [Size], gathered: [List<Size>], parcels: [Parcel]) -
 
   destinations: List<Size> = leaders.map(leader => homes_by_leader[leader])
   prove every split: Size {
-    destinations.count(each => each == split) == balance.load(parcels, split)
+    destinations.count(each => each == split) == by_size.load(parcels, split)
   } by {
     loads_are_counts(destinations, gathered, parcels, split)
   }
@@ -181,7 +181,7 @@ fn destinations_of(leaders: [Size], gathered: [List<Size>], parcels: [Parcel]) -
   destinations
 }
 
-fn tally(splits: [Size], split_count: Size) -> List<Size> {
+fn count_by_split(splits: [Size], split_count: Size) -> List<Size> {
   claim result.size == split_count
     and every split, count in result { count == splits.count(each => each == split) }
   claim every split in splits { split < split_count }

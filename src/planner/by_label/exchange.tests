@@ -1,7 +1,7 @@
 import random
-import ./balance { Parcel, Share }
-import ./quotas { Label, Quota }
-import ./tally { Portion }
+import ../by_size { Parcel, Share }
+import ../quotas { Label, Quota }
+import ./label_plan { Portion }
 
 fn draw_parcel(edit rng: random.Rng, split_count: Size) -> Parcel {
   splits: List<Size> = List.filled_by(1 + rng.below(4), _ => rng.below(split_count))
@@ -27,7 +27,7 @@ test "from any homes, no exchange is left that lowers the cost, and no split's s
     parcels = List.filled_by(rng.below(60), _ => draw_parcel(edit rng, split_count))
     mixes: List<List<Portion>> =
       parcels.map(parcel => [Portion { label: rng.below(labels.size), count: parcel.size }])
-    var plan = Tally.new(parcels, mixes, labels, List<Size>.filled(split_count, 0))
+    var plan = LabelPlan.new(parcels, mixes, labels, List<Size>.filled(split_count, 0))
     plan.move_all(parcels.map(_ => Size(rng.below(split_count))))
 
     (excess, before) = (plan.excess, plan.cost())

@@ -1,4 +1,4 @@
-import ./samples { Few, Sample, distances, example, examples_of }
+import ../samples { Few, Sample, distances, example, examples_of }
 
 type Weight = Int where 1 <= it <= 9
 

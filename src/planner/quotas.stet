@@ -1,5 +1,5 @@
 // Works out how many examples of each label are intended for each split.
-import ./examples { Example }
+import ../examples { Example }
 
 // A label's count in one split today, and the range that's intended.
 pub data Quota { now: Size, least: Size, most: Size }

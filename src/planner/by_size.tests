@@ -8,11 +8,11 @@ fn parcel_of(counts: [Size]) -> Parcel {
 }
 
 fn homes(groups: [List<Size>], targets: [Size]) -> List<Size> {
-  balance(groups.map(counts => parcel_of(counts)), targets).map(parcel => parcel.home)
+  choose_homes(groups.map(counts => parcel_of(counts)), targets).map(parcel => parcel.home)
 }
 
 fn sizes_after(groups: [List<Size>], targets: [Size]) -> List<Int> {
-  placed = balance(groups.map(counts => parcel_of(counts)), targets)
+  placed = choose_homes(groups.map(counts => parcel_of(counts)), targets)
   List.filled_by(targets.size, split => {
     placed.filter(each => each.home == split).sum(each => each.size)
   })
@@ -75,7 +75,7 @@ test "only the homes change, and each split is near its target" (
 ) {
   parcels = groups.filter(group => group != (0, 0, 0)).map(((a, b, c)) => parcel_of([a, b, c]))
   targets = targets_for(parcels, [weights.0, weights.1, weights.2])
-  placed = balance(parcels, targets)
+  placed = choose_homes(parcels, targets)
   expect placed.map(each => (each.size, each.shares))
     == parcels.map(each => (each.size, each.shares))
   for split, target in targets {
@@ -93,7 +93,7 @@ test "single examples reach the exact sizes in the fewest moves" (
   now: List<Size> = [counts.0, counts.1, counts.2]
   parcels = singles(now).map(group => parcel_of(group))
   targets = targets_for(parcels, [weights.0, weights.1, weights.2])
-  placed = balance(parcels, targets)
+  placed = choose_homes(parcels, targets)
   for split, target in targets {
     expect placed.count(each => each.home == split) == target
     expect placed.count(each => each.home == split and each.shares[0].split == split)
@@ -139,7 +139,7 @@ test "with two splits, trying every assignment finds none cheaper" (
   groups = drawn.filter(group => group != (0, 0))
   parcels = groups.map(((a, b)) => parcel_of([a, b]))
   targets = targets_for(parcels, [weights.0, weights.1])
-  placed = balance(parcels, targets)
+  placed = choose_homes(parcels, targets)
   cost = cost_of(groups, targets[0], at => placed[at].home == 0)
   for bits in 0..(1 << groups.size) {
     expect cost <= cost_of(groups, targets[0], at => ((bits >> at) & 1) == 1)
@@ -170,9 +170,9 @@ test "of the two plans that the search finds, the cheaper is kept" {
       .filter(counts => counts.sum() > 0)
     parcels = groups.map(counts => parcel_of(counts))
     targets = targets_for(parcels, List.filled_by(split_count, _ => 1 + rng.below(9)))
-    kept = cost_of_homes(groups, targets, balance(parcels, targets))
+    kept = cost_of_homes(groups, targets, choose_homes(parcels, targets))
 
-    var plan = Plan.new(parcels, targets)
+    var plan = SizePlan.new(parcels, targets)
     plan.improve()
     first = cost_of_homes(groups, targets, plan.parcels)
     expect plan.cost() == first and kept <= first
@@ -203,7 +203,7 @@ test "pinned parcels stay, and moving any other wouldn't bring the sizes nearer"
   parcels = groups.map(((counts, pin, _)) => pinned_parcel(counts.map(count => Size(count)), pin))
   targets = targets_for(parcels, [weights.0, weights.1, weights.2])
   suggested = groups.map(group => Size(group.2))
-  for placed in [balance(parcels, targets), settle_near(parcels, suggested, targets)] {
+  for placed in [choose_homes(parcels, targets), settle_near(parcels, suggested, targets)] {
     var excess: List<Int> = targets.map(target => -target)
     for parcel in placed { excess[parcel.home] += parcel.size }
     for at, parcel in parcels {
@@ -224,7 +224,7 @@ test "with two splits, no assignment that keeps the pins is cheaper" (
   groups = kept.map(((a, b, _)) => (a, b))
   parcels = kept.map(((a, b, pin)) => pinned_parcel([a, b, 0], pin))
   targets = targets_for(parcels, [weights.0, weights.1])
-  placed = balance(parcels, targets)
+  placed = choose_homes(parcels, targets)
   cost = cost_of(groups, targets[0], at => placed[at].home == 0)
   for bits in 0..(1 << groups.size) {
     expect cost <= cost_of(groups, targets[0], at => {
@@ -235,7 +235,7 @@ test "with two splits, no assignment that keeps the pins is cheaper" (
 
 test "a large group changes places with the single examples that aren't pinned" {
   parcels = List.filled_by(5000, at => pinned_parcel([1, 0], if at < 700 { none } else { 0 }))
-  placed = balance(parcels + [parcel_of([400, 600])], [5400, 600])
+  placed = choose_homes(parcels + [parcel_of([400, 600])], [5400, 600])
   expect placed[..700].count(parcel => parcel.home == 1) == 600
   expect placed[700..].all(parcel => parcel.home == 0)
 }
@@ -250,7 +250,7 @@ test "where pins overfill a split, no other both gives and takes single examples
       if rng.chance(chances[parcel.home]) { parcel.pinned_to(parcel.home) } else { parcel }
     })
 
-    placed = balance(parcels, targets_for(parcels, now.map(_ => 1 + rng.below(9))))
+    placed = choose_homes(parcels, targets_for(parcels, now.map(_ => 1 + rng.below(9))))
     moved = placed.filter(parcel => parcel.home != parcel.shares[0].split)
     givers = Set.of(moved.map(parcel => parcel.shares[0].split))
     expect moved.count(parcel => givers.has(parcel.home)) == 0
@@ -259,7 +259,7 @@ test "where pins overfill a split, no other both gives and takes single examples
 
 test "three splits share what the pins leave them short of, in the fewest moves" {
   free = singles([0, 1000, 1000, 100]).map(counts => parcel_of(counts))
-  placed = balance(List.filled(1900, pinned_parcel([1], 0)) + free, [1000, 1000, 1000, 1000])
+  placed = choose_homes(List.filled(1900, pinned_parcel([1], 0)) + free, [1000, 1000, 1000, 1000])
   expect List.filled_by(4, split => placed.count(each => each.home == split))
     == [1900, 700, 700, 700]
   expect placed.sum(parcel => parcel.moves_to(parcel.home)) == 600

@@ -1,7 +1,7 @@
 // Chooses one count from each quota's range, so that every label and every split has its total.
 // Rounding one label at a time can get stuck, so this finds a flow from the labels to the splits.
 import graph { Network }
-import ./quotas { Label, Quota }
+import ../quotas { Label, Quota }
 
 // A label's choice: how many of its counts to round up, and what each would cost.
 data Choice { spare: Size, costs: List<u32?> }

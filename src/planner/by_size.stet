@@ -1,6 +1,6 @@
 // Chooses a split for each group, so that the splits are near their intended sizes and few examples
 // move. The best choice is NP-hard to find, so this is a local search.
-import ./subsets { Item, Subsets }
+import ./by_size/subsets { Item, Subsets }
 
 // How many of a group's examples are in one split today.
 pub data Share { split: Size, count: Size }
@@ -31,12 +31,12 @@ pub spec fn load(parcels: [Parcel], split: Int) -> Int {
 }
 
 // `excess` is how far each split is above its target.
-type Plan { parcels: List<Parcel>, targets: List<Size>, excess: List<Int> }
+type SizePlan { parcels: List<Parcel>, targets: List<Size>, excess: List<Int> }
   claim @excess.size == @targets.size and @excess.sum() == 0
   claim every split, excess in @excess { excess == load(@parcels, split) - @targets[split] }
 
 // Returns the parcels in the same order, with new homes.
-pub fn balance(take parcels: List<Parcel>, targets: [Size]) -> List<Parcel> {
+pub fn choose_homes(take parcels: List<Parcel>, targets: [Size]) -> List<Parcel> {
   require targets.sum() == parcels.sum(parcel => parcel.size)
   claim keep_sizes_and_pins(result, old parcels)
   claim every split, target in targets {
@@ -48,20 +48,20 @@ pub fn balance(take parcels: List<Parcel>, targets: [Size]) -> List<Parcel> {
   // Splits that needn't change are only changed for a lower cost.
   claim if are_whole(old parcels) and is_even(old parcels, targets) {
     result == old parcels
-      or Plan.new(result, targets).cost() < Plan.new(old parcels, targets).cost()
+      or SizePlan.new(result, targets).cost() < SizePlan.new(old parcels, targets).cost()
   }
 
-  found = Plan.new(search(parcels, targets), targets)
-  today = Plan.new(parcels, targets)
+  found = SizePlan.new(search_by_size(parcels, targets), targets)
+  today = SizePlan.new(parcels, targets)
   if today.may_stay() and today.cost() <= found.cost() { today.parcels } else { found.parcels }
 }
 
 // Whether having no moves would divide no group, and keep the rules on sizes.
 pub fn may_stay(parcels: [Parcel], targets: [Size]) -> Bool {
-  Plan.new(parcels, targets).may_stay()
+  SizePlan.new(parcels, targets).may_stay()
 }
 
-fn search(take parcels: List<Parcel>, targets: [Size]) -> List<Parcel> {
+fn search_by_size(take parcels: List<Parcel>, targets: [Size]) -> List<Parcel> {
   claim keep_sizes_and_pins(result, old parcels)
   claim every split, target in targets {
     is_near_unless_pinned(load(result, split) - target, result)
@@ -69,7 +69,7 @@ fn search(take parcels: List<Parcel>, targets: [Size]) -> List<Parcel> {
 
   claim is_even(result, targets)
 
-  var plan = Plan.new(settle_within_reach(parcels, targets), targets)
+  var plan = SizePlan.new(settle_within_reach(parcels, targets), targets)
   plan.improve()
   if plan.excess.all(excess => excess == 0) { return plan.parcels }
 
@@ -84,7 +84,7 @@ fn search(take parcels: List<Parcel>, targets: [Size]) -> List<Parcel> {
 }
 
 // Returns the parcels in the homes that are suggested, except that the pinned ones stay, and some
-// move on if the sizes would break the rules that `balance` keeps.
+// move on if the sizes would break the rules that `choose_homes` keeps.
 pub fn settle_near(take parcels: List<Parcel>, homes: [Size], targets: [Size]) -> List<Parcel> {
   require targets.sum() == parcels.sum(parcel => parcel.size)
   claim keep_sizes_and_pins(result, old parcels)
@@ -94,7 +94,7 @@ pub fn settle_near(take parcels: List<Parcel>, homes: [Size], targets: [Size]) -
 
   claim is_even(result, targets)
 
-  var plan = Plan.new(parcels, targets)
+  var plan = SizePlan.new(parcels, targets)
   for at, home in homes {
     if not plan.parcels[at].is_pinned { plan.move(at, home) }
   }
@@ -109,7 +109,7 @@ fn settle_within_reach(take parcels: List<Parcel>, targets: [Size]) -> List<Parc
   claim keep_sizes_and_pins(result, old parcels)
 
   sizes = sizes_within_reach(parcels, targets)
-  var plan = Plan.new(parcels, sizes)
+  var plan = SizePlan.new(parcels, sizes)
   plan.settle()
   plan.parcels
 }
@@ -172,7 +172,7 @@ spec fn are_movable(parcels: [Parcel], positions: [Size]) -> Bool {
   every at in positions { is_movable(parcels, at) }
 }
 
-fn Plan.new(take parcels: List<Parcel>, targets: [Size]) -> Plan {
+fn SizePlan.new(take parcels: List<Parcel>, targets: [Size]) -> SizePlan {
   require targets.sum() == parcels.sum(parcel => parcel.size)
   claim result.targets == targets and result.parcels == old parcels
 
@@ -183,10 +183,10 @@ fn Plan.new(take parcels: List<Parcel>, targets: [Size]) -> Plan {
     excess[parcel.home] += parcel.size
   }
 
-  Plan { parcels, targets, excess }
+  SizePlan { parcels, targets, excess }
 }
 
-fn Plan.may_stay(self) -> Bool {
+fn SizePlan.may_stay(self) -> Bool {
   claim result == (are_whole(@parcels) and is_even(@parcels, @targets))
   claim if result {
     every excess in @excess { is_near_unless_pinned(excess, @parcels) }
@@ -197,7 +197,7 @@ fn Plan.may_stay(self) -> Bool {
   @parcels_that_narrow_gap(emptiest).is_empty()
 }
 
-fn Plan.move(edit self, at: Size, to: Size) {
+fn SizePlan.move(edit self, at: Size, to: Size) {
   proved require is_movable(@parcels, at)
   claim @targets == old @targets and keep_sizes_and_pins(@parcels, old @parcels)
 
@@ -206,7 +206,7 @@ fn Plan.move(edit self, at: Size, to: Size) {
   @parcels[at].home = to
 }
 
-fn Plan.movable_in(self, split: Size) -> List<Size> {
+fn SizePlan.movable_in(self, split: Size) -> List<Size> {
   claim are_movable(@parcels, result)
 
   var found = List<Size>()
@@ -217,7 +217,7 @@ fn Plan.movable_in(self, split: Size) -> List<Size> {
   found
 }
 
-fn Plan.improve(edit self) {
+fn SizePlan.improve(edit self) {
   claim @targets == old @targets and keep_sizes_and_pins(@parcels, old @parcels)
   claim every excess in @excess { is_near_unless_pinned(excess, @parcels) }
   claim is_even(@parcels, @targets)
@@ -229,7 +229,7 @@ fn Plan.improve(edit self) {
 
 // Fills the splits from empty, with the pinned parcels first and then the largest. Each stays where
 // it is if it's pinned or there's still room for it, and otherwise goes where there's the most.
-fn Plan.repack(edit self) {
+fn SizePlan.repack(edit self) {
   claim @targets == old @targets and keep_sizes_and_pins(@parcels, old @parcels)
 
   var order: List<Size> = List.filled_by(@parcels.size, at => at)
@@ -251,7 +251,7 @@ fn Plan.repack(edit self) {
 // Moves parcels to the emptiest split for as long as any would narrow its gap from there, starting
 // with the fullest split that has one. Each move lowers the sum of the squares of `excess`, so it
 // ends.
-fn Plan.settle(edit self) {
+fn SizePlan.settle(edit self) {
   claim @targets == old @targets and keep_sizes_and_pins(@parcels, old @parcels)
   claim every excess in @excess { is_near_unless_pinned(excess, @parcels) }
   claim is_even(@parcels, @targets)
@@ -268,7 +268,7 @@ fn Plan.settle(edit self) {
   }
 }
 
-fn Plan.parcels_that_narrow_gap(self, to: Size) -> List<Size> {
+fn SizePlan.parcels_that_narrow_gap(self, to: Size) -> List<Size> {
   claim are_movable(@parcels, result)
   claim result.is_empty() == every parcel in @parcels {
     @excess[parcel.home] - @excess[to] <= parcel.size or parcel.is_pinned
@@ -284,7 +284,7 @@ fn Plan.parcels_that_narrow_gap(self, to: Size) -> List<Size> {
 
 // How much can move before one of the two splits passes its target. If neither is above its target,
 // they share what they're short of.
-fn Plan.room(self, from: Size, to: Size) -> Int {
+fn SizePlan.room(self, from: Size, to: Size) -> Int {
   if @excess[from] > 0 {
     min(@excess[from], -@excess[to])
   } else {
@@ -294,7 +294,7 @@ fn Plan.room(self, from: Size, to: Size) -> Int {
 
 // Fills the room between two splits, first with the parcels that add the fewest moves for their
 // size.
-fn Plan.pour(edit self, from: Size, to: Size) {
+fn SizePlan.pour(edit self, from: Size, to: Size) {
   claim @targets == old @targets and keep_sizes_and_pins(@parcels, old @parcels)
 
   cheapest_first = @movable_in(from).sorted_by(at => {
@@ -316,7 +316,7 @@ pub const distance_weight = 10
 
 fn distance_cost(excess: Int) -> i128 { i128(excess) * excess * distance_weight }
 
-fn Plan.cost(self) -> i128 {
+fn SizePlan.cost(self) -> i128 {
   @excess.sum(excess => distance_cost(excess))
     + @parcels.sum(parcel => parcel.moves_to(parcel.home))
 }
@@ -326,7 +326,7 @@ const shortlist_size = 64
 
 // Moving one parcel at a time gets stuck when groups are large. So each pair of splits divides some
 // of its parcels afresh, in the cheapest possible way, until no pair gains by that.
-fn Plan.trade(edit self) {
+fn SizePlan.trade(edit self) {
   claim @targets == old @targets and keep_sizes_and_pins(@parcels, old @parcels)
 
   var offers = List.filled_by(@targets.size, split => @shortlist(split)), has_gained = true
@@ -351,7 +351,7 @@ fn Plan.trade(edit self) {
 
 // The parcels that a split offers. Different sizes make more totals, so it takes one of each size
 // before a second of any, and prefers those that have the fewest examples there today.
-fn Plan.shortlist(self, split: Size) -> List<Size> {
+fn SizePlan.shortlist(self, split: Size) -> List<Size> {
   claim are_movable(@parcels, result)
 
   var ranked = List<(Int, Size, Size)>()
@@ -369,7 +369,7 @@ fn Plan.shortlist(self, split: Size) -> List<Size> {
 
 // Says which of the offered parcels go to `first` in their cheapest division between two splits.
 // Returns none if that's no cheaper than how they're divided now.
-fn Plan.cheaper_division(self, offered: [Size], first: Size, second: Size) -> List<Bool>? {
+fn SizePlan.cheaper_division(self, offered: [Size], first: Size, second: Size) -> List<Bool>? {
   var items = List<Item>(), size_now = 0, moves_now = 0
   for at in offered {
     parcel = @parcels[at]

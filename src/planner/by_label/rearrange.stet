@@ -1,7 +1,7 @@
 // Tries every way to place a few parcels at a time. Where groups are few and large, the best plan
 // is often several steps away, through plans that are dearer or break the rule on sizes.
 import random
-import ./tally { Tally }
+import ./label_plan { LabelPlan }
 
 // How many placements are tried, where each parcel has one label.
 const budget = 600_000
@@ -10,7 +10,7 @@ const budget = 600_000
 const ways_for_sample = 1000
 
 // The plan has to keep the rule on sizes, and still does afterward.
-pub fn rearrange(edit plan: Tally) {
+pub fn rearrange(edit plan: LabelPlan) {
   (positions, split_count) = (plan.movable(), plan.excess.size)
   if positions.is_empty() or split_count < 2 { return }
   portions = plan.mixes.sum(mix => mix.size)
@@ -30,7 +30,7 @@ pub fn rearrange(edit plan: Tally) {
 
 // About half of a sample has one label that's off its counts, or a rare label would never be
 // mended.
-fn draw_sample(plan: Tally, positions: [Size], size: Size, edit rng: random.Rng) -> List<Size> {
+fn draw_sample(plan: LabelPlan, positions: [Size], size: Size, edit rng: random.Rng) -> List<Size> {
   var sample = List<Size>()
   if rng.weighted(plan.label_costs().map(cost => F64(cost))) is some(label) {
     with_label = positions.filter(at => plan.mixes[at].any(portion => portion.label == label))
@@ -49,7 +49,7 @@ fn parcels_within(ways: Int, split_count: Size) -> Size {
 }
 
 // Gives the chosen parcels their cheapest homes that keep the rule on sizes.
-fn place_afresh(edit plan: Tally, chosen: [Size]) {
+fn place_afresh(edit plan: LabelPlan, chosen: [Size]) {
   var smallest = List.filled(plan.excess.size, Int.max_value())
   for at, home in plan.homes {
     if plan.parcels[at].is_pinned or chosen.has(at) { continue }
@@ -66,7 +66,7 @@ fn place_afresh(edit plan: Tally, chosen: [Size]) {
     change += plan.cost_of_move(at, to)
     plan.move(at, to)
     digit = if to == start[digit] { digit + 1 } else { 0 }
-    if change < best_change and is_even(plan, chosen, smallest) {
+    if change < best_change and keeps_rule_on_sizes(plan, chosen, smallest) {
       (best, best_change) = (chosen.map(each => plan.homes[each]), change)
     }
   }
@@ -76,7 +76,7 @@ fn place_afresh(edit plan: Tally, chosen: [Size]) {
 
 // Whether moving one parcel couldn't bring the sizes nearer. `smallest` has the size of each
 // split's smallest parcel, apart from the chosen and the pinned ones.
-fn is_even(plan: Tally, chosen: [Size], smallest: [Int]) -> Bool {
+fn keeps_rule_on_sizes(plan: LabelPlan, chosen: [Size], smallest: [Int]) -> Bool {
   lowest = plan.excess.min() else panic("there are splits")
   for split, excess in plan.excess {
     if excess - lowest > smallest[split] { return false }

@@ -1,4 +1,4 @@
-// The lemmas that carry balance's claims on parcels over to the proposal's examples.
+// The lemmas that carry the searches' claims on parcels over to the proposal's examples.
 part of proposal
 
 proof fn group_size_by_leader(examples: [Example], leaders: [Size], at: Int) {
@@ -64,9 +64,9 @@ proof fn even_parcels_make_even_proposal(
   parcels: [Parcel],
   intended: [Size],
 ) {
-  require balance.is_even(parcels, intended), proposal.sizes.size == intended.size
+  require by_size.is_even(parcels, intended), proposal.sizes.size == intended.size
   require every split, sizes in proposal.sizes {
-    sizes.excess() == balance.load(parcels, split) - intended[split]
+    sizes.excess() == by_size.load(parcels, split) - intended[split]
   }
 
   require every at, destination in proposal.destinations {
@@ -77,7 +77,7 @@ proof fn even_parcels_make_even_proposal(
     }
   }
 
-  claim proposal.is_even(examples)
+  claim proposal.has_even_sizes(examples)
 }
 
 proof fn pinned_examples_stay(
@@ -114,7 +114,7 @@ proof fn loads_are_counts(
   }
 
   claim gathered.sum(group => groups.count_in(group, destinations, split))
-    == balance.load(parcels, split)
+    == by_size.load(parcels, split)
 
   if parcels.size > 0 {
     last = parcels.size - 1

@@ -1,9 +1,9 @@
 // These tests go through `propose`, and work out the ticket's counts and cost for themselves.
 import random
-import ./examples { Example }
-import ./groups
+import ../examples { Example }
+import ../groups
 import ./proposal { propose }
-import ./samples { Few, example, labeled_singles }
+import ../samples { Few, example, labeled_singles }
 
 // Examples, the splits' intended sizes if the user chose them, and the proposal.
 data Outcome {

@@ -1,8 +1,8 @@
 // The steps of the search by label that move one parcel, or swap two, whenever the cost falls.
-import ./tally { Prices, Tally }
+import ./label_plan { Prices, LabelPlan }
 
 // Sends each parcel in turn to the split where it costs the least. Returns whether any moved.
-pub fn sweep(edit plan: Tally, prices: Prices) -> Bool {
+pub fn sweep(edit plan: LabelPlan, prices: Prices) -> Bool {
   var costs = List.filled(plan.excess.size, 0.0), has_moved = false
   for at in 0..plan.homes.size {
     if plan.parcels[at].is_pinned { continue }
@@ -19,7 +19,7 @@ pub fn sweep(edit plan: Tally, prices: Prices) -> Bool {
 const max_sweeps = 12
 
 // Moves parcels, and then swaps those that are alike.
-pub fn descend(edit plan: Tally, prices: Prices) {
+pub fn descend(edit plan: LabelPlan, prices: Prices) {
   for _ in 0..max_sweeps {
     if not sweep(edit plan, prices) { break }
   }
@@ -30,7 +30,7 @@ pub fn descend(edit plan: Tally, prices: Prices) {
 }
 
 // Only swaps parcels of the same size, which keeps the rule on sizes.
-pub fn swap_equals(edit plan: Tally) {
+pub fn swap_equals(edit plan: LabelPlan) {
   allowance = partners_for_each(plan)
   for _, same_size in plan.movable().group_by(at => plan.parcels[at].size) {
     swap_neighbors(edit plan, same_size.sorted_by(at => plan.main_label(at)), Prices {}, allowance)
@@ -39,11 +39,13 @@ pub fn swap_equals(edit plan: Tally) {
 
 // How many partners a parcel may try. A try takes time for each label that the parcel has, so the
 // tries take under a tenth of a second in all, or in a large survey a few steps for each example.
-fn partners_for_each(plan: Tally) -> Int { 4 + 4_000_000 / (1 + plan.mixes.sum(mix => mix.size)) }
+fn partners_for_each(plan: LabelPlan) -> Int {
+  4 + 4_000_000 / (1 + plan.mixes.sum(mix => mix.size))
+}
 
 // There may be too many pairs to try, so this begins with those that are near each other in
 // `order`, and looks twice as far in each round.
-fn swap_neighbors(edit plan: Tally, order: [Size], prices: Prices, allowance: Int) {
+fn swap_neighbors(edit plan: LabelPlan, order: [Size], prices: Prices, allowance: Int) {
   var reach = 4, left = allowance
   while left >= reach {
     var has_gained = false
@@ -60,7 +62,7 @@ fn swap_neighbors(edit plan: Tally, order: [Size], prices: Prices, allowance: In
 
 // Swaps a parcel with the first partner for which that lowers the cost, and returns whether any
 // did.
-fn swap_with_any(edit plan: Tally, at: Size, partners: [Size], prices: Prices) -> Bool {
+fn swap_with_any(edit plan: LabelPlan, at: Size, partners: [Size], prices: Prices) -> Bool {
   from = plan.homes[at]
   for to in 0..plan.excess.size {
     if to == from or not partners.any(other => plan.homes[other] == to) { continue }

@@ -1,12 +1,12 @@
 // Chooses a split for each group, so that each label is near its intended counts too. The search
-// only suggests homes, and balance has the last word on the sizes.
-import ./balance { Parcel }
-import ./descent
-import ./exchange
+// only suggests homes, and by_size has the last word on the sizes.
+import ./by_size { Parcel }
+import ./by_label/descent
+import ./by_label/exchange
 import ./quotas { Label }
-import ./rearrange
-import ./rounding
-import ./tally { Portion, Prices, Tally }
+import ./by_label/rearrange
+import ./by_label/rounding
+import ./by_label/label_plan { Portion, Prices, LabelPlan }
 
 // Returns a home for each parcel. `groups` has the positions of each parcel's examples.
 pub fn choose_homes(
@@ -16,7 +16,7 @@ pub fn choose_homes(
   targets: [Size],
 ) -> List<Size> {
   mixes = mixes_of(groups, labels)
-  var plan = Tally.new(parcels, mixes, labels, targets)
+  var plan = LabelPlan.new(parcels, mixes, labels, targets)
   counts = rounding.round(labels, targets)
 
   // Single examples reach any counts in one sweep, and the exchanges undo its needless moves. The
@@ -29,23 +29,23 @@ pub fn choose_homes(
     return plan.homes
   }
 
-  found = search(plan, counts, targets)
-  if found.cost() < plan.cost() or not balance.may_stay(parcels, targets) { return found.homes }
+  found = search_by_label(plan, counts, targets)
+  if found.cost() < plan.cost() or not by_size.may_stay(parcels, targets) { return found.homes }
 
   // The search did no better than staying, but no plan may leave an exchange that lowers the cost.
   exchange.exchange_equals(edit plan)
   plan.homes
 }
 
-fn search(take plan: Tally, counts: [List<Size>], targets: [Size]) -> Tally {
+fn search_by_label(take plan: LabelPlan, counts: [List<Size>], targets: [Size]) -> LabelPlan {
   plan.move_all(draft(plan, counts))
   approach_sizes(edit plan, counts.size)
-  plan.move_all(homes_of(balance.settle_near(plan.parcels, plan.homes, targets)))
+  plan.move_all(homes_of(by_size.settle_near(plan.parcels, plan.homes, targets)))
   polish(edit plan)
 
   // The search that ignores labels is better at exact sizes, and sometimes that's worth more.
   var plain = copy plan
-  plain.move_all(homes_of(balance.balance(plan.parcels, targets)))
+  plain.move_all(homes_of(by_size.choose_homes(plan.parcels, targets)))
   if plain.cost() >= plan.cost() { return plan }
 
   polish(edit plain)
@@ -68,7 +68,7 @@ fn mixes_of(groups: [List<Size>], labels: [Label]) -> List<List<Portion>> {
 
 // Returns homes that bring each label near its `counts`. Those add up to the splits' sizes, so the
 // sizes can be left out here, where they'd hold back a label that needs a move.
-fn draft(today: Tally, counts: [List<Size>]) -> List<Size> {
+fn draft(today: LabelPlan, counts: [List<Size>]) -> List<Size> {
   var plan = copy today
   plan.aim_at(counts)
   spread_labels(edit plan)
@@ -84,7 +84,7 @@ fn draft(today: Tally, counts: [List<Size>]) -> List<Size> {
 }
 
 // Moves are dear at first, and then ever cheaper, so that those that do the most good come first.
-fn spread_labels(edit plan: Tally) {
+fn spread_labels(edit plan: LabelPlan) {
   var price = 4 * plan.label_cost().isqrt()
   while price > 1 {
     _ = descent.sweep(edit plan, Prices { moves: F64(price), sizes: 0.0 })
@@ -95,7 +95,7 @@ fn spread_labels(edit plan: Tally) {
 }
 
 // The sizes count for little at first, or the first labels that are met would make up all the gap.
-fn approach_sizes(edit plan: Tally, label_count: Size) {
+fn approach_sizes(edit plan: LabelPlan, label_count: Size) {
   var discount = label_count
   while discount > 1 and plan.excess.any(excess => excess != 0) {
     _ = descent.sweep(edit plan, Prices { sizes: 1.0 / F64(discount) })
@@ -107,7 +107,7 @@ fn approach_sizes(edit plan: Tally, label_count: Size) {
 
 // Each of these steps keeps the rule on sizes. The exchanges have to come last, so that none is
 // left that would lower the cost.
-fn polish(edit plan: Tally) {
+fn polish(edit plan: LabelPlan) {
   descent.swap_equals(edit plan)
   rearrange.rearrange(edit plan)
   exchange.exchange_equals(edit plan)

@@ -1,9 +1,9 @@
 // Exchanges unpinned groups that have the same size and just one label each, until no exchange
 // would lower the cost. That leaves each split with as many of each size, so it keeps the rule on
 // sizes.
-import ./tally { Tally }
+import ./label_plan { LabelPlan }
 
-pub fn exchange_equals(edit plan: Tally) {
+pub fn exchange_equals(edit plan: LabelPlan) {
   with_one_label = plan.movable().filter(at => plan.mixes[at].size == 1)
   var classes = with_one_label.group_by(at => plan.parcels[at].size).map((_, same_size) => {
     List.filled_by(plan.excess.size, split => same_size.filter(at => plan.homes[at] == split))
@@ -36,7 +36,7 @@ fn Bid.rank(self) -> Int {
 
 // Divides parcels of one size between their two splits in the cheapest way that leaves each split
 // as many. Returns whether any moved.
-fn divide_afresh(edit plan: Tally, offered: [Size], first: Size, second: Size) -> Bool {
+fn divide_afresh(edit plan: LabelPlan, offered: [Size], first: Size, second: Size) -> Bool {
   var bids = offered.map(at => Bid {
     at,
     label: plan.mixes[at][0].label,

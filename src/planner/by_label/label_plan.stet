@@ -1,6 +1,6 @@
 // A plan by label, with the counts that its cost depends on.
-import ./balance { Parcel, distance_weight }
-import ./quotas { Label }
+import ../by_size { Parcel, distance_weight }
+import ../quotas { Label }
 
 // How many of a group's examples have one label.
 pub data Portion { label: Size, count: Size }
@@ -21,7 +21,7 @@ fn Cell.room(self) -> Int { @most - @count }
 pub data Prices { moves: F64 = 1.0, sizes: F64 = 1.0 }
 
 // The parcels' own homes are only where they started.
-pub type Tally {
+pub type LabelPlan {
   pub readonly parcels: [Parcel],
   pub readonly mixes: [List<Portion>],  // for each parcel
   pub readonly homes: List<Size>,
@@ -29,13 +29,13 @@ pub type Tally {
   cells: List<Cell>,               // a row of splits for each label
 }
 
-pub fn Tally.new(
+pub fn LabelPlan.new(
   parcels: [Parcel],
   mixes: [List<Portion>],
   labels: [Label],
   targets: [Size],
-) -> Tally {
-  var tally = Tally {
+) -> LabelPlan {
+  var plan = LabelPlan {
     parcels,
     mixes,
     homes: parcels.map(parcel => parcel.home),
@@ -45,28 +45,30 @@ pub fn Tally.new(
     }),
   }
 
-  for at, parcel in parcels { tally.count(at, parcel.home, 1) }
-  tally
+  for at, parcel in parcels { plan.count(at, parcel.home, 1) }
+  plan
 }
 
-fn Tally.cell(self, label: Size, split: Size) -> edit Cell { @cells[label * @excess.size + split] }
+fn LabelPlan.cell(self, label: Size, split: Size) -> edit Cell {
+  @cells[label * @excess.size + split]
+}
 
 // The positions of the parcels that aren't pinned. The others only count toward the cost.
-pub fn Tally.movable(self) -> List<Size> {
+pub fn LabelPlan.movable(self) -> List<Size> {
   List.filled_by(@homes.size, at => Size(at)).filter(at => not @parcels[at].is_pinned)
 }
 
 // The label that most of a parcel's examples have.
-pub fn Tally.main_label(self, at: Size) -> Size {
+pub fn LabelPlan.main_label(self, at: Size) -> Size {
   (@mixes[at].max_by(portion => portion.count) else panic("a group has members")).label
 }
 
-fn Tally.count(edit self, at: Size, split: Size, sign: Int) {
+fn LabelPlan.count(edit self, at: Size, split: Size, sign: Int) {
   @excess[split] += sign * @parcels[at].size
   for portion in @mixes[at] { @cell(portion.label, split).count += sign * portion.count }
 }
 
-pub fn Tally.move(edit self, at: Size, to: Size) {
+pub fn LabelPlan.move(edit self, at: Size, to: Size) {
   require not @parcels[at].is_pinned
 
   @count(at, @homes[at], -1)
@@ -74,7 +76,7 @@ pub fn Tally.move(edit self, at: Size, to: Size) {
   @homes[at] = to
 }
 
-pub fn Tally.move_all(edit self, homes: [Size]) {
+pub fn LabelPlan.move_all(edit self, homes: [Size]) {
   for at, home in homes {
     if home != @homes[at] { @move(at, home) }
   }
@@ -82,7 +84,7 @@ pub fn Tally.move_all(edit self, homes: [Size]) {
 
 // Fills the splits afresh around the pinned parcels, with the largest first. Each goes where most
 // of it is today if there's still room for its labels, and otherwise where they have the most.
-pub fn Tally.repack(edit self) {
+pub fn LabelPlan.repack(edit self) {
   var largest_first = @movable()
   largest_first.sort_by_int(at => -@parcels[at].size)
   for at in largest_first { @count(at, @homes[at], -1) }
@@ -103,7 +105,7 @@ pub fn Tally.repack(edit self) {
 }
 
 // Narrows each label's range in each split to one count.
-pub fn Tally.aim_at(edit self, counts: [List<Size>]) {
+pub fn LabelPlan.aim_at(edit self, counts: [List<Size>]) {
   for label, row in counts {
     for split, count in row {
       edit cell = @cell(label, split)
@@ -113,25 +115,25 @@ pub fn Tally.aim_at(edit self, counts: [List<Size>]) {
 }
 
 // Each label's part of the cost.
-pub fn Tally.label_costs(self) -> List<Int> {
+pub fn LabelPlan.label_costs(self) -> List<Int> {
   @cells.chunks(@excess.size).map(row => row.sum(cell => cell.cost_with(0)))
 }
 
-pub fn Tally.label_cost(self) -> Int { @label_costs().sum() }
+pub fn LabelPlan.label_cost(self) -> Int { @label_costs().sum() }
 
-pub fn Tally.cost(self) -> Int {
+pub fn LabelPlan.cost(self) -> Int {
   var cost = @label_cost() + @excess.sum(excess => distance_weight * excess * excess)
   for at, home in @homes { cost += @parcels[at].moves_to(home) }
   cost
 }
 
 // How one label's part of the cost would change if `count` of its examples went to another split.
-pub fn Tally.cost_of_shift(self, label: Size, from: Size, to: Size, count: Int) -> Int {
+pub fn LabelPlan.cost_of_shift(self, label: Size, from: Size, to: Size, count: Int) -> Int {
   @cell(label, from).cost_of_adding(-count) + @cell(label, to).cost_of_adding(count)
 }
 
 // How the cost would change if a parcel moved to another split.
-pub fn Tally.cost_of_move(self, at: Size, to: Size, prices: Prices = Prices {}) -> F64 {
+pub fn LabelPlan.cost_of_move(self, at: Size, to: Size, prices: Prices = Prices {}) -> F64 {
   (parcel, from) = (@parcels[at], @homes[at])
   labels = @mixes[at].sum(portion => @cost_of_shift(portion.label, from, to, portion.count))
   sizes = 2 * distance_weight * parcel.size * (parcel.size + @excess[to] - @excess[from])
@@ -141,7 +143,7 @@ pub fn Tally.cost_of_move(self, at: Size, to: Size, prices: Prices = Prices {}) 
 
 // Returns the split where a parcel costs the least, which is its home unless another is cheaper.
 // `costs` is room to work in, with an item for each split.
-pub fn Tally.cheapest_home(self, at: Size, prices: Prices, edit costs: [F64]) -> Size {
+pub fn LabelPlan.cheapest_home(self, at: Size, prices: Prices, edit costs: [F64]) -> Size {
   (parcel, home) = (@parcels[at], @homes[at])
   size_price = prices.sizes * F64(2 * distance_weight * parcel.size)
   for split, excess in @excess { costs[split] = size_price * F64(excess) }
