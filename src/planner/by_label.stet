@@ -40,19 +40,17 @@ pub fn choose_homes(
 fn search_by_label(take plan: LabelPlan, counts: [List<Size>], targets: [Size]) -> LabelPlan {
   plan.move_all(draft(plan, counts))
   approach_sizes(edit plan, counts.size)
-  plan.move_all(homes_of(by_size.settle_near(plan.parcels, plan.homes, targets)))
+  plan.move_all(by_size.settle_near(plan.parcels, plan.homes, targets))
   polish(edit plan)
 
   // The search that ignores labels is better at exact sizes, and sometimes that's worth more.
   var plain = copy plan
-  plain.move_all(homes_of(by_size.choose_homes(plan.parcels, targets)))
+  plain.move_all(by_size.choose_homes(plan.parcels, targets))
   if plain.cost() >= plan.cost() { return plan }
 
   polish(edit plain)
   plain
 }
-
-fn homes_of(parcels: [Parcel]) -> List<Size> { parcels.map(parcel => parcel.home) }
 
 fn mixes_of(groups: [List<Size>], labels: [Label]) -> List<List<Portion>> {
   var numbers = List<Size>.filled(groups.sum(group => group.size), 0)

@@ -5,18 +5,19 @@ import ./by_size/subsets { Item, Subsets }
 // How many of a group's examples are in one split today.
 pub data Share { split: Size, count: Size }
 
-// A group, and the split that it's to be in. A pinned one never leaves its home.
-pub data Parcel { size: Size, shares: List<Share>, home: Size, is_pinned: Bool = false }
+// A group, as the planner sees it. No plan changes a parcel, but gives it a *home*, which is the
+// split that it's to be in. Every search begins with `start`, and a pinned parcel never leaves it.
+pub data Parcel { size: Size, shares: List<Share>, start: Size, is_pinned: Bool = false }
   where size > 0
 
 // A parcel starts in the split that has most of it, or the earliest of those.
 pub fn Parcel.new(take shares: List<Share>) -> Parcel {
   largest = shares.min_by(share => (-share.count, share.split)) else panic("a group has members")
-  Parcel { size: shares.sum(share => share.count), home: largest.split, shares }
+  Parcel { size: shares.sum(share => share.count), start: largest.split, shares }
 }
 
 pub fn Parcel.pinned_to(take self, split: Size) -> Parcel {
-  Parcel { ..self, home: split, is_pinned: true }
+  Parcel { ..self, start: split, is_pinned: true }
 }
 
 // How many examples have to move if the parcel's home is `split`.
@@ -24,101 +25,95 @@ pub fn Parcel.moves_to(self, split: Size) -> Int {
   @shares.sum(share => if share.split == split { 0 } else { share.count })
 }
 
-fn Parcel.extra_moves_to(self, split: Size) -> Int { @moves_to(split) - @moves_to(@home) }
+pub fn starting_homes(parcels: [Parcel]) -> List<Size> { parcels.map(parcel => parcel.start) }
 
-pub spec fn load(parcels: [Parcel], split: Int) -> Int {
-  parcels.sum(parcel => if parcel.home == split { parcel.size } else { 0 })
+// How many examples a split has, if each parcel is in its home.
+pub spec fn load(parcels: [Parcel], homes: [Size], split: Int) -> Int {
+  claim result == 0 or any at in 0..parcels.size { homes.get(at) == split }
+
+  range_list(0, parcels.size).sum(at => if homes.get(at) == split { parcels[at].size } else { 0 })
 }
 
-// `excess` is how far each split is above its target.
-type SizePlan { parcels: List<Parcel>, targets: List<Size>, excess: List<Int> }
+type SizePlan {
+  parcels: [Parcel],
+  targets: [Size],
+  homes: List<Size>,  // for each parcel
+  excess: List<Int>,  // how far each split is above its target
+}
+  claim keeps_pins(@parcels, @homes)
   claim @excess.size == @targets.size and @excess.sum() == 0
-  claim every split, excess in @excess { excess == load(@parcels, split) - @targets[split] }
+  claim every split, excess in @excess { excess == load(@parcels, @homes, split) - @targets[split] }
 
-// Returns the parcels in the same order, with new homes.
-pub fn choose_homes(take parcels: List<Parcel>, targets: [Size]) -> List<Parcel> {
+// Returns a home for each parcel.
+pub fn choose_homes(parcels: [Parcel], targets: [Size]) -> List<Size> {
   require targets.sum() == parcels.sum(parcel => parcel.size)
-  claim keep_sizes_and_pins(result, old parcels)
-  claim every split, target in targets {
-    is_near_unless_pinned(load(result, split) - target, result)
-  }
-
-  claim is_even(result, targets)
+  claim keeps_pins_and_sizes(parcels, result, targets)
 
   // Splits that needn't change are only changed for a lower cost.
-  claim if are_whole(old parcels) and is_even(old parcels, targets) {
-    result == old parcels
-      or SizePlan.new(result, targets).cost() < SizePlan.new(old parcels, targets).cost()
+  claim if are_whole(parcels) and is_even(parcels, starting_homes(parcels), targets) {
+    result == starting_homes(parcels)
+      or SizePlan.new(parcels, result, targets).cost()
+        < SizePlan.new(parcels, starting_homes(parcels), targets).cost()
   }
 
-  found = SizePlan.new(search_by_size(parcels, targets), targets)
-  today = SizePlan.new(parcels, targets)
-  if today.may_stay() and today.cost() <= found.cost() { today.parcels } else { found.parcels }
+  found = SizePlan.new(parcels, search_by_size(parcels, targets), targets)
+  today = SizePlan.new(parcels, starting_homes(parcels), targets)
+  if today.may_stay() and today.cost() <= found.cost() { today.homes } else { found.homes }
 }
 
 // Whether having no moves would divide no group, and keep the rules on sizes.
 pub fn may_stay(parcels: [Parcel], targets: [Size]) -> Bool {
-  SizePlan.new(parcels, targets).may_stay()
+  SizePlan.new(parcels, starting_homes(parcels), targets).may_stay()
 }
 
-fn search_by_size(take parcels: List<Parcel>, targets: [Size]) -> List<Parcel> {
-  claim keep_sizes_and_pins(result, old parcels)
-  claim every split, target in targets {
-    is_near_unless_pinned(load(result, split) - target, result)
-  }
+fn search_by_size(parcels: [Parcel], targets: [Size]) -> List<Size> {
+  claim keeps_pins_and_sizes(parcels, result, targets)
 
-  claim is_even(result, targets)
-
-  var plan = SizePlan.new(settle_within_reach(parcels, targets), targets)
+  var plan = SizePlan.new(parcels, settle_within_reach(parcels, targets), targets)
   plan.improve()
-  if plan.excess.all(excess => excess == 0) { return plan.parcels }
+  if plan.excess.all(excess => excess == 0) { return plan.homes }
 
   // Small steps can't exchange a large parcel for hundreds of small ones, so try a fresh start too.
   var repacked = copy plan
   repacked.repack()
   repacked.settle()
-  if repacked.cost() >= plan.cost() { return plan.parcels }
+  if repacked.cost() >= plan.cost() { return plan.homes }
 
   repacked.improve()
-  repacked.parcels
+  repacked.homes
 }
 
-// Returns the parcels in the homes that are suggested, except that the pinned ones stay, and some
-// move on if the sizes would break the rules that `choose_homes` keeps.
-pub fn settle_near(take parcels: List<Parcel>, homes: [Size], targets: [Size]) -> List<Parcel> {
+// Returns the homes that are suggested, except that the pinned parcels stay, and some others move
+// on if the sizes would break their rules.
+pub fn settle_near(parcels: [Parcel], suggested: [Size], targets: [Size]) -> List<Size> {
   require targets.sum() == parcels.sum(parcel => parcel.size)
-  claim keep_sizes_and_pins(result, old parcels)
-  claim every split, target in targets {
-    is_near_unless_pinned(load(result, split) - target, result)
-  }
+  claim keeps_pins_and_sizes(parcels, result, targets)
 
-  claim is_even(result, targets)
-
-  var plan = SizePlan.new(parcels, targets)
-  for at, home in homes {
-    if not plan.parcels[at].is_pinned { plan.move(at, home) }
+  var plan = SizePlan.new(parcels, starting_homes(parcels), targets)
+  for at, home in suggested {
+    if not parcels[at].is_pinned { plan.move(at, home) }
   }
 
   plan.settle()
-  plan.parcels
+  plan.homes
 }
 
 // Aiming at targets that the pins rule out would have a split give up too many examples, and then
-// take others back. So the search starts from this.
-fn settle_within_reach(take parcels: List<Parcel>, targets: [Size]) -> List<Parcel> {
-  claim keep_sizes_and_pins(result, old parcels)
+// take others back. So the search starts from these homes.
+fn settle_within_reach(parcels: [Parcel], targets: [Size]) -> List<Size> {
+  claim keeps_pins(parcels, result)
 
   sizes = sizes_within_reach(parcels, targets)
-  var plan = SizePlan.new(parcels, sizes)
+  var plan = SizePlan.new(parcels, starting_homes(parcels), sizes)
   plan.settle()
-  plan.parcels
+  plan.homes
 }
 
 // The sizes nearest the targets that leave each split room for its pinned parcels.
 fn sizes_within_reach(parcels: [Parcel], targets: [Size]) -> List<Size> {
   var pinned = List<Size>.filled(targets.size, 0)
   for parcel in parcels {
-    if parcel.is_pinned { pinned[parcel.home] += parcel.size }
+    if parcel.is_pinned { pinned[parcel.start] += parcel.size }
   }
 
   splits = List.filled_by(targets.size, split => split)
@@ -131,12 +126,19 @@ fn sizes_within_reach(parcels: [Parcel], targets: [Size]) -> List<Size> {
   sizes
 }
 
-spec fn keep_sizes_and_pins(after: [Parcel], before: [Parcel]) -> Bool {
-  after.size == before.size and every at, parcel in after {
-    parcel.size == before[at].size
-      and parcel.is_pinned == before[at].is_pinned
-      and (not parcel.is_pinned or parcel.home == before[at].home)
-  }
+// What both searches promise of the homes that they choose.
+pub spec fn keeps_pins_and_sizes(parcels: [Parcel], homes: [Size], targets: [Size]) -> Bool {
+  keeps_pins(parcels, homes)
+    and is_even(parcels, homes, targets)
+    and every split, target in targets {
+      is_near_unless_pinned(load(parcels, homes, split) - target, parcels)
+    }
+}
+
+// Whether each parcel has a home, and each pinned one is where it started.
+pub spec fn keeps_pins(parcels: [Parcel], homes: [Size]) -> Bool {
+  homes.size == parcels.size
+    and every at, parcel in parcels { not parcel.is_pinned or homes[at] == parcel.start }
 }
 
 // Pins can hold a split at any distance from its target.
@@ -148,12 +150,12 @@ spec fn is_near_unless_pinned(excess: Int, parcels: [Parcel]) -> Bool {
 
 // Whether no unpinned parcel could narrow the gap between its split's excess and another's by
 // moving there.
-pub spec fn is_even(parcels: [Parcel], targets: [Size]) -> Bool {
+pub spec fn is_even(parcels: [Parcel], homes: [Size], targets: [Size]) -> Bool {
   every from, from_target in targets {
     every to, to_target in targets {
-      spec gap = (load(parcels, from) - from_target) - (load(parcels, to) - to_target)
-      every parcel in parcels {
-        parcel.is_pinned or parcel.home != from or gap <= parcel.size
+      spec gap = (load(parcels, homes, from) - from_target) - (load(parcels, homes, to) - to_target)
+      every at, parcel in parcels {
+        parcel.is_pinned or homes.get(at) != from or gap <= parcel.size
       }
     }
   }
@@ -172,25 +174,24 @@ spec fn are_movable(parcels: [Parcel], positions: [Size]) -> Bool {
   every at in positions { is_movable(parcels, at) }
 }
 
-fn SizePlan.new(take parcels: List<Parcel>, targets: [Size]) -> SizePlan {
+fn SizePlan.new(parcels: [Parcel], take homes: List<Size>, targets: [Size]) -> SizePlan {
   require targets.sum() == parcels.sum(parcel => parcel.size)
-  claim result.targets == targets and result.parcels == old parcels
+  proved require keeps_pins(parcels, homes)
+  claim result.parcels == parcels and result.homes == old homes and result.targets == targets
 
   var excess: List<Int> = targets.map(target => -target)
   for at, parcel in parcels {
     invariant excess.sum() == parcels[..at].sum(done => done.size) - targets.sum()
 
-    excess[parcel.home] += parcel.size
+    excess[homes[at]] += parcel.size
   }
 
-  SizePlan { parcels, targets, excess }
+  SizePlan { parcels, targets, homes, excess }
 }
 
 fn SizePlan.may_stay(self) -> Bool {
-  claim result == (are_whole(@parcels) and is_even(@parcels, @targets))
-  claim if result {
-    every excess in @excess { is_near_unless_pinned(excess, @parcels) }
-  }
+  claim result == (are_whole(@parcels) and is_even(@parcels, @homes, @targets))
+  claim if result { keeps_pins_and_sizes(@parcels, @homes, @targets) }
 
   if @parcels.any(parcel => parcel.shares.size != 1) { return false }
   emptiest = @excess.find_min_by(excess => excess) else return true
@@ -199,11 +200,15 @@ fn SizePlan.may_stay(self) -> Bool {
 
 fn SizePlan.move(edit self, at: Size, to: Size) {
   proved require is_movable(@parcels, at)
-  claim @targets == old @targets and keep_sizes_and_pins(@parcels, old @parcels)
 
-  @excess[@parcels[at].home] -= @parcels[at].size
+  @excess[@homes[at]] -= @parcels[at].size
   @excess[to] += @parcels[at].size
-  @parcels[at].home = to
+  @homes[at] = to
+}
+
+// How many more examples would have to move if a parcel's home were `to`.
+fn SizePlan.extra_moves(self, at: Size, to: Size) -> Int {
+  @parcels[at].moves_to(to) - @parcels[at].moves_to(@homes[at])
 }
 
 fn SizePlan.movable_in(self, split: Size) -> List<Size> {
@@ -211,16 +216,14 @@ fn SizePlan.movable_in(self, split: Size) -> List<Size> {
 
   var found = List<Size>()
   for at, parcel in @parcels {
-    if parcel.home == split and not parcel.is_pinned { found.push(at) }
+    if @homes[at] == split and not parcel.is_pinned { found.push(at) }
   }
 
   found
 }
 
 fn SizePlan.improve(edit self) {
-  claim @targets == old @targets and keep_sizes_and_pins(@parcels, old @parcels)
-  claim every excess in @excess { is_near_unless_pinned(excess, @parcels) }
-  claim is_even(@parcels, @targets)
+  claim keeps_pins_and_sizes(@parcels, @homes, @targets)
 
   @settle()
   @trade()
@@ -230,21 +233,19 @@ fn SizePlan.improve(edit self) {
 // Fills the splits from empty, with the pinned parcels first and then the largest. Each stays where
 // it is if it's pinned or there's still room for it, and otherwise goes where there's the most.
 fn SizePlan.repack(edit self) {
-  claim @targets == old @targets and keep_sizes_and_pins(@parcels, old @parcels)
-
   var order: List<Size> = List.filled_by(@parcels.size, at => at)
   order.sort_by(at => {
     parcel = @parcels[at]
-    (not parcel.is_pinned, -parcel.size, parcel.moves_to(parcel.home))
+    (not parcel.is_pinned, -parcel.size, parcel.moves_to(@homes[at]))
   })
 
   var rooms: List<Int> = sizes_within_reach(@parcels, @targets).map(size => Int(size))
   for at in order {
-    if not @parcels[at].is_pinned and @parcels[at].size > rooms[@parcels[at].home] {
+    if not @parcels[at].is_pinned and @parcels[at].size > rooms[@homes[at]] {
       @move(at, rooms.find_max_by(room => room) else panic("the parcel is in a split"))
     }
 
-    rooms[@parcels[at].home] -= @parcels[at].size
+    rooms[@homes[at]] -= @parcels[at].size
   }
 }
 
@@ -252,31 +253,28 @@ fn SizePlan.repack(edit self) {
 // with the fullest split that has one. Each move lowers the sum of the squares of `excess`, so it
 // ends.
 fn SizePlan.settle(edit self) {
-  claim @targets == old @targets and keep_sizes_and_pins(@parcels, old @parcels)
-  claim every excess in @excess { is_near_unless_pinned(excess, @parcels) }
-  claim is_even(@parcels, @targets)
+  claim keeps_pins_and_sizes(@parcels, @homes, @targets)
 
   loop {
     to = @excess.find_min_by(excess => excess) else return
     best = @parcels_that_narrow_gap(to).min_by(at => {
-      parcel = @parcels[at]
-      (-@excess[parcel.home], parcel.size, parcel.extra_moves_to(to))
+      (-@excess[@homes[at]], @parcels[at].size, @extra_moves(at, to))
     }) else return
 
-    from = @parcels[best].home
+    from = @homes[best]
     if @parcels[best].size <= @room(from, to) { @pour(from, to) } else { @move(best, to) }
   }
 }
 
 fn SizePlan.parcels_that_narrow_gap(self, to: Size) -> List<Size> {
   claim are_movable(@parcels, result)
-  claim result.is_empty() == every parcel in @parcels {
-    @excess[parcel.home] - @excess[to] <= parcel.size or parcel.is_pinned
+  claim result.is_empty() == every at, parcel in @parcels {
+    @excess[@homes[at]] - @excess[to] <= parcel.size or parcel.is_pinned
   }
 
   var found = List<Size>()
   for at, parcel in @parcels {
-    if parcel.size < @excess[parcel.home] - @excess[to] and not parcel.is_pinned { found.push(at) }
+    if parcel.size < @excess[@homes[at]] - @excess[to] and not parcel.is_pinned { found.push(at) }
   }
 
   found
@@ -295,11 +293,9 @@ fn SizePlan.room(self, from: Size, to: Size) -> Int {
 // Fills the room between two splits, first with the parcels that add the fewest moves for their
 // size.
 fn SizePlan.pour(edit self, from: Size, to: Size) {
-  claim @targets == old @targets and keep_sizes_and_pins(@parcels, old @parcels)
-
   cheapest_first = @movable_in(from).sorted_by(at => {
     parcel = @parcels[at]
-    (F64(parcel.extra_moves_to(to)) / F64(parcel.size), -parcel.size)
+    (F64(@extra_moves(at, to)) / F64(parcel.size), -parcel.size)
   })
 
   var room = @room(from, to)
@@ -317,8 +313,9 @@ pub const distance_weight = 10
 fn distance_cost(excess: Int) -> i128 { i128(excess) * excess * distance_weight }
 
 fn SizePlan.cost(self) -> i128 {
-  @excess.sum(excess => distance_cost(excess))
-    + @parcels.sum(parcel => parcel.moves_to(parcel.home))
+  var cost = @excess.sum(excess => distance_cost(excess))
+  for at, home in @homes { cost += @parcels[at].moves_to(home) }
+  cost
 }
 
 // A trade takes time in proportion to the number of parcels on offer, times their total size.
@@ -327,13 +324,11 @@ const shortlist_size = 64
 // Moving one parcel at a time gets stuck when groups are large. So each pair of splits divides some
 // of its parcels afresh, in the cheapest possible way, until no pair gains by that.
 fn SizePlan.trade(edit self) {
-  claim @targets == old @targets and keep_sizes_and_pins(@parcels, old @parcels)
-
   var offers = List.filled_by(@targets.size, split => @shortlist(split)), has_gained = true
   while replace(edit has_gained, false) {
     for second in 1..offers.size {
       for first in 0..second {
-        invariant every offer in offers { are_movable(old @parcels, offer) }
+        invariant every offer in offers { are_movable(@parcels, offer) }
 
         offered = offers[first] + offers[second]
         goes_first = @cheaper_division(offered, first, second) else continue
@@ -341,8 +336,8 @@ fn SizePlan.trade(edit self) {
           @move(at, if goes_first[index] { first } else { second })
         }
 
-        offers[first] = offered.filter(at => @parcels[at].home == first)
-        offers[second] = offered.filter(at => @parcels[at].home == second)
+        offers[first] = offered.filter(at => @homes[at] == first)
+        offers[second] = offered.filter(at => @homes[at] == second)
         has_gained = true
       }
     }
@@ -375,7 +370,7 @@ fn SizePlan.cheaper_division(self, offered: [Size], first: Size, second: Size) -
     parcel = @parcels[at]
     item = Item { size: parcel.size, cost: parcel.moves_to(first) - parcel.moves_to(second) }
     items.push(item)
-    if parcel.home == first {
+    if @homes[at] == first {
       (size_now, moves_now) = (size_now + item.size, moves_now + item.cost)
     }
   }

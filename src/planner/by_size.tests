@@ -8,14 +8,18 @@ fn parcel_of(counts: [Size]) -> Parcel {
 }
 
 fn homes(groups: [List<Size>], targets: [Size]) -> List<Size> {
-  choose_homes(groups.map(counts => parcel_of(counts)), targets).map(parcel => parcel.home)
+  choose_homes(groups.map(counts => parcel_of(counts)), targets)
+}
+
+fn sizes_with(parcels: [Parcel], chosen: [Size], split_count: Size) -> List<Int> {
+  var sizes = List.filled(split_count, 0)
+  for at, parcel in parcels { sizes[chosen[at]] += parcel.size }
+  sizes
 }
 
 fn sizes_after(groups: [List<Size>], targets: [Size]) -> List<Int> {
-  placed = choose_homes(groups.map(counts => parcel_of(counts)), targets)
-  List.filled_by(targets.size, split => {
-    placed.filter(each => each.home == split).sum(each => each.size)
-  })
+  parcels = groups.map(counts => parcel_of(counts))
+  sizes_with(parcels, choose_homes(parcels, targets), targets.size)
 }
 
 // Examples that are connected to nothing, given how many of them each split has.
@@ -69,19 +73,25 @@ fn targets_for(parcels: [Parcel], weights: [Int]) -> List<Size> {
   shares.map(share => Size(share))
 }
 
-test "only the homes change, and each split is near its target" (
+test "each parcel gets a home, and each split is near its target" (
   groups: List<(Count, Count, Count)>,
   weights: (Weight, Weight, Weight),
 ) {
   parcels = groups.filter(group => group != (0, 0, 0)).map(((a, b, c)) => parcel_of([a, b, c]))
   targets = targets_for(parcels, [weights.0, weights.1, weights.2])
-  placed = choose_homes(parcels, targets)
-  expect placed.map(each => (each.size, each.shares))
-    == parcels.map(each => (each.size, each.shares))
-  for split, target in targets {
-    distance = (placed.filter(each => each.home == split).sum(each => each.size) - target).abs()
+  chosen = choose_homes(parcels, targets)
+  expect chosen.size == parcels.size
+  for split, size in sizes_with(parcels, chosen, 3) {
+    distance = (size - targets[split]).abs()
     expect distance == 0 or parcels.any(parcel => distance < parcel.size)
   }
+}
+
+// The positions of the single examples that would leave their splits.
+fn find_movers(parcels: [Parcel], chosen: [Size]) -> List<Size> {
+  List
+    .filled_by(parcels.size, at => Size(at))
+    .filter(at => chosen[at] != parcels[at].shares[0].split)
 }
 
 type Crowd = Int where 0 <= it <= 600
@@ -93,10 +103,11 @@ test "single examples reach the exact sizes in the fewest moves" (
   now: List<Size> = [counts.0, counts.1, counts.2]
   parcels = singles(now).map(group => parcel_of(group))
   targets = targets_for(parcels, [weights.0, weights.1, weights.2])
-  placed = choose_homes(parcels, targets)
+  chosen = choose_homes(parcels, targets)
+  movers = find_movers(parcels, chosen)
   for split, target in targets {
-    expect placed.count(each => each.home == split) == target
-    expect placed.count(each => each.home == split and each.shares[0].split == split)
+    expect chosen.count(home => home == split) == target
+    expect now[split] - movers.count(at => parcels[at].shares[0].split == split)
       == min(now[split], target)
   }
 }
@@ -139,19 +150,19 @@ test "with two splits, trying every assignment finds none cheaper" (
   groups = drawn.filter(group => group != (0, 0))
   parcels = groups.map(((a, b)) => parcel_of([a, b]))
   targets = targets_for(parcels, [weights.0, weights.1])
-  placed = choose_homes(parcels, targets)
-  cost = cost_of(groups, targets[0], at => placed[at].home == 0)
+  chosen = choose_homes(parcels, targets)
+  cost = cost_of(groups, targets[0], at => chosen[at] == 0)
   for bits in 0..(1 << groups.size) {
     expect cost <= cost_of(groups, targets[0], at => ((bits >> at) & 1) == 1)
   }
 }
 
 // The cost that README.md gives, for any number of splits.
-fn cost_of_homes(groups: [List<Size>], targets: [Size], placed: [Parcel]) -> Int {
+fn cost_of_homes(groups: [List<Size>], targets: [Size], chosen: [Size]) -> Int {
   var sizes = List.filled(targets.size, 0), cost = 0
   for at, counts in groups {
-    sizes[placed[at].home] += counts.sum()
-    cost += counts.sum() - counts[placed[at].home]
+    sizes[chosen[at]] += counts.sum()
+    cost += counts.sum() - counts[chosen[at]]
   }
 
   for split, target in targets { cost += 10 * (sizes[split] - target).pow(2) }
@@ -172,15 +183,15 @@ test "of the two plans that the search finds, the cheaper is kept" {
     targets = targets_for(parcels, List.filled_by(split_count, _ => 1 + rng.below(9)))
     kept = cost_of_homes(groups, targets, choose_homes(parcels, targets))
 
-    var plan = SizePlan.new(parcels, targets)
+    var plan = SizePlan.new(parcels, starting_homes(parcels), targets)
     plan.improve()
-    first = cost_of_homes(groups, targets, plan.parcels)
+    first = cost_of_homes(groups, targets, plan.homes)
     expect plan.cost() == first and kept <= first
     if plan.excess.all(excess => excess == 0) { continue }  // The search ends with exact sizes.
 
     plan.repack()
     plan.settle()
-    second = cost_of_homes(groups, targets, plan.parcels)
+    second = cost_of_homes(groups, targets, plan.homes)
     expect kept <= second
     if first < second { first_wins += 1 }
     if second < first { second_wins += 1 }
@@ -203,14 +214,14 @@ test "pinned parcels stay, and moving any other wouldn't bring the sizes nearer"
   parcels = groups.map(((counts, pin, _)) => pinned_parcel(counts.map(count => Size(count)), pin))
   targets = targets_for(parcels, [weights.0, weights.1, weights.2])
   suggested = groups.map(group => Size(group.2))
-  for placed in [choose_homes(parcels, targets), settle_near(parcels, suggested, targets)] {
-    var excess: List<Int> = targets.map(target => -target)
-    for parcel in placed { excess[parcel.home] += parcel.size }
+  for chosen in [choose_homes(parcels, targets), settle_near(parcels, suggested, targets)] {
+    sizes = sizes_with(parcels, chosen, 3)
+    excess = List.filled_by(3, split => sizes[split] - targets[split])
     for at, parcel in parcels {
       if parcel.is_pinned {
-        expect placed[at] == parcel
+        expect chosen[at] == parcel.start
       } else {
-        expect excess.all(other => excess[placed[at].home] - other <= parcel.size)
+        expect excess.all(other => excess[chosen[at]] - other <= parcel.size)
       }
     }
   }
@@ -224,20 +235,20 @@ test "with two splits, no assignment that keeps the pins is cheaper" (
   groups = kept.map(((a, b, _)) => (a, b))
   parcels = kept.map(((a, b, pin)) => pinned_parcel([a, b, 0], pin))
   targets = targets_for(parcels, [weights.0, weights.1])
-  placed = choose_homes(parcels, targets)
-  cost = cost_of(groups, targets[0], at => placed[at].home == 0)
+  chosen = choose_homes(parcels, targets)
+  cost = cost_of(groups, targets[0], at => chosen[at] == 0)
   for bits in 0..(1 << groups.size) {
     expect cost <= cost_of(groups, targets[0], at => {
-      if parcels[at].is_pinned { parcels[at].home == 0 } else { ((bits >> at) & 1) == 1 }
+      if parcels[at].is_pinned { parcels[at].start == 0 } else { ((bits >> at) & 1) == 1 }
     })
   }
 }
 
 test "a large group changes places with the single examples that aren't pinned" {
   parcels = List.filled_by(5000, at => pinned_parcel([1, 0], if at < 700 { none } else { 0 }))
-  placed = choose_homes(parcels + [parcel_of([400, 600])], [5400, 600])
-  expect placed[..700].count(parcel => parcel.home == 1) == 600
-  expect placed[700..].all(parcel => parcel.home == 0)
+  chosen = choose_homes(parcels + [parcel_of([400, 600])], [5400, 600])
+  expect chosen[..700].count(home => home == 1) == 600
+  expect chosen[700..].all(home => home == 0)
 }
 
 test "where pins overfill a split, no other both gives and takes single examples" {
@@ -247,20 +258,20 @@ test "where pins overfill a split, no other both gives and takes single examples
     chances = now.map(_ => F64(rng.below(3)) / 2.0)
     parcels = singles(now).map(counts => {
       parcel = parcel_of(counts)
-      if rng.chance(chances[parcel.home]) { parcel.pinned_to(parcel.home) } else { parcel }
+      if rng.chance(chances[parcel.start]) { parcel.pinned_to(parcel.start) } else { parcel }
     })
 
-    placed = choose_homes(parcels, targets_for(parcels, now.map(_ => 1 + rng.below(9))))
-    moved = placed.filter(parcel => parcel.home != parcel.shares[0].split)
-    givers = Set.of(moved.map(parcel => parcel.shares[0].split))
-    expect moved.count(parcel => givers.has(parcel.home)) == 0
+    chosen = choose_homes(parcels, targets_for(parcels, now.map(_ => 1 + rng.below(9))))
+    movers = find_movers(parcels, chosen)
+    givers = Set.of(movers.map(at => parcels[at].shares[0].split))
+    expect movers.count(at => givers.has(chosen[at])) == 0
   }
 }
 
 test "three splits share what the pins leave them short of, in the fewest moves" {
   free = singles([0, 1000, 1000, 100]).map(counts => parcel_of(counts))
-  placed = choose_homes(List.filled(1900, pinned_parcel([1], 0)) + free, [1000, 1000, 1000, 1000])
-  expect List.filled_by(4, split => placed.count(each => each.home == split))
-    == [1900, 700, 700, 700]
-  expect placed.sum(parcel => parcel.moves_to(parcel.home)) == 600
+  parcels = List.filled(1900, pinned_parcel([1], 0)) + free
+  chosen = choose_homes(parcels, [1000, 1000, 1000, 1000])
+  expect sizes_with(parcels, chosen, 4) == [1900, 700, 700, 700]
+  expect find_movers(parcels, chosen).size == 600
 }

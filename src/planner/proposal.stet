@@ -119,19 +119,22 @@ pub fn propose(
   }
 
   gathered = groups.gather(leaders)
-  today = gathered.map(group => parcel_of(examples, group))
-  parcels = if labels is some(given) {
-    homes = by_label.choose_homes(today, gathered, given, intended)
-    by_size.settle_near(today, homes, intended)
+  parcels = gathered.map(group => parcel_of(examples, group))
+  homes = if labels is some(given) {
+    by_size.settle_near(
+      parcels,
+      by_label.choose_homes(parcels, gathered, given, intended),
+      intended,
+    )
   } else {
-    by_size.choose_homes(today, intended)
+    by_size.choose_homes(parcels, intended)
   }
 
-  destinations = destinations_of(leaders, gathered, parcels)
+  destinations = destinations_of(leaders, gathered, parcels, homes)
   largest_group = parcels.map(parcel => parcel.size).max() else 0
   proof largest_parcel_is_largest_group(examples, leaders, gathered, largest_group)
-  proof examples_have_parcels(examples, leaders, gathered, parcels, destinations)
-  proof pinned_examples_stay(examples, leaders, gathered, parcels, destinations)
+  proof examples_have_parcels(examples, leaders, gathered, parcels, homes, destinations)
+  proof pinned_examples_stay(examples, leaders, gathered, parcels, homes, destinations)
 
   proposed = count_by_split(destinations, split_count)
   proposal = Proposal {
@@ -144,22 +147,27 @@ pub fn propose(
   }
 
   // Without this, the proof only just passes.
-  proof even_parcels_make_even_proposal(proposal, examples, parcels, intended)
+  proof even_parcels_make_even_proposal(proposal, examples, parcels, homes, intended)
   proposal
 }
 
 // Sends each example to the home of its group's parcel.
-fn destinations_of(leaders: [Size], gathered: [List<Size>], parcels: [Parcel]) -> List<Size> {
-  proved require groups.are_all_groups(gathered, leaders) and parcels.size == gathered.size
-  proved require groups.count_each_once(gathered, leaders)
+fn destinations_of(
+  leaders: [Size],
+  gathered: [List<Size>],
+  parcels: [Parcel],
+  homes: [Size],
+) -> List<Size> {
+  proved require groups.are_all_groups(gathered, leaders), groups.count_each_once(gathered, leaders)
+  proved require parcels.size == gathered.size, homes.size == gathered.size
   proved require every index, group in gathered { parcels[index].size == group.size }
   claim result.size == leaders.size
   claim every index, group in gathered {
-    every at in group { result[at] == parcels[index].home }
+    every at in group { result[at] == homes[index] }
   }
 
   claim every split: Size {
-    result.count(each => each == split) == by_size.load(parcels, split)
+    result.count(each => each == split) == by_size.load(parcels, homes, split)
   }
 
   claim every a in 0..leaders.size {
@@ -169,13 +177,13 @@ fn destinations_of(leaders: [Size], gathered: [List<Size>], parcels: [Parcel]) -
   }
 
   var homes_by_leader = List<Size>.filled(leaders.size, 0)
-  for index, group in gathered { homes_by_leader[leaders[group[0]]] = parcels[index].home }
+  for index, group in gathered { homes_by_leader[leaders[group[0]]] = homes[index] }
 
   destinations: List<Size> = leaders.map(leader => homes_by_leader[leader])
   prove every split: Size {
-    destinations.count(each => each == split) == by_size.load(parcels, split)
+    destinations.count(each => each == split) == by_size.load(parcels, homes, split)
   } by {
-    loads_are_counts(destinations, gathered, parcels, split)
+    loads_are_counts(destinations, gathered, parcels, homes, split)
   }
 
   destinations
@@ -200,7 +208,9 @@ fn apportion(total: Size, weights: [Int]) -> List<Size> {
 spec fn has_pin_of(parcel: Parcel, group: [Size], examples: [Example]) -> Bool {
   (every at in group { at < examples.size })
     and if parcel.is_pinned {
-      any at in group { examples[at].is_pinned and examples[at].split == parcel.home }
+      any at in group {
+        examples[at].is_pinned and examples[at].split == parcel.start
+      }
     } else {
       every at in group { not examples[at].is_pinned }
     }

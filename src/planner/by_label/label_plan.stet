@@ -20,7 +20,6 @@ fn Cell.room(self) -> Int { @most - @count }
 // What a move and the sizes count for, beside the labels. The defaults give the plan's real cost.
 pub data Prices { moves: F64 = 1.0, sizes: F64 = 1.0 }
 
-// The parcels' own homes are only where they started.
 pub type LabelPlan {
   pub readonly parcels: [Parcel],
   pub readonly mixes: [List<Portion>],  // for each parcel
@@ -38,14 +37,14 @@ pub fn LabelPlan.new(
   var plan = LabelPlan {
     parcels,
     mixes,
-    homes: parcels.map(parcel => parcel.home),
+    homes: by_size.starting_homes(parcels),
     excess: targets.map(target => -target),
     cells: labels.flat_map(label => {
       label.quotas.map(quota => Cell { least: quota.least, most: quota.most })
     }),
   }
 
-  for at, parcel in parcels { plan.count(at, parcel.home, 1) }
+  for at, parcel in parcels { plan.count(at, parcel.start, 1) }
   plan
 }
 
@@ -90,7 +89,7 @@ pub fn LabelPlan.repack(edit self) {
   for at in largest_first { @count(at, @homes[at], -1) }
 
   for at in largest_first {
-    var home = @parcels[at].home
+    var home = @parcels[at].start
     if @mixes[at].any(portion => portion.count > @cell(portion.label, home).room()) {
       rooms = List.filled_by(@excess.size, split => {
         @mixes[at].sum(portion => portion.count * @cell(portion.label, split).room())

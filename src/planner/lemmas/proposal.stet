@@ -33,21 +33,24 @@ proof fn examples_have_parcels(
   leaders: [Size],
   gathered: [List<Size>],
   parcels: [Parcel],
+  homes: [Size],
   destinations: [Size],
 ) {
   require groups.are_leaders(leaders, examples),
     groups.are_all_groups(gathered, leaders),
     groups.count_each_once(gathered, leaders)
-  require parcels.size == gathered.size, destinations.size == examples.size
+  require parcels.size == gathered.size,
+    homes.size == gathered.size,
+    destinations.size == examples.size
   require every index, group in gathered {
     parcels[index].size == group.size
       and has_pin_of(parcels[index], group, examples)
-      and every at in group { destinations[at] == parcels[index].home }
+      and every at in group { destinations[at] == homes[index] }
   }
 
   claim every at, destination in destinations {
-    any parcel in parcels {
-      parcel.home == destination
+    any index, parcel in parcels {
+      homes.get(index) == destination
         and parcel.size == group_size(examples, at)
         and (not parcel.is_pinned or is_group_pinned(examples, at))
     }
@@ -62,16 +65,17 @@ proof fn even_parcels_make_even_proposal(
   proposal: Proposal,
   examples: [Example],
   parcels: [Parcel],
+  homes: [Size],
   intended: [Size],
 ) {
-  require by_size.is_even(parcels, intended), proposal.sizes.size == intended.size
+  require by_size.is_even(parcels, homes, intended), proposal.sizes.size == intended.size
   require every split, sizes in proposal.sizes {
-    sizes.excess() == by_size.load(parcels, split) - intended[split]
+    sizes.excess() == by_size.load(parcels, homes, split) - intended[split]
   }
 
   require every at, destination in proposal.destinations {
-    destination < intended.size and any parcel in parcels {
-      parcel.home == destination
+    destination < intended.size and any index, parcel in parcels {
+      homes.get(index) == destination
         and parcel.size == group_size(examples, at)
         and (not parcel.is_pinned or is_group_pinned(examples, at))
     }
@@ -85,14 +89,15 @@ proof fn pinned_examples_stay(
   leaders: [Size],
   gathered: [List<Size>],
   parcels: [Parcel],
+  homes: [Size],
   destinations: [Size],
 ) {
   require groups.are_leaders(leaders, examples), groups.are_all_groups(gathered, leaders)
-  require not pins.has_clash(examples)
+  require not pins.has_clash(examples), by_size.keeps_pins(parcels, homes)
   require parcels.size == gathered.size, destinations.size == examples.size
   require every index, group in gathered {
     has_pin_of(parcels[index], group, examples)
-      and every at in group { destinations[at] == parcels[index].home }
+      and every at in group { destinations[at] == homes[index] }
   }
 
   claim pins.are_kept(destinations, examples)
@@ -105,19 +110,19 @@ proof fn loads_are_counts(
   destinations: [Size],
   gathered: [List<Size>],
   parcels: [Parcel],
+  homes: [Size],
   split: Int,
 ) {
-  require parcels.size == gathered.size
+  require parcels.size == gathered.size, homes.size == gathered.size
   require every index, group in gathered {
-    parcels[index].size == group.size
-      and every at in group { destinations.get(at) == parcels[index].home }
+    parcels[index].size == group.size and every at in group { destinations.get(at) == homes[index] }
   }
 
   claim gathered.sum(group => groups.count_in(group, destinations, split))
-    == by_size.load(parcels, split)
+    == by_size.load(parcels, homes, split)
 
   if parcels.size > 0 {
     last = parcels.size - 1
-    loads_are_counts(destinations, gathered[..last], parcels[..last], split)
+    loads_are_counts(destinations, gathered[..last], parcels[..last], homes[..last], split)
   }
 }
