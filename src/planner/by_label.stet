@@ -1,6 +1,8 @@
 // Chooses a split for each group, so that each label is near its intended counts too. The search
 // only suggests homes, and by_size has the last word on the sizes.
-import ./by_size { Parcel }
+import ./by_size
+import ./parcels { Parcel }
+import ./settle { settle_near }
 import ./by_label/descent
 import ./by_label/exchange
 import ./quotas { Label }
@@ -40,7 +42,7 @@ pub fn choose_homes(
 fn search_by_label(take plan: LabelPlan, counts: [List<Size>], targets: [Size]) -> LabelPlan {
   plan.move_all(draft(plan, counts))
   approach_sizes(edit plan, counts.size)
-  plan.move_all(by_size.settle_near(plan.parcels, plan.homes, targets))
+  plan.move_all(settle_near(plan.parcels, plan.homes, targets))
   polish(edit plan)
 
   // The search that ignores labels is better at exact sizes, and sometimes that's worth more.

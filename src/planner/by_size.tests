@@ -1,5 +1,7 @@
 import decimal
 import random
+import ./parcels { Share }
+import ./settle { settle_near }
 
 // `counts` says how many of the group's examples each split has.
 fn parcel_of(counts: [Size]) -> Parcel {
@@ -184,13 +186,13 @@ test "of the two plans that the search finds, the cheaper is kept" {
     kept = cost_of_homes(groups, targets, choose_homes(parcels, targets))
 
     var plan = SizePlan.new(parcels, starting_homes(parcels), targets)
-    plan.improve()
+    improve(edit plan)
     first = cost_of_homes(groups, targets, plan.homes)
     expect plan.cost() == first and kept <= first
     if plan.excess.all(excess => excess == 0) { continue }  // The search ends with exact sizes.
 
-    plan.repack()
-    plan.settle()
+    repack(edit plan)
+    settle(edit plan)
     second = cost_of_homes(groups, targets, plan.homes)
     expect kept <= second
     if first < second { first_wins += 1 }

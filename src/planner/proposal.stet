@@ -2,7 +2,10 @@
 part lemmas/proposal
 
 import decimal
-import ./by_size { Parcel, Share }
+import ./by_size
+import ./parcels { Parcel, Share }
+import ./settle { settle_near }
+import ./size_rules
 import ../examples { Example }
 import ../groups
 import ../pins
@@ -121,11 +124,7 @@ pub fn propose(
   gathered = groups.gather(leaders)
   parcels = gathered.map(group => parcel_of(examples, group))
   homes = if labels is some(given) {
-    by_size.settle_near(
-      parcels,
-      by_label.choose_homes(parcels, gathered, given, intended),
-      intended,
-    )
+    settle_near(parcels, by_label.choose_homes(parcels, gathered, given, intended), intended)
   } else {
     by_size.choose_homes(parcels, intended)
   }
@@ -167,7 +166,7 @@ fn destinations_of(
   }
 
   claim every split: Size {
-    result.count(each => each == split) == by_size.load(parcels, homes, split)
+    result.count(each => each == split) == size_rules.load(parcels, homes, split)
   }
 
   claim every a in 0..leaders.size {
@@ -181,7 +180,7 @@ fn destinations_of(
 
   destinations: List<Size> = leaders.map(leader => homes_by_leader[leader])
   prove every split: Size {
-    destinations.count(each => each == split) == by_size.load(parcels, homes, split)
+    destinations.count(each => each == split) == size_rules.load(parcels, homes, split)
   } by {
     loads_are_counts(destinations, gathered, parcels, homes, split)
   }

@@ -1,5 +1,5 @@
 import random
-import ../by_size { Parcel, Share }
+import ../parcels { Parcel, Share }
 import ../quotas { Label, Quota }
 import ./label_plan { Portion }
 

@@ -1,5 +1,6 @@
 // A plan by label, with the counts that its cost depends on.
-import ../by_size { Parcel, distance_weight }
+import ../cost { distance_weight }
+import ../parcels { Parcel, starting_homes }
 import ../quotas { Label }
 
 // How many of a group's examples have one label.
@@ -37,7 +38,7 @@ pub fn LabelPlan.new(
   var plan = LabelPlan {
     parcels,
     mixes,
-    homes: by_size.starting_homes(parcels),
+    homes: starting_homes(parcels),
     excess: targets.map(target => -target),
     cells: labels.flat_map(label => {
       label.quotas.map(quota => Cell { least: quota.least, most: quota.most })

@@ -1,4 +1,4 @@
-import ../by_size { Share }
+import ../parcels { Share }
 import ../quotas { Quota }
 import ../../samples { Few, Split }
 

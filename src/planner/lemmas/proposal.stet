@@ -68,9 +68,9 @@ proof fn even_parcels_make_even_proposal(
   homes: [Size],
   intended: [Size],
 ) {
-  require by_size.is_even(parcels, homes, intended), proposal.sizes.size == intended.size
+  require size_rules.is_even(parcels, homes, intended), proposal.sizes.size == intended.size
   require every split, sizes in proposal.sizes {
-    sizes.excess() == by_size.load(parcels, homes, split) - intended[split]
+    sizes.excess() == size_rules.load(parcels, homes, split) - intended[split]
   }
 
   require every at, destination in proposal.destinations {
@@ -93,7 +93,7 @@ proof fn pinned_examples_stay(
   destinations: [Size],
 ) {
   require groups.are_leaders(leaders, examples), groups.are_all_groups(gathered, leaders)
-  require not pins.has_clash(examples), by_size.keeps_pins(parcels, homes)
+  require not pins.has_clash(examples), size_rules.keeps_pins(parcels, homes)
   require parcels.size == gathered.size, destinations.size == examples.size
   require every index, group in gathered {
     has_pin_of(parcels[index], group, examples)
@@ -119,7 +119,7 @@ proof fn loads_are_counts(
   }
 
   claim gathered.sum(group => groups.count_in(group, destinations, split))
-    == by_size.load(parcels, homes, split)
+    == size_rules.load(parcels, homes, split)
 
   if parcels.size > 0 {
     last = parcels.size - 1
