@@ -1,14 +1,16 @@
-// Chooses a split for each group, so that each label is near its intended counts too. The search
-// only suggests homes, and by_size has the last word on the sizes.
-import ./by_size
-import ./parcels { Parcel }
-import ./settle { settle_near }
+// The search by label, which is the one for --by-label. It chooses a home for each parcel, so that
+// each label is near its intended counts too.
 import ./by_label/descent
 import ./by_label/exchange
-import ./quotas { Label }
+import ./by_label/label_plan { LabelPlan, Portion, Prices }
 import ./by_label/rearrange
 import ./by_label/rounding
-import ./by_label/label_plan { Portion, Prices, LabelPlan }
+import ./by_size
+import ./parcels { Parcel }
+import ./quotas { Label }
+import ./settle { settle_near }
+import ./size_rules { keeps_pins_and_sizes }
+import ./staying { should_stay }
 
 // Returns a home for each parcel. `groups` has the positions of each parcel's examples.
 pub fn choose_homes(
@@ -17,7 +19,19 @@ pub fn choose_homes(
   labels: [Label],
   targets: [Size],
 ) -> List<Size> {
-  mixes = mixes_of(groups, labels)
+  require targets.sum() == parcels.sum(parcel => parcel.size)
+  claim keeps_pins_and_sizes(parcels, result, targets)
+
+  // Nothing is proved about the search itself, so settling has the last word on the sizes.
+  settle_near(parcels, suggest_homes(parcels, mixes_of(groups, labels), labels, targets), targets)
+}
+
+fn suggest_homes(
+  parcels: [Parcel],
+  mixes: [List<Portion>],
+  labels: [Label],
+  targets: [Size],
+) -> List<Size> {
   var plan = LabelPlan.new(parcels, mixes, labels, targets)
   counts = rounding.round(labels, targets)
 
@@ -32,7 +46,7 @@ pub fn choose_homes(
   }
 
   found = search_by_label(plan, counts, targets)
-  if found.cost() < plan.cost() or not by_size.may_stay(parcels, targets) { return found.homes }
+  if not should_stay(parcels, targets, plan.cost(), found.cost()) { return found.homes }
 
   // The search did no better than staying, but no plan may leave an exchange that lowers the cost.
   exchange.exchange_equals(edit plan)

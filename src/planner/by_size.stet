@@ -6,6 +6,7 @@ import ./parcels { Parcel, starting_homes }
 import ./settle { settle }
 import ./size_plan { SizePlan }
 import ./size_rules { are_whole, is_even, keeps_pins, keeps_pins_and_sizes }
+import ./staying { should_stay }
 
 // Returns a home for each parcel.
 pub fn choose_homes(parcels: [Parcel], targets: [Size]) -> List<Size> {
@@ -19,14 +20,9 @@ pub fn choose_homes(parcels: [Parcel], targets: [Size]) -> List<Size> {
         < SizePlan.new(parcels, starting_homes(parcels), targets).cost()
   }
 
-  found = SizePlan.new(parcels, search_by_size(parcels, targets), targets)
   today = SizePlan.new(parcels, starting_homes(parcels), targets)
-  if today.may_stay() and today.cost() <= found.cost() { today.homes } else { found.homes }
-}
-
-// Whether having no moves would divide no group, and keep the rules on sizes.
-pub fn may_stay(parcels: [Parcel], targets: [Size]) -> Bool {
-  SizePlan.new(parcels, starting_homes(parcels), targets).may_stay()
+  found = SizePlan.new(parcels, search_by_size(parcels, targets), targets)
+  if should_stay(parcels, targets, today.cost(), found.cost()) { today.homes } else { found.homes }
 }
 
 fn search_by_size(parcels: [Parcel], targets: [Size]) -> List<Size> {

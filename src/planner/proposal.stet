@@ -2,15 +2,14 @@
 part lemmas/proposal
 
 import decimal
-import ./by_size
-import ./parcels { Parcel, Share }
-import ./settle { settle_near }
-import ./size_rules
 import ../examples { Example }
 import ../groups
 import ../pins
-import ./quotas { Label }
 import ./by_label
+import ./by_size
+import ./parcels { Parcel, Share }
+import ./quotas { Label }
+import ./size_rules
 
 // A split's size, in examples.
 pub data Sizes { now: Size, intended: Size, proposed: Size }
@@ -124,7 +123,7 @@ pub fn propose(
   gathered = groups.gather(leaders)
   parcels = gathered.map(group => parcel_of(examples, group))
   homes = if labels is some(given) {
-    settle_near(parcels, by_label.choose_homes(parcels, gathered, given, intended), intended)
+    by_label.choose_homes(parcels, gathered, given, intended)
   } else {
     by_size.choose_homes(parcels, intended)
   }

@@ -1,7 +1,7 @@
 // A home for each parcel, and how far that leaves each split from its intended size, or *target*.
 import ./cost { distance_cost }
 import ./parcels { Parcel }
-import ./size_rules { are_whole, is_even, keeps_pins, keeps_pins_and_sizes, load }
+import ./size_rules { keeps_pins, load }
 
 pub type SizePlan {
   pub readonly parcels: [Parcel],
@@ -34,15 +34,6 @@ pub fn SizePlan.new(parcels: [Parcel], take homes: List<Size>, targets: [Size]) 
   }
 
   SizePlan { parcels, targets, homes, excess }
-}
-
-pub fn SizePlan.may_stay(self) -> Bool {
-  claim result == (are_whole(@parcels) and is_even(@parcels, @homes, @targets))
-  claim if result { keeps_pins_and_sizes(@parcels, @homes, @targets) }
-
-  if @parcels.any(parcel => parcel.shares.size != 1) { return false }
-  emptiest = @excess.find_min_by(excess => excess) else return true
-  @parcels_that_narrow_gap(emptiest).is_empty()
 }
 
 pub fn SizePlan.move(edit self, at: Size, to: Size) {
