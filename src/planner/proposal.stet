@@ -1,4 +1,26 @@
-// Proposes a split for every example.
+// Proposes a split for every example. This is the way into the planner, where each group becomes a
+// parcel, one of two searches gives each parcel a home, and each example goes to its parcel's home.
+//
+// by_size.stet is the search without --by-label. It works on a SizePlan.
+//   by_size/trade       divides some of two splits' parcels afresh
+//   by_size/subsets     is the knapsack that a trade solves
+//
+// by_label.stet is the search with it. It works on a LabelPlan, and tries by_size's plan too.
+//   by_label/label_plan is a SizePlan's counterpart, which also counts each label in each split
+//   by_label/rounding   chooses one count to aim at from each of the quotas' ranges
+//   by_label/descent    moves one parcel, or swaps two, whenever the cost falls
+//   by_label/rearrange  tries every way to place a few parcels at a time
+//   by_label/exchange   exchanges parcels of one size, until the rule on exchanges holds
+//
+// The other files serve both searches, or the proposal itself.
+//   parcels             says what a search knows about a group
+//   quotas              works out each label's intended counts
+//   cost                says what a distance from an intended size costs
+//   size_rules          states the rules on sizes and pins, which both searches are proved to keep
+//   size_plan           has the SizePlan, which keeps the homes and the sizes in step
+//   settle              moves parcels until the rules on sizes hold
+//   staying             decides whether no moves would be better than the plan that was found
+//   lemmas/proposal     carries the claims on parcels over to the examples
 part lemmas/proposal
 
 import decimal

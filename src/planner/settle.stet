@@ -57,10 +57,10 @@ fn pour(edit plan: SizePlan, from: Size, to: Size) {
     (F64(plan.extra_moves(at, to)) / F64(parcel.size), -parcel.size)
   })
 
-  var room = room(plan, from, to)
+  var left = room(plan, from, to)
   for at in cheapest_first {
-    if plan.parcels[at].size > room { continue }
-    room -= plan.parcels[at].size
+    if plan.parcels[at].size > left { continue }
+    left -= plan.parcels[at].size
     plan.move(at, to)
   }
 }

@@ -1,5 +1,5 @@
-// A plan by label, with the counts that its cost depends on.
-import ../cost { distance_weight }
+// A home for each parcel, and the splits' sizes and the labels' counts that follow from that.
+import ../cost { cost_per_excess, distance_weight }
 import ../parcels { Parcel, starting_homes }
 import ../quotas { Label }
 
@@ -24,9 +24,9 @@ pub data Prices { moves: F64 = 1.0, sizes: F64 = 1.0 }
 pub type LabelPlan {
   pub readonly parcels: [Parcel],
   pub readonly mixes: [List<Portion>],  // for each parcel
-  pub readonly homes: List<Size>,
-  pub readonly excess: List<Int>,  // how far each split is above its target
-  cells: List<Cell>,               // a row of splits for each label
+  pub readonly homes: List<Size>,       // for each parcel
+  pub readonly excess: List<Int>,       // how far each split is above its target
+  cells: List<Cell>,                    // a row of splits for each label
 }
 
 pub fn LabelPlan.new(
@@ -136,7 +136,8 @@ pub fn LabelPlan.cost_of_shift(self, label: Size, from: Size, to: Size, count: I
 pub fn LabelPlan.cost_of_move(self, at: Size, to: Size, prices: Prices = Prices {}) -> F64 {
   (parcel, from) = (@parcels[at], @homes[at])
   labels = @mixes[at].sum(portion => @cost_of_shift(portion.label, from, to, portion.count))
-  sizes = 2 * distance_weight * parcel.size * (parcel.size + @excess[to] - @excess[from])
+  excess_left_behind = @excess[from] - parcel.size
+  sizes = cost_per_excess(parcel.size) * (@excess[to] - excess_left_behind)
   moves = parcel.moves_to(to) - parcel.moves_to(from)
   F64(labels) + prices.sizes * F64(sizes) + prices.moves * F64(moves)
 }
@@ -145,7 +146,10 @@ pub fn LabelPlan.cost_of_move(self, at: Size, to: Size, prices: Prices = Prices 
 // `costs` is room to work in, with an item for each split.
 pub fn LabelPlan.cheapest_home(self, at: Size, prices: Prices, edit costs: [F64]) -> Size {
   (parcel, home) = (@parcels[at], @homes[at])
-  size_price = prices.sizes * F64(2 * distance_weight * parcel.size)
+
+  // Each split's cost is that of adding the parcel to a plan without it, apart from what's the same
+  // in them all.
+  size_price = prices.sizes * F64(cost_per_excess(parcel.size))
   for split, excess in @excess { costs[split] = size_price * F64(excess) }
   costs[home] -= size_price * F64(parcel.size)
   for share in parcel.shares { costs[share.split] -= prices.moves * F64(share.count) }
