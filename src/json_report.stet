@@ -3,7 +3,9 @@
 import io
 import json { Json }
 import ./examples { Reason }
+import ./label_rows
 import ./leaks { Contaminated }
+import ./moves
 import ./survey { Survey }
 
 data Split is Json { name: Text, now: Size, intended: Size, proposed: Size }
@@ -15,7 +17,7 @@ data Link is Json { path: Text, reason: Reason, source: Text? }
 pub fn write(survey: Survey, max_leaks: Size?, add: fn([u8]) fails io.Error) {
   add(`{"verdict":` + json.quote(survey.verdict().name))
   add(member("splits", json.encode(splits(survey))))
-  if survey.label_rows() is some(rows) { add(member("labels", json.encode(rows))) }
+  if label_rows.list(survey) is some(rows) { add(member("labels", json.encode(rows))) }
   add(member("largest_group", "{survey.proposal.largest_group}"))
   add(member("without_source", "{survey.count_without_source()}"))
   pinned = survey.count_pinned()
@@ -29,7 +31,7 @@ pub fn write(survey: Survey, max_leaks: Size?, add: fn([u8]) fails io.Error) {
 
   add("]")
   add(member("label_conflicts", json.encode(conflicts(survey))))
-  add(member("moves", json.encode(survey.moves())))
+  add(member("moves", json.encode(moves.list(survey))))
   add(member("ignored", json.encode(survey.ignored)))
   add(member("unread", json.encode(survey.unread)))
   add(member("no_source", json.encode(survey.no_source)))

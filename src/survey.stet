@@ -1,7 +1,4 @@
 // Runs the steps of a survey, and holds all that a report needs.
-part lemmas/survey
-
-import json { Json }
 import ./cautions { Caution }
 import ./contents
 import ./examples { Example }
@@ -11,7 +8,6 @@ import ./leaks { Contaminated }
 import ./pattern { Pattern, PatternSet }
 import ./pins
 import ./planner/proposal { Proposal, propose }
-import ./planner/quotas { Label, count_placed }
 import ./scan { Found, Omission }
 
 // What the user has said about the data.
@@ -52,8 +48,8 @@ pub type Survey {
   pub readonly contaminated: List<Contaminated>,
   pub readonly conflicts: List<List<Size>>,  // positions in `examples`
   pub readonly proposal: Proposal,
-  cautions: List<Caution?>,            // for each example's move
-  pub readonly no_source: List<Text>,  // the paths of the examples that the user's rules missed
+  pub readonly cautions: List<Caution?>,  // for each example's move
+  pub readonly no_source: List<Text>,     // the paths of the examples that the user's rules missed
   pub readonly no_label: List<Text>,
   pub readonly ignored: List<Omission>,
   pub readonly unread: List<Omission>,
@@ -94,165 +90,6 @@ pub fn Survey.count_without_source(self) -> Size { @examples.count(each => each.
 
 // This is 0 only if no pins were given, since a pin that fits no example is refused.
 pub fn Survey.count_pinned(self) -> Size { @examples.count(each => each.is_pinned) }
-
-// How many examples of one label a split has, is intended to have, and would have.
-pub data LabelRow is Json {
-  label: Text?,
-  split: Text,
-  now: Size,
-  least: Size,
-  most: Size,
-  proposed: Size,
-}
-
-// Whether the row has the label's quota in that split, and its true count in the proposal.
-spec fn Survey.is_row_of(self, row: LabelRow, label: Label, split: Int) -> Bool {
-  label.quotas.get(split) is some(quota)
-    and row.label == label.name
-    and @splits.get(split) == row.split
-    and (row.now, row.least, row.most) == (quota.now, quota.least, quota.most)
-    and row.proposed
-      == count_placed(@examples, @examples.size, label.name, @proposal.destinations, split)
-}
-
-// Returns none unless the proposal is by label.
-pub fn Survey.label_rows(self) -> List<LabelRow>? {
-  claim (result is none) == (@proposal.labels is none)
-  claim every row in (result else []) {
-    any label in (@proposal.labels else []) {
-      any split in 0..label.quotas.size { @is_row_of(row, label, split) }
-    }
-  }
-
-  labels_found = try @proposal.labels
-  labels_found.flat_map(label => List.filled_by(label.quotas.size, split => @row_of(label, split)))
-}
-
-fn Survey.row_of(self, label: Label, split: Size) -> LabelRow {
-  proved require label.has_its_members(@examples)
-  claim @is_row_of(result, label, split)
-
-  quota = label.quotas[split]
-  LabelRow {
-    label: label.name,
-    split: @splits[split],
-    now: quota.now,
-    least: quota.least,
-    most: quota.most,
-    proposed: label.members.count(at => @proposal.destinations[at] == split),
-  }
-}
-
-pub data Move is Json { path: Text, from: Text, to: Text, caution: Caution? }
-
-// The name of the split that an example is in, once the user has carried out `moves`.
-spec fn Survey.split_after(self, moves: [Move], example: Example) -> Text? {
-  if moves.first_where(move => move.path == example.path) is some(move) { return move.to }
-  @splits.get(example.split)
-}
-
-// The same, if the user leaves out the marked moves.
-spec fn Survey.split_after_unmarked(self, moves: [Move], example: Example) -> Text? {
-  if moves.first_where(move => move.path == example.path) is some(move) and move.caution is none {
-    return move.to
-  }
-
-  @splits.get(example.split)
-}
-
-// Moves name examples by their paths, so they'd be ambiguous without this.
-spec fn Survey.has_one_file_per_path(self) -> Bool {
-  every a in @examples {
-    every b in @examples {
-      if a.path == b.path { a.file == b.file }
-    }
-  }
-}
-
-spec fn Survey.is_move_of(self, move: Move, at: Int) -> Bool {
-  0 <= at < @examples.size
-    and at < @proposal.destinations.size
-    and move.path == @examples[at].path
-    and @splits.get(@examples[at].split) == move.from
-    and @splits.get(@proposal.destinations[at]) == move.to
-    and @proposal.destinations[at] != @examples[at].split
-    and @cautions.get(at) is some(caution)
-    and move.caution == caution
-}
-
-pub fn Survey.moves(self) -> List<Move> {
-  claim every move in result {
-    any at in 0..@examples.size { @is_move_of(move, at) and not @examples[at].is_pinned }
-  }
-
-  claim if @has_one_file_per_path() {
-    every at, example in @examples {
-      @split_after(result, example) == @splits.get(@proposal.destinations[at])
-    }
-  }
-
-  // Carried out as they're given, the moves never divide a group.
-  claim if @has_one_file_per_path() {
-    every a, first in @examples {
-      every b, second in @examples {
-        if groups.are_connected(@examples, a, b) {
-          @split_after(result, first) == @split_after(result, second)
-        }
-      }
-    }
-  }
-
-  // Making just the unmarked ones parts no connected examples that share a split today.
-  claim if @has_one_file_per_path() {
-    every a, first in @examples {
-      every b, second in @examples {
-        if groups.are_connected(@examples, a, b) and first.split == second.split {
-          @split_after_unmarked(result, first) == @split_after_unmarked(result, second)
-        }
-      }
-    }
-  }
-
-  // No move takes a pinned example from its split.
-  claim if @has_one_file_per_path() {
-    every example in @examples {
-      if example.is_pinned { @split_after(result, example) == @splits.get(example.split) }
-    }
-  }
-
-  var moves = List<Move>()
-  for at, example in @examples {
-    invariant every move in moves {
-      any done in 0..at { @is_move_of(move, done) and not @examples[done].is_pinned }
-    }
-
-    invariant every done in 0..at {
-      @proposal.destinations[done] == @examples[done].split
-        or any move in moves { move.path == @examples[done].path }
-    }
-
-    to = @proposal.destinations[at]
-    if to != example.split {
-      moves.push(Move {
-        path: example.path,
-        from: @splits[example.split],
-        to: @splits[to],
-        caution: @cautions[at],
-      })
-    }
-  }
-
-  prove every at, example in @examples {
-    if @has_one_file_per_path() {
-      spec split = if @cautions[at] is none { @proposal.destinations[at] } else { example.split }
-      @split_after_unmarked(moves, example) == @splits.get(split)
-    }
-  } by {
-    @unmarked_moves_place(moves, at)
-  }
-
-  moves
-}
 
 pub fn Survey.of(folders: [Path], rules: Rules) -> Survey {
   claim if succeeds {

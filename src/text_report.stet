@@ -4,10 +4,12 @@ import io
 import system
 import unicode
 import ./examples { Example, Reason }
+import ./label_rows { LabelRow }
 import ./labels
 import ./leaks { Contaminated }
+import ./moves { Move }
 import ./scan { Omission }
-import ./survey { LabelRow, Move, Survey }
+import ./survey { Survey }
 
 pub fn write(survey: Survey, max_leaks: Size?, add: fn([u8]) fails io.Error) {
   for at, group in survey.contaminated {
@@ -16,15 +18,15 @@ pub fn write(survey: Survey, max_leaks: Size?, add: fn([u8]) fails io.Error) {
   }
 
   for conflict in survey.conflicts { write_conflict(survey.examples, conflict, add) }
-  moves = survey.moves()
-  write_moves(moves, add)
+  proposed = moves.list(survey)
+  write_moves(proposed, add)
   write_paths("No source", survey.no_source, add)
   write_paths("No label", survey.no_label, add)
   write_omissions("Ignored", survey.ignored, add)
   write_omissions("Not read", survey.unread, add)
   add(size_table(survey))
-  if survey.label_rows() is some(rows) { add(label_table(rows)) }
-  add(summary(survey, moves.size))
+  if label_rows.list(survey) is some(rows) { add(label_table(rows)) }
+  add(summary(survey, proposed.size))
 }
 
 // How many of the group's members each split has, as in "2 in train, 1 in test".
