@@ -4,8 +4,9 @@ import io
 import system
 import ./json_report
 import ./pattern { Pattern }
+import ./refusal { Refusal, unread_line }
 import ./scan { Omission }
-import ./survey { LateRefusal, Objection, Rules, Survey, Verdict }
+import ./survey { Rules, Survey, Verdict }
 import ./text_report
 
 // Finds examples that are connected across data splits. Name the training folder first.
@@ -28,8 +29,6 @@ Options is cli.Cli {
   pins as "--pin PATTERN"
 }
 
-type Refusal { message: Text }
-
 // Returns the path, and the folders that it comes down through since its last `..`.
 fn folders_on_the_way(path: Path) -> List<Path> {
   text = path.display()
@@ -49,7 +48,7 @@ fn check_apart(folders: [Path]) {
   for at, inner in folders {
     for other, outer in folders {
       if at != other and folders_on_the_way(inner).any(folder => io.is_within(folder, outer)) {
-        fail Refusal { message: "the splits {outer.display()} and {inner.display()} overlap" }
+        fail Refusal { cause: :overlap(outer.display(), inner.display()) }
       }
     }
   }
@@ -57,25 +56,27 @@ fn check_apart(folders: [Path]) {
 
 fn parse_patterns(texts: [Text]) -> List<Pattern> {
   texts.map(text => Pattern.parse(text) catch mistake {
-    fail Refusal { message: "the pattern '{text}' {mistake.message}" }
+    fail Refusal { cause: :malformed_pattern(text, mistake) }
   })
 }
 
 fn parse_pins(texts: [Text]) -> List<Pattern> {
   texts.map(text => Pattern.parse_without_braces(text) catch mistake {
-    fail Refusal { message: "--pin '{text}' {mistake.message}" }
+    fail Refusal { cause: :malformed_pin(text, mistake) }
   })
 }
 
 type Proportion = Decimal(6)
 
 fn parse_weights(text: Str, split_count: Size) -> List<Int> {
-  refusal = Refusal {
-    message: "--sizes needs a positive number for each folder, with at most six decimal places",
+  weights = text.split(',').map(number => {
+    (Proportion.read(number.trim()) else fail Refusal { cause: :malformed_sizes }).units
+  })
+
+  if weights.size != split_count or weights.any(weight => weight <= 0) {
+    fail Refusal { cause: :malformed_sizes }
   }
 
-  weights = text.split(',').map(number => (Proportion.read(number.trim()) else fail refusal).units)
-  if weights.size != split_count or weights.any(weight => weight <= 0) { fail refusal }
   weights
 }
 
@@ -105,24 +106,12 @@ fn complain(exit_code: u8, message: Str) -> u8 {
   io.report(exit_code, "splitleaks: {system.unquoted_line(message)}")
 }
 
-fn describe(objection: Objection, options: Options) -> List<Text> {
-  match objection {
-    :unfit_rule(rule) => [rule.message]
-    :unfit_pin(at) => ["--pin '{options.pins[at]}' fits no example"]
-    :clashing_pins(paths) => paths.map(((first, second)) => {
-      "--pin holds {first} and {second} in different splits, but they're connected"
-    }) + ["no proposal can divide a group. Run without --pin to see the leaks"]
-  }
-}
+fn name_unread(omission: Omission) { _ = complain(2, unread_line(omission)) }
 
-fn name_unread(omission: Omission) {
-  _ = complain(2, "not read: {omission.path} ({omission.why})")
-}
-
-fn refuse_late(refusal: LateRefusal, options: Options) -> u8 {
+fn refuse(refusal: Refusal) -> u8 {
   claim result == 2 and every omission in refusal.unread { name_unread(omission) called }
 
-  for message in describe(refusal.objection, options) { _ = complain(2, message) }
+  for line in refusal.cause.lines() { _ = complain(2, line) }
   for omission in refusal.unread { name_unread(omission) }
   2
 }
@@ -153,8 +142,7 @@ fn main() -> u8 {
   options = cli.read<Options>("splitleaks", reject_repeats: true) catch e { return cli.report(e) }
   survey = run_survey(options) catch e {
     return match e {
-      Refusal(refusal) => complain(2, refusal.message)
-      LateRefusal(refusal) => refuse_late(refusal, options)
+      Refusal(refusal) => refuse(refusal)
       io.Error(error) => complain(2, error.unquoted())
     }
   }

@@ -11,8 +11,13 @@ type Token =
   | whole_folders  // **/
 
 // The part to read is `tokens[open..close]`, which is all of them if there were no braces.
-pub type Pattern { tokens: List<Token>, open: Size, close: Size, sees_folders: Bool }
-  where open < close <= tokens.size
+pub type Pattern {
+  pub readonly text: Text,  // as the user wrote it
+  tokens: List<Token>,
+  open: Size,
+  close: Size,
+  sees_folders: Bool,
+} where open < close <= tokens.size
 
 pub table Mistake | message: Str {
   bad_braces      | "needs one pair of braces around the part to read, as in '\{*}_*'"
@@ -26,14 +31,14 @@ pub fn Pattern.parse(text: Str) -> Pattern {
   [open] = opens else fail Mistake.bad_braces
   [close] = closes else fail Mistake.bad_braces
   if open >= close { fail Mistake.bad_braces }
-  Pattern { tokens, open, close, sees_folders: text.contains("/") }
+  Pattern { text, tokens, open, close, sees_folders: text.contains("/") }
 }
 
 pub fn Pattern.parse_without_braces(text: Str) -> Pattern {
   (tokens, opens, closes) = tokenize(text)
   if not (opens.is_empty() and closes.is_empty()) { fail Mistake.unwanted_brace }
   if tokens.is_empty() { fail Mistake.empty }
-  Pattern { open: 0, close: tokens.size, tokens, sees_folders: text.contains("/") }
+  Pattern { text, open: 0, close: tokens.size, tokens, sees_folders: text.contains("/") }
 }
 
 // Returns the tokens, and the positions among them of the opening and the closing braces.

@@ -8,6 +8,7 @@ import ./leaks { Contaminated }
 import ./pattern { Pattern, PatternSet }
 import ./pins
 import ./planner/proposal { Proposal, propose }
+import ./refusal { Cause, Refusal }
 import ./scan { Found, Omission }
 
 // What the user has said about the data.
@@ -25,22 +26,6 @@ fn Rules.label(self, below_split: Str) -> Text? {
   (folder, some(_)) = below_split.cut('/') else return none
   folder
 }
-
-// Rules that fit no file are likely mistyped, and would make leaking data look clean.
-pub table UnfitRule | message: Str {
-  source            | "--source fits no example's name"
-  label             | "--label fits no example's name"
-  by_label          | "--by-label needs labels, but no example has one"
-}
-
-// Why the rules don't suit the files.
-pub type Objection =
-  | unfit_rule(UnfitRule)
-  | unfit_pin(Size)                    // the position of a pattern that fits no example
-  | clashing_pins(List<(Text, Text)>)  // two examples from each group that's pinned apart
-
-// A refusal after the splits were listed. What couldn't be read may be its real cause.
-pub data LateRefusal { objection: Objection, unread: List<Omission> }
 
 pub type Survey {
   pub readonly splits: List<Text>,
@@ -124,7 +109,7 @@ pub fn Survey.of(folders: [Path], rules: Rules) -> Survey {
     }
   }
 
-  claim if fails LateRefusal(refusal) {
+  claim if fails Refusal(refusal) {
     every scan.list_splits(_) returned listing {
       listing.unread.is_prefix_of(refusal.unread)
         and every contents.compare(_) returned comparison {
@@ -134,8 +119,8 @@ pub fn Survey.of(folders: [Path], rules: Rules) -> Survey {
   }
 
   listing = scan.list_splits(folders)
-  if rules.objection_to(listing.files) is some(objection) {
-    fail LateRefusal { objection, unread: listing.unread }
+  if rules.cause_to_refuse(listing.files) is some(cause) {
+    fail Refusal { cause, unread: listing.unread }
   }
 
   comparison = contents.compare(listing.files)
@@ -147,9 +132,7 @@ pub fn Survey.of(folders: [Path], rules: Rules) -> Survey {
   })
 
   leaders = groups.find_leaders(examples)
-  if objection_to_pins(examples, leaders) is some(objection) {
-    fail LateRefusal { objection, unread }
-  }
+  if cause_to_refuse_pins(examples, leaders) is some(cause) { fail Refusal { cause, unread } }
 
   proposal = propose(examples, leaders, folders.size, rules.weights, rules.is_by_label)
   own_cautions = cautions.find(folders, listing.files, proposal.destinations)
@@ -175,14 +158,16 @@ spec fn are_examples_of(examples: [Example], files: [Found], originals: [Size]) 
   }
 }
 
-fn Rules.objection_to(self, files: [Found]) -> Objection? {
+// Rules that fit no file are likely mistyped, and would make leaking data look clean.
+fn Rules.cause_to_refuse(self, files: [Found]) -> Cause? {
   if @is_by_label and files.all(file => @label(file.place.below_split) is none) {
-    return :unfit_rule(:by_label)
+    return :no_labels
   }
 
-  if fits_no_file(@sources, files) { return :unfit_rule(:source) }
-  if fits_no_file(@labels, files) { return :unfit_rule(:label) }
-  :unfit_pin(try pattern.find_unfit(@pins, files.map(file => file.place.below_split[..])))
+  if fits_no_file(@sources, files) { return :unfit_source }
+  if fits_no_file(@labels, files) { return :unfit_label }
+  unfit = try pattern.find_unfit(@pins, files.map(file => file.place.below_split[..]))
+  :unfit_pin(@pins[unfit].text)
 }
 
 fn fits_no_file(patterns: [Pattern], files: [Found]) -> Bool {
@@ -190,7 +175,7 @@ fn fits_no_file(patterns: [Pattern], files: [Found]) -> Bool {
   files.all(file => pattern.read_first(patterns, file.place.below_split) is none)
 }
 
-fn objection_to_pins(examples: [Example], leaders: [Size]) -> Objection? {
+fn cause_to_refuse_pins(examples: [Example], leaders: [Size]) -> Cause? {
   proved require groups.are_leaders(leaders, examples)
   claim (result is not none) == pins.has_clash(examples)
 

@@ -56,10 +56,12 @@ const some_pins: List<Text> = [
 test "two pins hold what either fits by itself, and the first that fits nothing is refused" {
   names = ["#", "1", "a", "d/?", "d/a", "d/e/a", "d/é"]
   for at, name in names { Fs.files["train/{name}"] = List.filled(at + 1, u8(1)) }
-  patterns = [each(some_pins), each(some_pins)].map(text => Pattern.parse_without_braces(text))
+  texts = [each(some_pins), each(some_pins)]
+  patterns = texts.map(text => Pattern.parse_without_braces(text))
   rules = Rules { sources: [], labels: [], weights: none, pins: patterns }
   if patterns.find_where(pin => not names.any(name => pin.fits(name))) is some(at) {
-    expect Survey.of(["train"], rules) fails LateRefusal { objection: :unfit_pin(at), unread: [] }
+    unfit = texts[at]
+    expect Survey.of(["train"], rules) fails Refusal { cause: :unfit_pin(unfit), unread: [] }
   } else {
     expect Survey.of(["train"], rules).examples.map(example => example.is_pinned)
       == names.map(name => patterns.any(pin => pin.fits(name)))
