@@ -3,10 +3,11 @@ import cli
 import io
 import system
 import ./json_report
-import ./pattern { Pattern }
+import ./overlap
 import ./refusal { Refusal, unread_line }
+import ./rules { Rules, parse_patterns, parse_pins, parse_weights }
 import ./scan { Omission }
-import ./survey { Rules, Survey, Verdict }
+import ./survey { Survey, Verdict }
 import ./text_report
 
 // Finds examples that are connected across data splits. Name the training folder first.
@@ -29,57 +30,6 @@ Options is cli.Cli {
   pins as "--pin PATTERN"
 }
 
-// Returns the path, and the folders that it comes down through since its last `..`.
-fn folders_on_the_way(path: Path) -> List<Path> {
-  text = path.display()
-  var left = if text.starts_with("/") { text } else { "./{text}" }
-  var folders: List<Path> = [path]
-  while left.cut_last('/') is (above, some(name)) and name != ".." {
-    folders.push(system.any_path("{above}/"))
-    left = above
-  }
-
-  folders
-}
-
-// If one split were inside another, every file there would seem to leak into itself. The survey
-// follows links, so a split is inside another even if its path leaves that one through a link.
-fn check_apart(folders: [Path]) {
-  for at, inner in folders {
-    for other, outer in folders {
-      if at != other and folders_on_the_way(inner).any(folder => io.is_within(folder, outer)) {
-        fail Refusal { cause: :overlap(outer.display(), inner.display()) }
-      }
-    }
-  }
-}
-
-fn parse_patterns(texts: [Text]) -> List<Pattern> {
-  texts.map(text => Pattern.parse(text) catch mistake {
-    fail Refusal { cause: :malformed_pattern(text, mistake) }
-  })
-}
-
-fn parse_pins(texts: [Text]) -> List<Pattern> {
-  texts.map(text => Pattern.parse_without_braces(text) catch mistake {
-    fail Refusal { cause: :malformed_pin(text, mistake) }
-  })
-}
-
-type Proportion = Decimal(6)
-
-fn parse_weights(text: Str, split_count: Size) -> List<Int> {
-  weights = text.split(',').map(number => {
-    (Proportion.read(number.trim()) else fail Refusal { cause: :malformed_sizes }).units
-  })
-
-  if weights.size != split_count or weights.any(weight => weight <= 0) {
-    fail Refusal { cause: :malformed_sizes }
-  }
-
-  weights
-}
-
 fn run_survey(options: Options) -> Survey {
   rules = Rules {
     sources: parse_patterns(options.sources),
@@ -90,7 +40,7 @@ fn run_survey(options: Options) -> Survey {
   }
 
   folders = options.folders.map(folder => folder.path())
-  check_apart(folders)
+  overlap.check_apart(folders)
   Survey.of(folders, rules)
 }
 

@@ -8,24 +8,9 @@ import ./leaks { Contaminated }
 import ./pattern { Pattern, PatternSet }
 import ./pins
 import ./planner/proposal { Proposal, propose }
-import ./refusal { Cause, Refusal }
+import ./refusal { Refusal }
+import ./rules { Rules, cause_to_refuse_pins }
 import ./scan { Found, Omission }
-
-// What the user has said about the data.
-pub data Rules {
-  sources: List<Pattern>,
-  labels: List<Pattern>,
-  weights: List<Int>?,
-  is_by_label: Bool = false,
-  pins: List<Pattern> = [],
-}
-
-// With no rule, the label is the first folder below the split, as in train/cat/1.png.
-fn Rules.label(self, below_split: Str) -> Text? {
-  if not @labels.is_empty() { return pattern.read_first(@labels, below_split) }
-  (folder, some(_)) = below_split.cut('/') else return none
-  folder
-}
 
 pub type Survey {
   pub readonly splits: List<Text>,
@@ -156,32 +141,6 @@ spec fn are_examples_of(examples: [Example], files: [Found], originals: [Size]) 
       and (example.split, example.file, example.contents)
         == (files[at].place.split, files[at].stamp.file, originals[at])
   }
-}
-
-// Rules that fit no file are likely mistyped, and would make leaking data look clean.
-fn Rules.cause_to_refuse(self, files: [Found]) -> Cause? {
-  if @is_by_label and files.all(file => @label(file.place.below_split) is none) {
-    return :no_labels
-  }
-
-  if fits_no_file(@sources, files) { return :unfit_source }
-  if fits_no_file(@labels, files) { return :unfit_label }
-  unfit = try pattern.find_unfit(@pins, files.map(file => file.place.below_split[..]))
-  :unfit_pin(@pins[unfit].text)
-}
-
-fn fits_no_file(patterns: [Pattern], files: [Found]) -> Bool {
-  if patterns.is_empty() or files.is_empty() { return false }
-  files.all(file => pattern.read_first(patterns, file.place.below_split) is none)
-}
-
-fn cause_to_refuse_pins(examples: [Example], leaders: [Size]) -> Cause? {
-  proved require groups.are_leaders(leaders, examples)
-  claim (result is not none) == pins.has_clash(examples)
-
-  clashes = pins.find_clashes(examples, leaders)
-  if clashes.is_empty() { return none }
-  :clashing_pins(clashes.map(((a, b)) => (examples[a].path, examples[b].path)))
 }
 
 // A rule that wasn't given misses nothing.
