@@ -5,6 +5,7 @@ import ./examples { Example, FileId }
 
 pub type Split = Int where 0 <= it <= 2
 pub type Few = Int where 0 <= it <= 7
+pub type Weight = Int where 1 <= it <= 9  // a split's intended proportion
 
 // The ranges are small, so that examples often share something.
 pub data Sample { split: Split, contents: Few, is_copy: Bool, source: Few? }

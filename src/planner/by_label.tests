@@ -3,7 +3,7 @@ import random
 import ../examples { Example }
 import ../groups
 import ./proposal { propose }
-import ../samples { Few, example, labeled_singles }
+import ../samples { Few, Weight, example, labeled_singles }
 
 // Examples, the splits' intended sizes if the user chose them, and the proposal.
 data Outcome {
@@ -128,7 +128,6 @@ fn draw_outcome(
   Outcome.of(examples, split_count, if rng.chance(0.5) { weights } else { none })
 }
 
-type Weight = Int where 1 <= it <= 9
 type SplitCount = Size where 2 <= it <= 12
 
 test "if no two examples are connected, every distance is 0" (

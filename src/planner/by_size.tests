@@ -1,5 +1,6 @@
 import decimal
 import random
+import ../samples { Split, Weight }
 import ./parcels { Share }
 import ./settle { settle_near }
 
@@ -67,7 +68,6 @@ test "a group that's too large for its split changes places with many single exa
 expect homes([], [0, 0]).is_empty()
 
 type Count = Int where 0 <= it <= 12
-type Weight = Int where 1 <= it <= 9
 
 fn targets_for(parcels: [Parcel], weights: [Int]) -> List<Size> {
   total = parcels.sum(parcel => parcel.size)
@@ -114,8 +114,6 @@ test "single examples reach the exact sizes in the fewest moves" (
   }
 }
 
-type Split = Size where it < 3
-
 // With twice as many singles as the largest group has examples, one of three splits always has room
 // for the next group, and the singles fill what's left. That plan moves every example at worst.
 test "where exact sizes are easy, a plan is only off if that's cheaper than moving everything" (
@@ -134,33 +132,8 @@ test "where exact sizes are easy, a plan is only off if that's cheaper than movi
   expect cost <= targets.sum()
 }
 
-// The cost that README.md gives, for two splits.
-fn cost_of(groups: [(Count, Count)], first_target: Int, is_first: fn(Int) -> Bool) -> Int {
-  var size = 0, moves = 0
-  for at, (in_first, in_second) in groups {
-    if is_first(at) { size += in_first + in_second }
-    moves += if is_first(at) { in_second } else { in_first }
-  }
-
-  moves + 2 * 10 * (size - first_target).pow(2)
-}
-
-test "with two splits, trying every assignment finds none cheaper" (
-  drawn: [(Count, Count); 8],
-  weights: (Weight, Weight),
-) {
-  groups = drawn.filter(group => group != (0, 0))
-  parcels = groups.map(((a, b)) => parcel_of([a, b]))
-  targets = targets_for(parcels, [weights.0, weights.1])
-  chosen = choose_homes(parcels, targets)
-  cost = cost_of(groups, targets[0], at => chosen[at] == 0)
-  for bits in 0..(1 << groups.size) {
-    expect cost <= cost_of(groups, targets[0], at => ((bits >> at) & 1) == 1)
-  }
-}
-
-// The cost that README.md gives, for any number of splits.
-fn cost_of_homes(groups: [List<Size>], targets: [Size], chosen: [Size]) -> Int {
+// The cost that README.md gives.
+fn cost_of(groups: [List<Size>], targets: [Size], chosen: [Size]) -> Int {
   var sizes = List.filled(targets.size, 0), cost = 0
   for at, counts in groups {
     sizes[chosen[at]] += counts.sum()
@@ -169,6 +142,24 @@ fn cost_of_homes(groups: [List<Size>], targets: [Size], chosen: [Size]) -> Int {
 
   for split, target in targets { cost += 10 * (sizes[split] - target).pow(2) }
   cost
+}
+
+// Every way to give the parcels homes in two splits, with the pinned ones staying.
+fn assignments(parcels: [Parcel]) -> List<List<Size>> {
+  List.filled_by(1 << parcels.size, bits => List.filled_by(parcels.size, at => {
+    if parcels[at].is_pinned { parcels[at].start } else { Size((bits >> at) & 1) }
+  }))
+}
+
+test "with two splits, trying every assignment finds none cheaper" (
+  drawn: [(Count, Count); 8],
+  weights: (Weight, Weight),
+) {
+  groups: List<List<Size>> = drawn.filter(group => group != (0, 0)).map(((a, b)) => [a, b])
+  parcels = groups.map(counts => parcel_of(counts))
+  targets = targets_for(parcels, [weights.0, weights.1])
+  cost = cost_of(groups, targets, choose_homes(parcels, targets))
+  for other in assignments(parcels) { expect cost <= cost_of(groups, targets, other) }
 }
 
 // Few inputs give two plans whose costs differ, so this draws many, and counts those that do.
@@ -183,17 +174,17 @@ test "of the two plans that the search finds, the cheaper is kept" {
       .filter(counts => counts.sum() > 0)
     parcels = groups.map(counts => parcel_of(counts))
     targets = targets_for(parcels, List.filled_by(split_count, _ => 1 + rng.below(9)))
-    kept = cost_of_homes(groups, targets, choose_homes(parcels, targets))
+    kept = cost_of(groups, targets, choose_homes(parcels, targets))
 
     var plan = SizePlan.new(parcels, starting_homes(parcels), targets)
     improve(edit plan)
-    first = cost_of_homes(groups, targets, plan.homes)
+    first = cost_of(groups, targets, plan.homes)
     expect plan.cost() == first and kept <= first
     if plan.excess.all(excess => excess == 0) { continue }  // The search ends with exact sizes.
 
     repack(edit plan)
     settle(edit plan)
-    second = cost_of_homes(groups, targets, plan.homes)
+    second = cost_of(groups, targets, plan.homes)
     expect kept <= second
     if first < second { first_wins += 1 }
     if second < first { second_wins += 1 }
@@ -234,16 +225,11 @@ test "with two splits, no assignment that keeps the pins is cheaper" (
   weights: (Weight, Weight),
 ) {
   kept = drawn.filter(((a, b, _)) => a + b > 0)
-  groups = kept.map(((a, b, _)) => (a, b))
+  groups: List<List<Size>> = kept.map(((a, b, _)) => [a, b])
   parcels = kept.map(((a, b, pin)) => pinned_parcel([a, b, 0], pin))
   targets = targets_for(parcels, [weights.0, weights.1])
-  chosen = choose_homes(parcels, targets)
-  cost = cost_of(groups, targets[0], at => chosen[at] == 0)
-  for bits in 0..(1 << groups.size) {
-    expect cost <= cost_of(groups, targets[0], at => {
-      if parcels[at].is_pinned { parcels[at].start == 0 } else { ((bits >> at) & 1) == 1 }
-    })
-  }
+  cost = cost_of(groups, targets, choose_homes(parcels, targets))
+  for other in assignments(parcels) { expect cost <= cost_of(groups, targets, other) }
 }
 
 test "a large group changes places with the single examples that aren't pinned" {

@@ -1,6 +1,4 @@
-import ../samples { Few, Sample, distances, example, examples_of }
-
-type Weight = Int where 1 <= it <= 9
+import ../samples { Few, Sample, Weight, distances, example, examples_of }
 
 test "groups stay whole, and the sizes are true and near those intended" (
   samples: List<Sample>,

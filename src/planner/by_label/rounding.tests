@@ -1,7 +1,5 @@
 import decimal
-import ../../samples { Few, labeled_singles }
-
-type Weight = Int where 1 <= it <= 9
+import ../../samples { Few, Weight, labeled_singles }
 
 fn moves_to(counts: [List<Size>], labels: [Label]) -> Int {
   var moves = 0
