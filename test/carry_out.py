@@ -72,7 +72,7 @@ def is_through_link(path):
 
 
 def reason_to_mark(move, moves, examples):
-    """The first of the ticket's reasons that applies, as a mark and a cause."""
+    """The first of README.md's reasons that applies, as a mark and a cause."""
     landing = landing_of(move)
     others = [landing_of(other) for other in moves if other is not move]
     needed = folders_below_split(landing)

@@ -1,120 +1,10 @@
-// These tests go through `propose`, and work out the ticket's counts and cost for themselves.
+// These tests go through `propose`, and hold the plan to the model in outcomes.tests.
 import random
 import ../examples { Example }
 import ../groups
-import ./proposal { propose }
 import ../samples { Few, Weight, example, labeled_singles }
-
-// Examples, the splits' intended sizes if the user chose them, and the proposal.
-data Outcome {
-  examples: List<Example>,
-  split_count: Size,
-  sizes: List<Size>?,
-  is_by_label: Bool,
-  homes: List<Size>,
-}
-
-fn Outcome.of(
-  take examples: List<Example>,
-  split_count: Size,
-  weights: [Int]? = none,
-  is_by_label: Bool = true,
-) -> Outcome {
-  proposed = propose(examples, groups.find_leaders(examples), split_count, weights, is_by_label)
-  sizes = weights.map(_ => proposed.sizes.map(each => each.intended))
-  Outcome { examples, split_count, sizes, is_by_label, homes: proposed.destinations }
-}
-
-// How far each label's count in each split lies outside what's intended.
-fn Outcome.distances(self) -> List<Int> {
-  var counts = Map<Text?, List<(Int, Int)>>(), distances = List<Int>()
-  for at, example in @examples {
-    edit row = counts.get_or_insert(example.label, List.filled(@split_count, (0, 0)))
-    row[example.split].0 += 1
-    row[@homes[at]].1 += 1
-  }
-
-  for _, row in counts {
-    for split, (now, proposed) in row {
-      share = if @sizes is some(sizes) {
-        F64(row.sum(each => each.0) * sizes[split]) / F64(@examples.size)
-      } else {
-        F64(now)
-      }
-
-      // 2.4 means 2 or 3, so the distance from the nearer of those drops the fraction.
-      distances.push((F64(proposed) - share).abs().floor().to_int() else panic("it's finite"))
-    }
-  }
-
-  distances
-}
-
-// The cost that the ticket gives.
-fn Outcome.cost(self) -> Int {
-  distances = if @is_by_label { @distances() + @excess() } else { @excess() }
-  var cost = 10 * distances.sum(distance => distance * distance)
-  for at, example in @examples {
-    if @homes[at] != example.split { cost += 1 }
-  }
-
-  cost
-}
-
-// How far each split is above its intended size.
-fn Outcome.excess(self) -> List<Int> {
-  List.filled_by(@split_count, split => {
-    now = @examples.count(each => each.split == split)
-    @homes.count(home => home == split) - if @sizes is some(sizes) { sizes[split] } else { now }
-  })
-}
-
-// The positions of each source's examples.
-fn Outcome.groups(self) -> List<List<Size>> {
-  List.filled_by(@examples.size, at => Size(at)).group_by(at => @examples[at].source).values()
-}
-
-fn Outcome.unpinned_groups(self) -> List<List<Size>> {
-  @groups().filter(group => not group.any(at => @examples[at].is_pinned))
-}
-
-// Pins one example in each of some groups. It has its own generator, so that the same groups are
-// drawn with pins as without.
-fn with_pins(take examples: List<Example>, chance: F64) -> List<Example> {
-  var rng = random.new(examples.size)
-  for group in List
-      .filled_by(examples.size, at => at)
-      .group_by(at => examples[at].source)
-      .values() {
-    examples[group[rng.below(group.size)]].is_pinned = rng.chance(chance)
-  }
-
-  examples
-}
-
-// Draws groups of up to `largest` examples. Some are divided today, and some have several labels.
-fn draw(
-  edit rng: random.Rng,
-  group_count: Size,
-  largest: Size,
-  split_count: Size,
-) -> List<Example> {
-  names: List<Text?> = ["cat", "dog", none, "owl"]
-  label_count = 1 + rng.below(names.size)
-  var examples = List<Example>()
-  for source in 0..group_count {
-    var split = rng.below(split_count), label = rng.below(label_count)
-    (is_divided, is_mixed) = (rng.chance(0.5), rng.chance(0.25))
-    for _ in 0..=rng.below(largest) {
-      if is_divided { split = rng.below(split_count) }
-      if is_mixed { label = rng.below(label_count) }
-      at = examples.size
-      examples.push(Example { ..example(split, at, at, "{source}"), label: names[label] })
-    }
-  }
-
-  examples
-}
+import ./outcomes { Outcome, draw, with_pins }
+import ./proposal { propose }
 
 fn draw_outcome(
   edit rng: random.Rng,
@@ -150,24 +40,6 @@ test "500 videos with every fifth frame in test leave each class its share there
   homes = Outcome.of(examples, 2).homes
   expect homes.chunks(2000).map(class => class.count(home => home == 1))
     == [400, 400, 400, 400, 400]
-}
-
-// The plans that exchange two unpinned groups of one size, each with one label.
-fn Outcome.exchanges(self) -> List<Outcome> {
-  with_one_label = @unpinned_groups()
-    .filter(group => group.all(at => @examples[at].label == @examples[group[0]].label))
-  var found = List<Outcome>()
-  for a in with_one_label {
-    for b in with_one_label {
-      if a.size != b.size or @homes[a[0]] >= @homes[b[0]] { continue }
-      var exchanged = copy self
-      for at in a { exchanged.homes[at] = @homes[b[0]] }
-      for at in b { exchanged.homes[at] = @homes[a[0]] }
-      found.push(exchanged)
-    }
-  }
-
-  found
 }
 
 test "exchanging two unpinned groups of one size, each with one label, never lowers the cost" {
@@ -278,27 +150,6 @@ test "many labels share what their large groups leave the splits short of" {
   expect outcome.homes.chunks(30).all(label => label.count(home => home == 0) >= 20)
 }
 
-// The tickets' rule: unless there are pins, each split is off by less than the largest group, and
-// moving any one unpinned group wouldn't bring the sizes nearer.
-fn Outcome.keeps_rule_on_sizes(self) -> Bool {
-  (excess, all) = (@excess(), @unpinned_groups())
-  is_near = excess.all(each => all.any(group => each.abs() < group.size))
-  all.all(group => {
-    from = excess[@homes[group[0]]]
-    excess.all(to => {
-      (from - group.size).pow(2) + (to + group.size).pow(2) >= from.pow(2) + to.pow(2)
-    })
-  }) and (is_near or @examples.any(each => each.is_pinned))
-}
-
-fn Outcome.keeps_pins(self) -> Bool {
-  for at, example in @examples {
-    if example.is_pinned and @homes[at] != example.split { return false }
-  }
-
-  true
-}
-
 test "with a few groups, no plan that keeps the pins and the rule on sizes is cheaper" {
   chance_of_pin = each(0.0, 0.3, 1.0)
   var rng = random.new(3)
@@ -386,100 +237,4 @@ test "with a tenth of 2,000 patients pinned, no distance exceeds 2" {
   examples = with_pins(patients(edit rng, each(0.0, 0.2), 0.1), 0.1)
   outcome = Outcome.of(examples, 3, [70, 15, 15])
   expect outcome.keeps_pins() and outcome.distances().all(distance => distance <= 2)
-}
-
-// The splits as they are today, to set beside the proposal.
-fn Outcome.staying(self) -> Outcome { Outcome { ..self, homes: @examples.map(each => each.split) } }
-
-// Whether the proposal has no moves, or costs less than having none.
-fn Outcome.is_worth_its_moves(self) -> Bool {
-  @homes == @staying().homes or @cost() < @staying().cost()
-}
-
-// What the same command proposes once its moves have been made.
-fn second_outcome(take examples: List<Example>, weights: [Int], is_by_label: Bool) -> Outcome {
-  for at, home in Outcome.of(examples, weights.size, weights, is_by_label).homes {
-    examples[at].split = home
-  }
-
-  Outcome.of(examples, weights.size, weights, is_by_label)
-}
-
-test "once the moves are made, any further moves cost less than staying" {
-  set_time_limit(120s)
-  (is_by_label, chance_of_pin) = (each(true, false), each(0.0, 0.2))
-  var rng = random.new(7)
-  for _ in 0..if is_by_label { 150 } else { 1500 } {
-    weights = List.filled_by(4 + rng.below(4), _ => 1 + rng.below(9))
-    drawn = draw(edit rng, 8 + rng.below(30), 2 + rng.below(12), weights.size)
-    outcome = second_outcome(with_pins(drawn, chance_of_pin), weights, is_by_label)
-    expect outcome.staying().keeps_rule_on_sizes() and outcome.is_worth_its_moves()
-    expect outcome.keeps_rule_on_sizes() and outcome.keeps_pins()
-    cost = outcome.cost()
-    expect not is_by_label or outcome.exchanges().all(exchanged => exchanged.cost() >= cost)
-  }
-}
-
-// Each group is given by its split, its size and whether it's pinned.
-fn whole_groups(given: [(Size, Size, Bool)]) -> List<Example> {
-  var examples = List<Example>()
-  for source, (split, size, is_pinned) in given {
-    for _ in 0..size {
-      at = examples.size
-      examples.push(Example { ..example(split, at, at, "{source}"), is_pinned })
-    }
-  }
-
-  examples
-}
-
-test "without labels, clean splits that pins overfill aren't moved for a tie or a dearer plan" {
-  tie = whole_groups([
-    (1, 1, true),
-    (2, 3, false),
-    (2, 7, false),
-    (0, 1, false),
-    (0, 8, false),
-    (0, 1, false),
-    (1, 1, true),
-  ])
-  dearer = whole_groups([
-    (4, 4, true),
-    (0, 4, false),
-    (1, 3, false),
-    (1, 3, false),
-    (0, 2, false),
-    (0, 9, false),
-    (1, 4, false),
-    (5, 2, false),
-    (2, 2, false),
-  ])
-  (examples, weights) =
-    each<(List<Example>, List<Int>)>((tie, [10, 1, 9, 1, 1]), (dearer, [15, 10, 2, 1, 1, 4]))
-  outcome = Outcome.of(examples, weights.size, weights, is_by_label: false)
-  expect outcome.staying().keeps_rule_on_sizes() and outcome.is_worth_its_moves()
-}
-
-// The search finds nothing cheaper than staying here, but one exchange is.
-test "clean splits aren't left alone if an exchange would lower the cost" {
-  // Each group is given by its split, and a letter for each example's label.
-  given: List<(Size, Str)> = [
-    (0, "cc"),
-    (3, "ccccccccc"),
-    (2, "cc"),
-    (1, "dncccn"),
-    (5, "n"),
-    (0, "nnnc"),
-    (3, "c"),
-    (0, "cc"),
-    (4, "ddddddd"),
-    (5, "ddcn"),
-    (4, "cccccc"),
-  ]
-  var examples = whole_groups(given.map(((split, letters)) => (split, letters.size, false)))
-  for at, letter in given.flat_map(group => group.1.char_list()) { examples[at].label = "{letter}" }
-
-  outcome = Outcome.of(examples, 6, [5, 4, 1, 6, 7, 3])
-  expect outcome.staying().keeps_rule_on_sizes() and outcome.cost() < outcome.staying().cost()
-  expect outcome.exchanges().all(exchanged => exchanged.cost() >= outcome.cost())
 }
