@@ -11,6 +11,7 @@ from math import ceil, floor
 from pathlib import Path
 
 SPLITS = ["train", "val", "test"]
+EXIT_CODES = {"clean": 0, "faulty": 1, "incomplete": 3}
 
 # Patterns for --pin, each with a regular expression for the whole paths that it should fit.
 PINS = {
@@ -99,6 +100,18 @@ def distances_to(origin, members):
     return distances
 
 
+def run(command):
+    return subprocess.run(command, capture_output=True, text=True)
+
+
+def survey(command):
+    """Returns the JSON report, having checked that the exit code is its verdict's."""
+    finished = run([*command, "--json"])
+    report = json.loads(finished.stdout)
+    assert finished.returncode == EXIT_CODES[report["verdict"]]
+    return report
+
+
 def check_leaks(report, groups):
     reported = []
     for group in report["contaminated_groups"]:
@@ -131,13 +144,24 @@ def check_conflicts(report, examples):
         assert all(each["label"] == label_of(each["path"]) for each in conflict)
 
 
-def check_worth_moving(report, groups, pinned):
+def keeps_rule_on_sizes(report, homes, groups, pinned):
+    """Whether, with each example in its home, moving one unpinned group wouldn't bring the sizes
+    nearer, and unless there are pins, each split is off by less than the largest group."""
+    sizes = Counter(homes.values())
+    excess = {each["name"]: sizes[each["name"]] - each["intended"] for each in report["splits"]}
+    lowest, largest = min(excess.values()), max(map(len, groups), default=1)
+    unpinned = filter(pinned.isdisjoint, groups)
+    is_even = all(excess[homes[group[0]]] - lowest <= len(group) for group in unpinned)
+    is_near = all(abs(distance) < largest for distance in excess.values())
+    return is_even and (is_near or bool(pinned))
+
+
+def check_worth_moving(report, today, groups, pinned):
     """If today's splits would do, any moves cost less than staying, unless the counts come first."""
-    excess = {split["name"]: split["now"] - split["intended"] for split in report["splits"]}
-    gaps = [excess[SPLITS[split_of(group[0])]] - min(excess.values()) for group in groups]
-    is_even = all(gap <= len(group) or pinned & {*group} for gap, group in zip(gaps, groups))
+    is_whole = not report["contaminated_groups"]
+    would_do = is_whole and keeps_rule_on_sizes(report, today, groups, pinned)
     is_exception = "labels" in report and not pinned and report["largest_group"] == 1
-    if report["contaminated_groups"] or not is_even or is_exception or not report["moves"]:
+    if not would_do or is_exception or not report["moves"]:
         return
 
     def cost(column):
@@ -150,15 +174,16 @@ def check_worth_moving(report, groups, pinned):
 
 
 def check_proposal(report, groups, weights, pinned=frozenset()):
-    homes = {path: SPLITS[split_of(path)] for group in groups for path in group}
-    now = [list(homes.values()).count(split) for split in SPLITS]
+    today = {path: SPLITS[split_of(path)] for group in groups for path in group}
+    now = [list(today.values()).count(split) for split in SPLITS]
     assert [(split["name"], split["now"]) for split in report["splits"]] == list(zip(SPLITS, now))
-    shares = [len(homes) * weight / sum(weights) for weight in weights] if weights else now
+    shares = [len(today) * weight / sum(weights) for weight in weights] if weights else now
     assert all(abs(split["intended"] - share) < 1 for split, share in zip(report["splits"], shares))
     assert report["largest_group"] == max(map(len, groups), default=0)
 
+    homes = dict(today)
     for move in report["moves"]:
-        assert homes[move["path"]] == move["from"] != move["to"]
+        assert homes[move["path"]] == move["from"] != move["to"] and move["path"] not in pinned
         homes[move["path"]] = move["to"]
     assert all(len({homes[path] for path in group}) == 1 for group in groups)
     for group in groups:
@@ -166,10 +191,8 @@ def check_proposal(report, groups, weights, pinned=frozenset()):
         assert marks == {None} or None not in marks and marks != {"rest_of_group"}
     for split in report["splits"]:
         assert split["proposed"] == list(homes.values()).count(split["name"])
-        if "pinned" not in report:
-            assert abs(split["proposed"] - split["intended"]) < max(map(len, groups), default=1)
-    check_worth_moving(report, groups, pinned)
-    return homes
+    assert keeps_rule_on_sizes(report, homes, groups, pinned)
+    check_worth_moving(report, today, groups, pinned)
 
 
 def check_label_rows(report, examples, weights):
@@ -286,11 +309,11 @@ def text_sections(report, examples):
     yield lines
 
 
-def check_text(command, report, examples, exit_code):
-    run = subprocess.run(command, capture_output=True, text=True)
+def check_text(command, report, examples):
+    finished = run(command)
     expected = "\n\n".join("\n".join(lines) for lines in text_sections(report, examples)) + "\n"
-    assert run.stdout == expected, f"expected:\n{expected}\nbut got:\n{run.stdout}"
-    assert run.returncode == exit_code
+    assert finished.stdout == expected, f"expected:\n{expected}\nbut got:\n{finished.stdout}"
+    assert finished.returncode == EXIT_CODES[report["verdict"]]
 
 
 def check_missed(examples, rng):
@@ -303,36 +326,47 @@ def check_missed(examples, rng):
         command += [option] if is_given else []
         missed.append((key, [path for path in listed if is_given and read(path) is None]))
 
-    run = subprocess.run([*command, "--json"], capture_output=True)
-    report = json.loads(run.stdout)
+    report = survey(command)
     assert [*report.items()][-2:] == missed
-    check_text(command, report, examples, run.returncode)
+    check_text(command, report, examples)
 
 
-def check_refusal(run, unread):
+def check_refusal(command, broken):
     """A refused run prints no report, and ends by naming each broken link. Returns the rest."""
-    lines = [f"splitleaks: not read: {path} (a link that leads to nothing)\n" for path in unread]
-    assert (run.returncode, run.stdout) == (2, "")
-    assert run.stderr.endswith("".join(lines)) and run.stderr.count("not read") == len(unread)
-    return run.stderr.removesuffix("".join(lines))
+    finished = run([*command, "--json"])
+    lines = [f"splitleaks: not read: {path} (a link that leads to nothing)\n" for path in broken]
+    errors = finished.stderr
+    assert (finished.returncode, finished.stdout) == (2, "")
+    assert errors.endswith("".join(lines)) and errors.count("not read") == len(broken)
+    return errors.removesuffix("".join(lines))
 
 
-def check_by_label(command, plain, examples, groups, weights):
-    """Only the proposal may differ from the `plain` report, which was made without the option."""
+def unread_paths(report):
+    return [each["path"] for each in report["unread"]]
+
+
+def check_other_proposal(command, plain, groups, weights, pinned=frozenset()):
+    """With --by-label or --pin, only the proposal may differ from the `plain` report."""
+    examples = [path for group in groups for path in group]
+    report = survey(command)
+    expected = {**plain, "splits": report["splits"], "moves": report["moves"]}
+    if "--by-label" in command:
+        check_label_rows(report, examples, weights)
+        expected["labels"] = report["labels"]
+    if pinned:
+        expected["pinned"] = len(pinned)
+    assert report == expected
+    assert all(a["intended"] == b["intended"] for a, b in zip(report["splits"], plain["splits"]))
+    check_proposal(report, groups, weights, pinned)
+    check_text(command, report, examples)
+
+
+def check_by_label(command, plain, groups, weights):
     command = [*command, "--by-label"]
-    run = subprocess.run([*command, "--json"], capture_output=True, text=True)
-    if not any(map(label_of, examples)):
-        assert "--by-label" in check_refusal(run, [each["path"] for each in plain["unread"]])
-        return
-
-    report = json.loads(run.stdout)
-    assert {**report, "splits": [], "moves": []} == {
-        **plain, "splits": [], "moves": [], "labels": report["labels"]
-    }
-    assert run.returncode == ["clean", "faulty", None, "incomplete"].index(plain["verdict"])
-    check_proposal(report, groups, weights)
-    check_label_rows(report, examples, weights)
-    check_text(command, report, examples, run.returncode)
+    if any(label_of(path) for group in groups for path in group):
+        check_other_proposal(command, plain, groups, weights)
+    else:
+        assert "--by-label" in check_refusal(command, unread_paths(plain))
 
 
 def check_clashes(errors, clashing, pinned):
@@ -344,7 +378,6 @@ def check_clashes(errors, clashing, pinned):
 
 
 def check_pins(command, plain, groups, weights, rng):
-    """Only the proposal may differ from the `plain` report, which was made without pins."""
     examples = [path for group in groups for path in group]
     patterns = rng.sample([*PINS], rng.choice([1, 1, 2]))
     fitting = [{path for path in examples if re.fullmatch(PINS[pin], path)} for pin in patterns]
@@ -352,28 +385,14 @@ def check_pins(command, plain, groups, weights, rng):
     clashing = [group for group in groups if len({*map(split_of, pinned & {*group})}) > 1]
     by_label = ["--by-label"] if rng.randrange(2) and any(map(label_of, examples)) else []
     command = [*command, *by_label, *(f"--pin={pin}" for pin in patterns)]
-    run = subprocess.run([*command, "--json"], capture_output=True, text=True)
     if clashing or not all(fitting):
-        assert "--pin" in check_refusal(run, [each["path"] for each in plain["unread"]])
-        check_clashes(run.stderr, clashing if all(fitting) else [], pinned)
+        errors = check_refusal(command, unread_paths(plain))
+        assert "--pin" in errors
+        check_clashes(errors, clashing if all(fitting) else [], pinned)
         pin_outcomes["clash" if all(fitting) else "unfit"] += 1
-        return
-
-    report = json.loads(run.stdout)
-    proposal = {"splits": [], "labels": [], "moves": []}
-    assert {**report, **proposal} == {**plain, **proposal, "pinned": len(pinned)}
-    assert run.returncode == ["clean", "faulty", None, "incomplete"].index(plain["verdict"])
-    assert all(a["intended"] == b["intended"] for a, b in zip(report["splits"], plain["splits"]))
-
-    homes = check_proposal(report, groups, weights, pinned)
-    assert not any(move["path"] in pinned for move in report["moves"])
-    excess = {split["name"]: split["proposed"] - split["intended"] for split in report["splits"]}
-    for group in filter(pinned.isdisjoint, groups):
-        assert excess[homes[group[0]]] - min(excess.values()) <= len(group)
-    if by_label:
-        check_label_rows(report, examples, weights)
-    check_text(command, report, examples, run.returncode)
-    pin_outcomes["by label" if by_label else "plain"] += 1
+    else:
+        check_other_proposal(command, plain, groups, weights, pinned)
+        pin_outcomes["by label" if by_label else "plain"] += 1
 
 
 def check_case(seed):
@@ -388,27 +407,25 @@ def check_case(seed):
 
     sizes = ["--sizes", ",".join(map(str, weights))] if weights else []
     command = [os.environ["PROGRAM"], "--source", "{*}_*", *sizes, *SPLITS]
-    run = subprocess.run([*command, "--json"], capture_output=True, text=True)
     if examples and not any(map(source_of, examples)):
-        assert check_refusal(run, broken) == "splitleaks: --source fits no example's name\n"
+        assert check_refusal(command, broken) == "splitleaks: --source fits no example's name\n"
         return
 
-    report = json.loads(run.stdout)
+    report = survey(command)
     groups = find_groups(examples)
     check_leaks(report, groups)
     check_conflicts(report, examples)
     check_proposal(report, groups, weights)
     assert report["without_source"] == sum(source_of(path) is None for path in examples)
     assert sorted(each["path"] for each in report["ignored"]) == sorted({*paths} - {*examples})
-    assert [each["path"] for each in report["unread"]] == broken
+    assert unread_paths(report) == broken
     is_faulty = report["contaminated_groups"] or report["label_conflicts"]
-    verdict = (3, "incomplete") if broken else (1, "faulty") if is_faulty else (0, "clean")
-    assert (run.returncode, report["verdict"]) == verdict
+    assert report["verdict"] == ("incomplete" if broken else "faulty" if is_faulty else "clean")
 
     check_missed(examples, rng)
-    check_text(command, report, examples, run.returncode)
+    check_text(command, report, examples)
     assert "labels" not in report and "pinned" not in report
-    check_by_label(command, report, examples, groups, weights)
+    check_by_label(command, report, groups, weights)
     for _ in range(3):
         check_pins(command, report, groups, weights, rng)
     assert snapshot() == before
