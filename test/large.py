@@ -32,19 +32,30 @@ def check_long_chain():
     assert [len(leak["chain"]) for leak in group["leaks"]] == [1, 2, 20_001]
 
 
-def check_many_files():
-    """Neither report leaves out a leak, a move or a mark, with 120,000 files in five splits."""
+def make_many_files():
+    """Makes 120,000 files in five splits, and returns the splits' names.
+
+    The first split has 110,000, and the others 2,500 each. Each names its files 0, 1, 2 and so on,
+    and its first 1,000 are copies of the same file.
+    """
     sizes = {"f0": 110_000, "f1": 2500, "f2": 2500, "f3": 2500, "f4": 2500}
-    homes = {}
     for split, size in sizes.items():
         os.mkdir(split)
         for number in range(size):
-            # The first 1,000 of each split are all copies of one file.
             Path(split, str(number)).write_text("copy" if number < 1000 else f"{split} {number}")
-            homes[f"{split}/{number}"] = split
-    leaks = sorted(f"{split}/{number}" for split in [*sizes][1:] for number in range(1000))
+    return [*sizes]
 
-    arguments = ["--sizes", "1,1,1,1,1", *sizes]
+
+def homes_today(splits):
+    return {f"{split}/{name}": split for split in splits for name in os.listdir(split)}
+
+
+def check_many_moves(splits):
+    """Neither report leaves out a leak, a move or a mark."""
+    homes = homes_today(splits)
+    leaks = sorted(f"{split}/{number}" for split in splits[1:] for number in range(1000))
+
+    arguments = ["--sizes", "1,1,1,1,1", *splits]
     report = survey(*arguments)
     [group] = report["contaminated_groups"]
     assert [leak["path"] for leak in group["leaks"]] == leaks
@@ -60,24 +71,22 @@ def check_many_files():
         assert line == (move["path"], move["to"] + (" (name taken)" if is_taken else ""))
     homes.update((move["path"], move["to"]) for move in report["moves"])
     assert len({homes[member["path"]] for member in group["members"]}) == 1
-    assert Counter(homes.values()) == {split: 24_000 for split in sizes}
+    assert Counter(homes.values()) == {split: 24_000 for split in splits}
 
 
-def check_many_missed():
-    """Each rule only fits the names of one length, among check_many_files' 120,000."""
-    splits = [f"f{number}" for number in range(5)]
+def check_many_missed(splits):
+    """Each rule only fits the names of one length."""
     report = survey("--source", "{????}", "--label", "{?????}", "--max-leaks", "0", *splits)
     names = [(split, name) for split in splits for name in sorted(os.listdir(split))]
     for key, digits in [("no_source", 4), ("no_label", 5)]:
         assert report[key] == [f"{split}/{name}" for split, name in names if len(name) != digits]
 
 
-def check_many_labels():
-    """check_many_files' 120,000 get 1,000 labels from the last digits of their names."""
-    splits = [f"f{number}" for number in range(5)]
+def check_many_labels(splits):
+    """The files get 1,000 labels from the last digits of their names."""
     rules = ["--label", "*{???}", "--source", "{????}?", "--max-leaks", "0"]
     report = survey("--by-label", *rules, "--sizes", "6,1,1,1,1", *splits)
-    homes = {f"{split}/{name}": split for split in splits for name in os.listdir(split)}
+    homes = homes_today(splits)
     homes.update((move["path"], move["to"]) for move in report["moves"])
     for group in report["contaminated_groups"]:
         assert len({homes[member["path"]] for member in group["members"]}) == 1
@@ -95,9 +104,8 @@ def check_many_labels():
     assert all(split["proposed"] == split["intended"] for split in report["splits"])
 
 
-def check_many_pins():
-    """90,000 of check_many_files' 120,000 are pinned in f0, and the others share the rest."""
-    splits = [f"f{number}" for number in range(5)]
+def check_many_pins(splits):
+    """90,000 files are pinned in the first split, and the others share the rest."""
     for options in [[], ["--by-label", "--label", "*{???}"]]:
         rules = ["--pin", "?????", "--sizes", "1,1,1,1,1", "--max-leaks", "0"]
         report = survey(*options, *rules, *splits)
@@ -164,11 +172,13 @@ def check_deep_tree():
     assert survey(train, test)["verdict"] == "faulty"
 
 
+many_files = make_many_files()  # These are slow to make, so four checks share them, and only read.
+check_many_moves(many_files)
+check_many_missed(many_files)
+check_many_labels(many_files)
+check_many_pins(many_files)
+
 check_long_chain()
-check_many_files()
-check_many_missed()
-check_many_labels()
-check_many_pins()
 check_pinned_lists()
 check_large_files()
 check_deep_tree()

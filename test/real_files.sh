@@ -9,11 +9,15 @@ begin() {
   cd "$1"
 }
 
-# Surveys the case, saves the report in the file out, and checks the exit code.
+# Runs the program, given the exit code that it should have and then its arguments. Callers redirect
+# its output, so a failure is reported on descriptor 3.
+exec 3>&2
 expect_exit() {
+  expected=$1
+  shift
   code=0
-  timeout 60 "$PROGRAM" train test > out || code=$?
-  [ "$code" = "$1" ] || { echo "$PWD: expected exit code $1, but got $code"; exit 1; }
+  timeout 60 "$PROGRAM" "$@" || code=$?
+  [ "$code" = "$expected" ] || { echo "$PWD: expected exit code $expected, but got $code" >&3; exit 1; }
 }
 
 expect_line() {
@@ -28,7 +32,7 @@ ln train/hard test/hard
 echo soft > pool/soft
 ln -s ../pool/soft train/soft
 ln -s "$PWD/pool" test/folder
-expect_exit 1
+expect_exit 1 train test > out
 expect_line '     -> train/hard (same file)'
 expect_line '  Leak: test/folder/soft'
 expect_line '     -> train/soft (same file, by a symbolic link)'
@@ -39,7 +43,7 @@ ln train/empty test/empty
 mkfifo train/pipe
 ln -s /dev/zero test/zero
 ln -s . test/loop
-expect_exit 0
+expect_exit 0 train test > out
 expect_line '  test/empty (empty)'
 expect_line '  train/pipe (not a regular file)'
 expect_line '  test/zero (not a regular file)'
@@ -48,7 +52,7 @@ expect_line '  test/loop (a loop back to a folder above it)'
 begin broken
 ln -s gone train/dangling
 ln -s itself test/itself
-expect_exit 3
+expect_exit 3 train test > out
 expect_line '  train/dangling (a link that leads to nothing)'
 expect_line "The survey is incomplete: 2 paths couldn't be read, so there may be more leaks."
 
@@ -57,7 +61,7 @@ echo same > "train/$(printf 'a\377')"
 echo same > "test/$(printf 'b\nLeak\033')"
 echo same > 'pool/odd'
 ln -s ../pool/odd 'test/..\c'
-expect_exit 1
+expect_exit 1 train test > out
 expect_line '  Leak: test/b\nLeak\x1b'
 expect_line '  Leak: test/..\\c'
 expect_line '     -> train/a\xff (identical contents)'
@@ -68,9 +72,7 @@ long=$(printf '%0250d' 0)
 below=$(for _ in $(seq 1 16); do printf '%s/' "$long"; done)a
 mkdir -p "$long" "test/${below%a}"
 for path in "$long/b" "$long/c" "test/$below"; do echo same > "$path"; done
-code=0
-"$PROGRAM" "$long" test > out || code=$?
-[ "$code" = 1 ]
+expect_exit 1 "$long" test > out
 expect_line "  test/$below -> $long (name taken)"
 
 # The last folder has 2^30 names, and the survey still ends.
@@ -82,35 +84,29 @@ for level in $(seq 1 30); do
 done
 mkdir pool/31
 ln -s ../pool/1 train/maze
-expect_exit 3
+expect_exit 3 train test > out
 
 # Splits overlap by where they lead, and not by how they're spelled.
 begin overlap
 mkdir train2
-"$PROGRAM" train train2 > out
+expect_exit 0 train train2 > out
 rmdir test
 ln -s train test
-expect_exit 2
+expect_exit 2 train test > out
 
 # A split is inside another even if it's kept elsewhere, and only linked there.
 begin nested
 echo one > pool/a
 ln -s ../pool train/held_out
-code=0
-"$PROGRAM" train train/held_out > out 2>&1 || code=$?
+expect_exit 2 train train/held_out > out 2>&1
 expect_line 'splitleaks: the splits train and train/held_out overlap'
-[ "$code" = 2 ]
 
 begin full
-code=0
-"$PROGRAM" train test > /dev/full 2> out || code=$?
-[ "$code" = 3 ]
+expect_exit 3 train test > /dev/full 2> out
 
 # A reader that has gone, as after `| head`, ends the survey quietly, and never as clean.
 begin closed
 mkfifo pipe
 exec 4<> pipe 5> pipe 4<&-
-code=0
-"$PROGRAM" train test >&5 2> out || code=$?
-[ "$code" = 141 ]
+expect_exit 141 train test >&5 2> out
 [ ! -s out ]
