@@ -67,7 +67,9 @@ pub type Listing {
 // What a name turned out to be. A file may be empty.
 type Entry = file(Found) | ignored(Omission) | unread(Omission)
 
-fn Listing.of(take entries: List<Entry>) -> Listing {
+// Sorts the entries into a listing. A file that's empty is ignored, and one that changed while the
+// splits were being listed is unread.
+fn leave_out_empty_and_changed(take entries: List<Entry>) -> Listing {
   changed = find_changed(entries)
   var files = List<Found>(), ignored = List<Omission>(), unread = List<Omission>()
   for entry in take entries {
@@ -115,44 +117,49 @@ fn find_changed(entries: [Entry]) -> Set<FileId> {
   changed
 }
 
-// The names that have been looked up so far, in all the splits.
-type Walk { entries: List<Entry> = [] }
+// A link is known by its folder and its name, whichever route led to that folder.
+data Link { folder: FileId, name: Text }
+
+// What has been found in all the splits so far, and where the walk has been in the current one.
+type Walk {
+  entries: List<Entry> = [],
+  ancestors: List<FileId> = [],       // the folders that it's inside now
+  followed_links: Set<Link> = Set(),  // the links to folders
+}
 
 fn Walk.ignore(edit self, place: Place, why: Str) { @entries.push(:ignored(place.omitted(why))) }
 fn Walk.give_up(edit self, place: Place, why: Str) { @entries.push(:unread(place.omitted(why))) }
 
-// Where the walk of one split has been. A link is known by its folder and its name.
-type Trail { ancestors: List<FileId> = [], folder_links: Set<(FileId, Text)> = Set() }
-
 // Fails only if one of the split folders themselves can't be listed.
 pub fn list_splits(folders: [Path]) -> Listing {
   var walk = Walk {}
-  for split, path in folders {
-    var trail = Trail {}
-    walk.add_folder(Place { path, split }, identity(look_up(path, follow: true)), edit trail)
-  }
-
-  Listing.of(walk.entries)
+  for split, path in folders { walk.add_split(Place { path, split }) }
+  leave_out_empty_and_changed(walk.entries)
 }
 
 fn look_up(path: Path, follow: Bool) -> Metadata {
   file_details.metadata(path, follow) else fail io.error(path, :missing)
 }
 
-fn Walk.add_folder(edit self, place: Place, folder: FileId, edit trail: Trail) fails io.Error {
+fn Walk.add_split(edit self, place: Place) {
+  @followed_links.clear()  // Each split follows a link for itself.
+  @add_folder(place, identity(look_up(place.path, follow: true)))
+}
+
+fn Walk.add_folder(edit self, place: Place, folder: FileId) fails io.Error {
   names = io.list_names(place.path)
-  trail.ancestors.push(folder)
+  @ancestors.push(folder)
   for name in names {
-    @add_entry(place.child(name), (folder, name), edit trail) catch e {
+    @add_entry(place.child(name), folder, name) catch e {
       @give_up(place.child(name), "{e.reason}")
     }
   }
 
-  _ = trail.ancestors.pop()
+  _ = @ancestors.pop()
 }
 
-fn Walk.add_entry(edit self, take place: Place, take entry: (FileId, Text), edit trail: Trail)
-    fails io.Error {
+// `place` is where `name` is in `folder`.
+fn Walk.add_entry(edit self, take place: Place, folder: FileId, name: Str) fails io.Error {
   var metadata = look_up(place.path, follow: false)
   is_link = metadata.kind is :link
   if is_link {
@@ -163,13 +170,13 @@ fn Walk.add_entry(edit self, take place: Place, take entry: (FileId, Text), edit
 
   match metadata.kind {
     :file => @entries.push(:file(Found { place, stamp: Stamp.of(metadata) }))
-    :folder => if trail.ancestors.has(identity(metadata)) {
+    :folder => if @ancestors.has(identity(metadata)) {
       @ignore(place, "a loop back to a folder above it")
-    } else if is_link and not trail.folder_links.add(entry) {
+    } else if is_link and not @followed_links.add(Link { folder, name }) {
       // Folders that link to one another would otherwise have exponentially many names.
       @give_up(place, "a link that was already followed by another route")
     } else {
-      @add_folder(place, identity(metadata), edit trail)
+      @add_folder(place, identity(metadata))
     }
     else => @ignore(place, "not a regular file")
   }
