@@ -30,11 +30,7 @@
 12. **Repeating.** The same input gives the same plan.
 
 ## Other rules
-- Every name of a regular file is an example. Pipes, sockets and devices are listed as ignored, and
-  aren't opened.
-- An empty file isn't an example, so it doesn't even connect by its name or by a link. It's listed as
-  ignored, has no group, doesn't count toward a split's size and is never moved.
-- Sizes are counts of examples, not of bytes.
+- Pipes, sockets and devices aren't examples. They're listed as ignored, and aren't opened.
 - A leak's chain ends at the nearest example in its group's earliest split.
 - Symbolic links to files and folders are followed, even out of the splits. A loop is ignored. A link to
   a folder is followed once for each split.

@@ -1,15 +1,34 @@
 # splitleaks
 
-Finds examples that are connected across training and test folders: by being the same file (a hard
-or symbolic link), by identical contents, or by a source that's read from their names. It follows
-those connections through any number of steps, and reports the contaminated groups, identical
-examples with conflicting labels, and a reassignment that keeps each group in one split. It changes
-nothing on disk.
+A model looks better than it is if its test data also appears in its training data. splitleaks surveys
+the folders that you've divided your data into, reports what they have in common, and proposes moves
+that would part them cleanly. It runs on Linux, and changes nothing on disk.
+
+The reports and this page use these words:
+- A **split** is one of those folders, such as `train` or `test`. Its size is its number of examples.
+- An **example** is a file anywhere below a split, unless it's empty. A file that has several names
+  there is an example under each of them.
+- A **source** is what an example came from, such as a patient or a weather station. It's read from the
+  example's name, by a pattern that you give.
+- Two examples are **connected** if they're the same file (by a hard or symbolic link), have identical
+  contents or have the same source. So are two that are joined by any number of such steps.
+- A **group** is an example together with all those that are connected to it. It's **contaminated** if
+  it has examples in more than one split.
+- A **leak** is an example of a contaminated group that's outside the group's earliest split, going by
+  the order in which you name them. Its **chain** is the steps that connect it to that split.
+- A **label** is an example's class. It's the first folder below the split, as `cat` is in
+  `train/cat/1.png`, unless you give a pattern for it. Identical examples with different labels are a
+  **label conflict**.
 
 ## Running it
-Build it with `stet release -o out/splitleaks`. Name two folders or more, with the training one first.
+Name two splits or more, with the training one first. If you run these commands from the top of this
+project, they build the program, make some sample data in a temporary folder and survey it.
 
 ```sh
+stet release -o out/splitleaks
+PATH="$PWD/out:$PATH"
+cd "$(mktemp -d)"
+
 mkdir -p train test
 echo 1,2 > train/oslo_1.csv; echo 2,3 > train/oslo_2.csv
 echo 3,4 > test/oslo_3.csv;  cp test/oslo_3.csv test/bern_1.csv
@@ -41,27 +60,37 @@ test     2         2         2
 6 examples, 1 contaminated group, 2 leaks, 0 label conflicts, 4 moves.
 ```
 
+The pattern `{*}_*` says that a source is the part of a name before its first underscore. So Oslo's
+readings are in both splits, and `bern_1.csv` leaks too, because it's a copy of one of them. The proposal
+brings that whole group into `train`, and moves Rome to `test` so that the splits keep their sizes. It's
+up to you to make the moves, so read [Making the moves](#making-the-moves) first.
+
+### Options
 | Option | What it does |
 |-|-|
-| `--source PATTERN` | Reads each example's source. If it's repeated, the first pattern that fits is used. |
-| `--label PATTERN` | The same for labels. By default, a label is the first folder below the split. |
-| `--sizes 80,10,10` | Sets the intended proportions, one for each folder. By default, they're today's. |
+| `-s`, `--source PATTERN` | Reads each example's source. If it's repeated, the first pattern that fits is used. |
+| `-l`, `--label PATTERN` | Reads each example's label, in the same way. |
+| `--sizes 80,10,10` | Sets the intended proportions, one for each split. By default, they're today's. |
 | `--by-label` | Keeps each label's share in every split, and reports the labels' counts. |
 | `--pin PATTERN` | Keeps the examples that fit in their splits. It may be repeated. |
 | `--max-leaks N` | Shows at most N leaks of each group. Use it if chains are thousands of files long. |
 | `--json` | Prints the report as one JSON object. |
 
-It exits with 0 if the splits are clean, 1 if there's a leak or a label conflict, 2 if it couldn't
-start, and 3 if something couldn't be read or the report couldn't be written, whatever else it found.
-If the report's reader stops early, as `| head` does, it ends quietly with 141, as other commands do.
+### Exit codes
+| Code | What it means |
+|-|-|
+| 0 | The splits are clean. |
+| 1 | There's a leak or a label conflict. |
+| 2 | The run was refused, or couldn't start. |
+| 3 | Something couldn't be read, or the report couldn't be written, whatever else the survey found. |
+| 102 | The program ran out of memory, or couldn't start a thread. |
+| 141 | The report's reader stopped early, as `\| head` does. The program ends quietly, as other commands do. |
 
 A run that's refused after the splits were listed, for its `--source`, `--label`, `--by-label` or pins,
 exits with 2 and prints no report. On standard error it also names each path that it has found unread
 so far, as in `splitleaks: not read: test/c.checked (a link that leads to nothing)`.
 
-A million small files take about 12 seconds and 800 MB on four cores, once they're in the disk cache.
-
-### Patterns
+## Patterns
 A pattern has to fit a file's whole name, or its whole path below the split if the pattern has a
 slash. Braces mark the part to read.
 
@@ -75,13 +104,16 @@ slash. Braces mark the part to read.
 | `\` | the next character itself | `{*}\#*` | **oslo**#1.csv |
 
 The report lists the examples that `--source` missed under `No source:`, and those that `--label` missed
-under `No label:`. In JSON they're `"no_source"` and `"no_label"`, which are empty without their option.
-They don't change the exit code, so look through them: with `{*}_*`, `oslo-2` isn't joined to `oslo_1`.
+under `No label:`. They don't change the exit code, so look through them: with `{*}_*`, `oslo-2` isn't
+joined to `oslo_1`.
 
-### The proposal
-It looks for a plan with a low cost, which is 1 for each example that moves, plus 10 times the square
-of each split's distance from its intended size. That's a search, and may not find the very best plan.
-Of two plans that it finds, it keeps the cheaper. Labels have no say in it without `--by-label`.
+## The proposal
+The proposal gives each group one split. Unless there are pins, each split ends at its intended size, or
+off by less than the largest group, and moving any one group wouldn't bring the sizes nearer.
+
+The program looks for a plan with a low cost, which is 1 for each example that moves, plus 10 times the
+square of each split's distance from its intended size. That's a search, and may not find the very best
+plan. Of two plans that it finds, it keeps the cheaper. Labels have no say in it without `--by-label`.
 
 If today's splits divide no group, and moving any one unpinned group wouldn't bring the sizes nearer, it
 only proposes moves that cost less than leaving everything where it is. A tie means no moves. That holds
@@ -89,17 +121,19 @@ with any options, except that by label, with no pins and no two examples connect
 
 The text report warns if a split has examples of a label now, and would end with none.
 
+### Making the moves
 A move's landing path is its new split, followed by the example's path below its own split. If nothing
 has changed since a complete survey, you can make the unmarked moves with `mkdir -p` and `mv`, in any
-order, within the limits below. A group's moves are all marked or all unmarked, so making all the
-unmarked ones creates no leak. **Don't make the marked moves with a plain `mv`,** which could destroy a
-file, break a link or divide a group. Marks change neither the plan nor the exit code.
+order, within the [limits](#limits). A group's moves are all marked or all unmarked, so making all the
+unmarked ones creates no leak, unless one lands in a folder that another split has a link to.
+**Don't make the marked moves with a plain `mv`,** which could destroy a file, break a link or divide a
+group. Marks change neither the plan nor the exit code.
 
-| Mark | `"caution"` in JSON | When |
-|-|-|-|
-| `(name taken)` | `"name_taken"` | Anything is at the landing path, even a copy or a file that's also to move. Or something other than a folder, or a link to one, stands where the path needs a folder. Or another move has the same landing path, or one of the two needs a folder where the other lands. Or the path can't be looked up. |
-| `(symbolic link)` | `"symbolic_link"` | The name isn't taken, but the example, or another that's the same file, is a symbolic link or lies behind one below its split. Or the landing path goes through one below its split. |
-| `(rest of group)` | `"rest_of_group"` | Neither of those applies, but one of them does to another move of the same group, contaminated or not. Make this move together with its group's others, since by itself it could create a leak. |
+| Mark | When it's given |
+|-|-|
+| `(name taken)` | Anything is at the landing path, even a copy or a file that's also to move. Or something other than a folder, or a link to one, stands where the path needs a folder. Or another move has the same landing path, or one of the two needs a folder where the other lands. Or the path can't be looked up. |
+| `(symbolic link)` | The name isn't taken, but the example, or another that's the same file, is a symbolic link or lies behind one below its split. Or the landing path goes through one below its split. |
+| `(rest of group)` | Neither of those applies, but one of them does to another move of the same group, contaminated or not. Make this move together with its group's others, since by itself it could create a leak. |
 
 ### By label
 With `--by-label`, each label has an intended count in each split. That's today's, or with `--sizes` the
@@ -119,17 +153,13 @@ cat    train    3       2-3         3
 cat    test     1       1-2         1
 ```
 
-That table follows the sizes, with `(none)` last. In JSON its rows are `"labels"`, as in
-`{"label":"cat","split":"train","now":3,"least":2,"most":3,"proposed":3}`, with no `"label"` for `(none)`.
-
-On a million files in 1,000 labels and three splits, the search adds 1 to 2 seconds. Each further move
-has to be looked up too, so a run that goes from no moves to 670,000 can take about twice as long.
+That table follows the one of sizes. The examples without a label come last in it, as `(none)`.
 
 ### Pins
 `--pin '*.checked'` keeps each example that fits in the split that it's in, so the rest of its group
 moves there. The pattern is like the others, but has no braces. It's refused if it's malformed or fits
-no example. The first remark under the size table counts the pinned examples, as `"pinned"` does in
-JSON. Pins have no say in what's a leak or a label conflict.
+no example. The first remark under the size table counts the pinned examples. Pins have no say in
+what's a leak or a label conflict.
 
 The intended sizes and counts, and the cost, are the same with pins, and pinned examples count toward
 them. But pins come first, so a split can end further off than the largest group, and the labels' counts
@@ -142,10 +172,37 @@ such examples from each of those groups. Run without `--pin` to see the leaks, a
 unpin one side.
 
 To pin a list of files, give each one's exact name, or its exact path below the split, with a backslash
-before any `*`, `?`, `#`, brace or backslash in it. Thousands of those add under a second. Each pattern
-with a wildcard adds about a third of a second on a million files.
+before any `*`, `?`, `#`, brace or backslash in it.
 
-### Limits
+## The JSON report
+With `--json`, the report is one object. It has these fields, in this order.
+
+| Field | What it holds |
+|-|-|
+| `verdict` | It's `"clean"`, `"faulty"` or `"incomplete"`, for the exit codes 0, 1 and 3. |
+| `splits` | Each split has its `name`, and its sizes `now`, as `intended` and as `proposed`. |
+| `labels` | This is only there with `--by-label`. Each row of the labels' table has a `label`, a `split`, the counts `now` and as `proposed`, and the `least` and `most` that are intended. The rows for `(none)` have no `label`. |
+| `largest_group` | This is the number of examples in the largest group. |
+| `without_source` | This is the number of examples that have no source. |
+| `pinned` | This is only there with `--pin`, and is the number of pinned examples. |
+| `contaminated_groups` | Each group has `members`, a `leak_count` and `leaks`, of which `--max-leaks` only shortens the last. A member has a `path` and a `split`. A leak has a `path` and a `chain`. Each step of a chain has the `path` that it reaches, and a `reason`, which is `"same_file"`, `"same_contents"` or `"same_source"`. With the last, it also has the `source`. |
+| `label_conflicts` | Each conflict is a list of identical examples, which each have a `path` and a `label`. |
+| `moves` | Each move has a `path`, and the splits that it's `from` and `to`. A marked one also has a `caution`, which is `"name_taken"`, `"symbolic_link"` or `"rest_of_group"`. |
+| `ignored` | These are the names that can't hide a leak, such as empty files. Each has a `path`, and says `why`. |
+| `unread` | These are the names that couldn't be read, in the same form. |
+| `no_source`, `no_label` | These are the paths of the examples that `--source` and `--label` missed. Each list is empty without its option. |
+
+## Speed
+A million small files take about 12 seconds and 800 MB on four cores, once they're in the disk cache.
+
+With 1,000 labels and three splits, `--by-label` adds 1 to 2 seconds to that. Each further move has to be
+looked up too, so a run that goes from no moves to 670,000 can take about twice as long. It's slower
+where one group has very many labels: with 60,000 in one group, a survey that took 1 second can take 20.
+
+Thousands of pins that are exact names or paths add under a second. Each pin with a wildcard adds about
+a third of a second on a million files.
+
+## Limits
 - **No listing can notice every change that's made while it runs.** A leaked copy that's moved from test
   to train at that moment can be missed in both, so the survey can exit with 0. What it does notice is
   names that seem to be one file, but were listed with different sizes or times. They're all under
@@ -155,25 +212,41 @@ with a wildcard adds about a third of a second on a million files.
 - **A second route to a linked folder** isn't followed, so that a maze of links can't take forever. It
   counts as unread, so `train/latest -> 2026` makes every survey exit with 3 if `2026` holds a link to
   a folder.
-- **Hidden files are examples,** so the same `.gitignore` in two splits is a leak.
+- **Hidden files are examples,** so the same `.gitignore` in two splits is a leak. If a pin fits both,
+  the run is refused.
+- **A mistyped `--source` or `--label` pattern isn't refused if another one fits.** The examples that it
+  was meant for are only listed as missed, so the survey can exit with 0.
+- **The plan can be well off the best one,** even for a few groups, though that's rare. In one case of
+  seven groups with pins it costs 1,667, where another plan costs 633. With `--by-label`, large groups can
+  leave a count far off, even where some plan would meet them all.
 - **The marks go by paths and symbolic links.** They miss two landing paths that differ only in case,
-  on a disk that ignores it, and a folder that's mounted at two places in the splits.
-- **A link to a folder in another split** shows whatever lands in that folder in both splits, so even an
-  unmarked move can make a leak there. Survey again after the moves.
+  on a disk that ignores it, and a folder that's mounted at two places in the splits. The program hasn't
+  been tried with either.
+- **A link to a folder in another split** shows whatever lands in that folder in both splits. With
+  `train/link -> ../test/a`, the move `train/a/x -> test` isn't marked, but it makes a leak. Survey again
+  after the moves.
 
 ## How far it's checked
-The proofs cover what the survey concludes from the facts that it found. Two jobs are only tested:
-- **Finding the facts:** listing the files, finding every copy, reading sources and labels, and working
-  out which examples `--pin` fits. The rules below go by what was found, so a copy that was overlooked
-  would mean a missed leak or conflict.
-- **Writing the reports** and the messages from the proved answers.
+You can rely on the survey's reasoning, which is proved for every input. Going by the facts that it
+found, it misses no leak or label conflict, and each step of a chain is true. It only calls files identical
+once every byte has been compared. Its proposal keeps each group in one split, and moves no pinned example.
+A survey only exits with 0 if it found no leak or conflict, and noted nothing as unread. The compiler also
+checks that the program only reads files.
 
-Below, "connected" means through any number of steps, and a group is an example with all that are
-connected to it. A proof says nothing of a run that panics or never ends. A run that's refused, as for
-pins that clash, exits with 2 and reports no leaks or conflicts, even if there are some.
-That a good command isn't refused is only tested.
+The rest is only tested, and that includes three whole jobs:
+- **Finding the facts** means listing the files, finding every copy, reading sources and labels, and
+  working out which examples `--pin` fits. The proofs go by what was found, so a copy that was overlooked
+  would mean a missed leak or conflict.
+- **Finding a good plan** means keeping the moves few, and bringing the labels' counts near.
+- **Writing the reports** and the messages means turning the proved answers into text.
+
+A proof says nothing of a run that panics or never ends. A run that's refused, as for pins that clash,
+exits with 2 and reports no leaks or conflicts, even if there are some. That a good command isn't refused
+is only tested, and so is much of what makes an unmarked move safe.
 
 ### Proved
+This table has the proved rules in detail, and says of each where its proof stops.
+
 | What's proved | Where it stops |
 |-|-|
 | **No leak is missed.** Any two connected examples in different splits are in one contaminated group, and each member outside the group's earliest split is a leak. If no two are connected across splits, no group is contaminated. | That a reported group has no other members is only tested. |
@@ -195,8 +268,6 @@ That a good command isn't refused is only tested.
 | **A refusal doesn't hide what was unread.** If a run lists the splits and then prints no report, it names each path that the listing noted as unread. | Writing those lines is only tested. So is that a refusal for pins that clash also names the files that couldn't be compared. |
 | **The verdict and the exit code are right.** A survey exits with 3 if anything was noted as unread, or if writing the report fails. Otherwise it exits with 1 if there's a leak or a conflict, and with 0 if not. | That every failure to read gets noted is only tested. A closed pipe ends the run earlier, with 141. |
 
-The compiler checks that the program only reads files.
-
 ### Only tested
 - **Listing and comparing** run on a simulated disk, with links, a second disk, a failure at each
   call in turn, reused inodes, and files that are written before and during their comparison.
@@ -209,14 +280,14 @@ The compiler checks that the program only reads files.
   within 2. slow/million.py, which the gate doesn't run, times it on a million files.
 - **Both searches with pins** are compared with every plan for a few groups. By label, no exchange of
   two unpinned groups may lower the cost.
-- **Needless moves.** On drawn cases, with and without labels and pins, the moves are made and the search
+- **Needless moves** are looked for too. On drawn cases, with and without labels and pins, the moves are made and the search
   runs again. Any second plan has to cost less than staying, by a cost that the tests work out.
 - **Overlapping splits** are tried with every pair of folders, links and spellings in a small tree.
-- **The reports.** On 400 random trees on a real disk, the JSON is checked against a slow reference,
+- **The reports** are tried on 400 random trees on a real disk. The JSON is checked against a slow reference,
   and the whole text against the JSON. That includes the lists of what the rules missed, the warning,
   the labels' table and pins. Another test carries out the printed moves and surveys again.
-- **The marks.** On 600 random trees whose names often clash, they're checked against a slow reference.
+- **The marks** are checked against a slow reference, on 600 random trees whose names often clash.
   If the survey is complete, the unmarked moves are then made with the real `mv`, and nothing may be lost,
   nor any copies parted.
-- **Size and odd input:** 120,000 files in five splits, lists of 5,000 pins, a chain of 20,000 steps,
-  large files, a deep tree, pipes, and names with control characters or bytes that aren't UTF-8.
+- **Size and odd input** are tried with 120,000 files in five splits, lists of 5,000 pins, a chain of
+  20,000 steps, large files, a deep tree, pipes, and names with control characters or bytes that aren't UTF-8.
