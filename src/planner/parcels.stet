@@ -23,4 +23,8 @@ pub fn Parcel.moves_to(self, split: Size) -> Int {
   @shares.sum(share => if share.split == split { 0 } else { share.count })
 }
 
-pub fn starting_homes(parcels: [Parcel]) -> List<Size> { parcels.map(parcel => parcel.start) }
+pub fn starting_homes(parcels: [Parcel]) -> List<Size> {
+  claim result.size == parcels.size and every at, home in result { home == parcels[at].start }
+
+  parcels.map(parcel => parcel.start)
+}
