@@ -233,7 +233,7 @@ once every byte has been compared. Its proposal keeps each group in one split, a
 A survey only exits with 0 if it found no leak or conflict, and noted nothing as unread. The compiler also
 checks that the program only reads files.
 
-The rest is only tested, and that includes three whole jobs:
+Three of the program's jobs are only tested:
 - **Finding the facts** means listing the files, finding every copy, reading sources and labels, and
   working out which examples `--pin` fits. The proofs go by what was found, so a copy that was overlooked
   would mean a missed leak or conflict.
@@ -280,12 +280,12 @@ This table has the proved rules in detail, and says of each where its proof stop
   within 2. slow/million.py, which the gate doesn't run, times it on a million files.
 - **Both searches with pins** are compared with every plan for a few groups. By label, no exchange of
   two unpinned groups may lower the cost.
-- **Needless moves** are looked for too. On drawn cases, with and without labels and pins, the moves are made and the search
-  runs again. Any second plan has to cost less than staying, by a cost that the tests work out.
+- **Needless moves** are looked for on drawn cases, with and without labels and pins. The moves are made,
+  and the search runs again. Any second plan has to cost less than staying, by a cost that the tests work out.
 - **Overlapping splits** are tried with every pair of folders, links and spellings in a small tree.
-- **The reports** are tried on 400 random trees on a real disk. The JSON is checked against a slow reference,
-  and the whole text against the JSON. That includes the lists of what the rules missed, the warning,
-  the labels' table and pins. Another test carries out the printed moves and surveys again.
+- **The reports** are tried on 400 random trees on a real disk. The JSON is checked against a slow
+  reference, and the whole text against the JSON. That includes the lists of what the rules missed, the
+  warning, the labels' table and pins. Another test carries out the printed moves and surveys again.
 - **The marks** are checked against a slow reference, on 600 random trees whose names often clash.
   If the survey is complete, the unmarked moves are then made with the real `mv`, and nothing may be lost,
   nor any copies parted.
