@@ -73,6 +73,14 @@ test "a folder that's linked into two splits is listed in both" {
   expect listing.ignored.is_empty() and listing.unread.is_empty()
 }
 
+test "a link that one split has followed is followed again by the next" {
+  Fs.files["deep/a"] = [1]
+  for folder in ["pool", "train", "test"] { io.make_folders("./{folder}") }
+  file_details.make_symlink("../deep", "pool/deep")
+  for split in ["train", "test"] { file_details.make_symlink("../pool", "./{split}/pool") }
+  expect list_splits(["train", "test"]).paths() == ["train/pool/deep/a", "test/pool/deep/a"]
+}
+
 test "two links to one folder are both followed" {
   Fs.files["pool/a"] = [1]
   io.make_folders("train")
